@@ -1,0 +1,40 @@
+// The tables. Every statement in the program is checked against them when it's tested.
+import server/db
+import server/idempotency_sql
+
+pub type Migrations {}
+
+// At startup the server runs any of these that it hasn't run before. To change a table, add a step
+// at the end, and never edit one that has run.
+pub Migrations is db.Schema {
+  steps = [
+    // Another app has another id, so neither starts on the other's database. Only change it if you
+    // copy this project to begin a new app.
+    db.app_id("09b924de32fdd409"),
+    idempotency_sql.create_table,
+    db.step(
+      "create_account",
+      """
+        create table account (
+          id bigserial primary key,
+          name text not null,
+          role text not null,
+          token_hash bytea unique);
+        insert into account (name, role) values ('admin', 'manager')
+        """,
+    ),
+    db.step(
+      "create_blank",
+      """
+        create table blank (
+          id bigserial primary key,
+          color text not null,
+          size text not null,
+          cost_cents bigint not null check (cost_cents >= 0),
+          reserve bigint not null check (reserve >= 0),
+          on_hand bigint not null default 0 check (on_hand >= 0));
+        create unique index blank_by_name on blank (lower(color), lower(size))
+        """,
+    ),
+  ]
+}
