@@ -1,17 +1,18 @@
 // Who is calling, and which rows they may reach. A statement takes each table from one of these
 // functions, so a handler can't reach rows that its caller may not.
 
+import error
 import json { Json }
 import keys
-import sql { Row }
+import sql { Everyone, Row, Writable }
 import server/auth
-import server/http { MaybeStaff, SignedIn, Staff }
-import server/row_ids { Id }
+import server/http { SignedIn }
+import server/row_ids
 import server/tables
+import server/verbs { NoDatabase }
 
 // ## Callers
 
-// The library knows a role by its number, and takes the last to be its Staff.
 pub type Role = designer | clerk | operator | packer | manager
 pub Role is Json
 pub Role is Row
@@ -37,12 +38,39 @@ pub fn sign_in(request: http.SignInRequest, admin_token: keys.Key) -> auth.SignI
   })
 }
 
+fn role_of(caller: SignedIn<Text>) -> Role { Role.all[caller.role] }
+
+fn account_of(caller: SignedIn<Text>) -> Int {
+  caller.id.to_int() else panic("sign_in only gives out accounts' ids")
+}
+
+// A kind of work, and the roles that may do it.
+pub trait Duty { const roles: List<Role> }
+
+pub type Managing {}
+pub Managing is Duty { roles = [:manager] }
+
+// Someone who works in the shop, as a designer doesn't, and so may reach all of its stock.
+pub check Worker { pub readonly id: Int }
+
+// A handler that takes this runs only for a caller whose role has the duty D.
+pub check Allowed<D> { pub readonly worker: Worker }
+
+pub Allowed<D: Duty> is verbs.Caller<Text> {
+  checks = Role.all.filter(role => not D.roles.has(role)).map(role => role.name)
+
+  fn admit(take by: SignedIn<Text>, _given: (), edit _tx: NoDatabase) -> Allowed<D> {
+    if not D.roles.has(role_of(by)) { fail error.forbidden() }
+    Allowed { worker: Worker { id: account_of(by) } }
+  }
+}
+
 // ## Tables
 
 pub type Accounts {}
 Accounts is tables.Shared { name = "account" }
 
-pub fn accounts(_: Staff<Text>) -> sql.Writable<Accounts, sql.Everyone> { Accounts.rows() }
+pub fn accounts(_: Allowed<Managing>) -> Writable<Accounts, Everyone> { Accounts.rows() }
 
 pub type Blanks {}
 
@@ -56,4 +84,4 @@ pub Blanks is row_ids.Table {
   fn column() -> row_ids.Column { Blanks.whole().ids_in("id") }
 }
 
-pub fn blanks(_: Staff<Text>) -> sql.Writable<Blanks, sql.Everyone> { Blanks.rows() }
+pub fn Worker.blanks(self) -> Writable<Blanks, Everyone> { Blanks.rows() }

@@ -2,34 +2,40 @@
 import json { Json }
 import sql { Row }
 import server/auth
-import server/db { Tx }
-import server/http { Created, Staff }
+import server/db { Page, Tx }
+import server/http { Created }
 import server/row
 import server/verbs { Verbs }
-import ./access { Role }
+import ./access { Allowed, Managing, Role }
+import ./units { Name, Paging }
 
 pub fn add_routes(edit router: http.Router<Text>) {
+  router.read("GET /accounts", list_accounts)
   router.change("POST /accounts", add_account)
 
   // A token is never stored, so a retry can't be sent the same one. It gets a new one.
   router.change("POST /accounts/:id/token", replace_token, key: :ignored)
 }
 
-type Name = Text where 1 <= it.char_count() <= 100
+data Account is Json, Row { id: Int, name: Text, role: Role }
+
+fn list_accounts(manager: Allowed<Managing>, paging: Paging) -> Page<Account> {
+  db.page<Account>(access.accounts(manager), "id", paging.page())
+}
 
 data NewAccount is Json { name: Name, role: Role }
 data Added is Json, Row { id: Int }
 
-fn add_account(staff: Staff<Text>, edit tx: Tx, new: NewAccount) -> Created<Added> {
+fn add_account(manager: Allowed<Managing>, edit tx: Tx, new: NewAccount) -> Created<Added> {
   Created(row.required(tx.execute_one<Added>("""
-    insert into {access.accounts(staff)} (name, role) values ({new.name}, {new.role})
+    insert into {access.accounts(manager)} (name, role) values ({new.name}, {new.role})
     returning *
     """)))
 }
 
 // The account's last token stops working. `must_change` fails with 404 if no row matches.
-fn replace_token(staff: Staff<Text>, edit tx: Tx, id: Int) -> http.Response {
+fn replace_token(manager: Allowed<Managing>, edit tx: Tx, id: Int) -> http.Response {
   token = auth.new_token()
-  tx.must_change("update {access.accounts(staff)} set token_hash = {token.hash} where id = {id}")
+  tx.must_change("update {access.accounts(manager)} set token_hash = {token.hash} where id = {id}")
   http.json_with_token(201, "token", token)
 }

@@ -14,3 +14,13 @@ test "only managers hand out tokens, and a new token ends the last one" {
     expect ann.client.post(path, "").status() == 401
   })
 }
+
+test "a manager who was hired can list the accounts, and no other role can" {
+  with_server(() => {
+    expect hire("max", "manager").client.get("/accounts").text_at("items.1.name") == "max"
+
+    for role in ["designer", "clerk", "operator", "packer"] {
+      expect hire("ann", role).client.get("/accounts").status() == 403
+    }
+  })
+}

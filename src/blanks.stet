@@ -3,10 +3,10 @@ import error
 import json { Json }
 import sql { Row }
 import server/db { Tx }
-import server/http { Created, Staff }
+import server/http { Created }
 import server/row_ids { Id }
 import server/verbs { Verbs }
-import ./access { Blanks }
+import ./access { Allowed, Blanks, Managing }
 import ./units { Cents, Name, Reserve }
 
 pub fn add_routes(edit router: http.Router<Text>) { router.change("POST /blanks", add_blank) }
@@ -22,9 +22,9 @@ data Blank is Json, Row {
 
 data NewBlank is Json { color: Name, size: Name, cost_cents: Cents, reserve: Reserve }
 
-fn add_blank(staff: Staff<Text>, edit tx: Tx, new: NewBlank) -> Created<Blank> {
+fn add_blank(manager: Allowed<Managing>, edit tx: Tx, new: NewBlank) -> Created<Blank> {
   added = tx.execute_one<Blank>("""
-    insert into {access.blanks(staff)} (color, size, cost_cents, reserve)
+    insert into {manager.worker.blanks()} (color, size, cost_cents, reserve)
     values ({new.color}, {new.size}, {new.cost_cents}, {new.reserve})
     on conflict do nothing returning *
     """)
