@@ -47,6 +47,9 @@ fn account_of(caller: SignedIn<Text>) -> Int {
 // A kind of work, and the roles that may do it.
 pub trait Duty { const roles: List<Role> }
 
+pub type Looking {}
+pub Looking is Duty { roles = [:clerk, :operator, :packer, :manager] }
+
 pub type Managing {}
 pub Managing is Duty { roles = [:manager] }
 
@@ -85,3 +88,8 @@ pub Blanks is row_ids.Table {
 }
 
 pub fn Worker.blanks(self) -> Writable<Blanks, Everyone> { Blanks.rows() }
+
+pub type Adjustments {}
+Adjustments is tables.Shared { name = "adjustment" }
+
+pub fn Worker.adjustments(self) -> Writable<Adjustments, Everyone> { Adjustments.rows() }

@@ -2,16 +2,22 @@
 import error
 import json { Json }
 import sql { Row }
-import server/db { Tx }
+import server/db { Page, Tx }
 import server/http { Created }
 import server/row_ids { Id }
 import server/verbs { Verbs }
-import ./access { Allowed, Blanks, Managing }
-import ./units { Cents, Name, Reserve }
+import ./access { Allowed, Blanks, Looking, Managing, Worker }
+import ./units { Cents, Name, Paging, Reserve }
 
-pub fn add_routes(edit router: http.Router<Text>) { router.change("POST /blanks", add_blank) }
+pub fn add_routes(edit router: http.Router<Text>) {
+  router.read("GET /blanks", list_blanks)
+  router.query("GET /blanks/:id", show_blank)
+  router.change("POST /blanks", add_blank)
+  router.change("PATCH /blanks/:id", change_terms)
+  router.change("POST /blanks/:id/adjustments", adjust)
+}
 
-data Blank is Json, Row {
+pub data Blank is Json, Row {
   id: Id<Blanks>,
   color: Text,
   size: Text,
@@ -20,13 +26,66 @@ data Blank is Json, Row {
   on_hand: Size,
 }
 
+fn rows(worker: Worker) -> sql.Rows<Blank> { "select * from {worker.blanks()}" }
+
+// Fails with 404 if there's no such blank.
+pub fn find(edit tx: Tx, worker: Worker, id: Id<Blanks>) -> Blank {
+  tx.find<Blank>(rows(worker), id) else fail error.not_found("There's no such blank.")
+}
+
+fn list_blanks(caller: Allowed<Looking>, paging: Paging) -> Page<Blank> {
+  db.page<Blank>(rows(caller.worker), "id", paging.page())
+}
+
+fn show_blank(caller: Allowed<Looking>, edit tx: Tx, id: Id<Blanks>) -> Blank {
+  find(edit tx, caller.worker, id)
+}
+
 data NewBlank is Json { color: Name, size: Name, cost_cents: Cents, reserve: Reserve }
 
 fn add_blank(manager: Allowed<Managing>, edit tx: Tx, new: NewBlank) -> Created<Blank> {
-  added = tx.execute_one<Blank>("""
+  id = tx.execute_one<Id<Blanks>>("""
     insert into {manager.worker.blanks()} (color, size, cost_cents, reserve)
     values ({new.color}, {new.size}, {new.cost_cents}, {new.reserve})
-    on conflict do nothing returning *
+    on conflict do nothing returning id
     """)
-  Created(added else fail error.conflict("That color and size is already listed.", code: "taken"))
+    else fail error.conflict("That color and size is already listed.", code: "taken")
+  Created(find(edit tx, manager.worker, id))
+}
+
+data Terms is Json { cost_cents: Cents, reserve: Reserve }
+
+fn change_terms(
+  manager: Allowed<Managing>,
+  edit tx: Tx,
+  id: Id<Blanks>,
+  patch: http.Patch<Terms>,
+) -> Blank {
+  worker = manager.worker
+  blank = find(edit tx, worker, id)
+  terms = patch.applied_to(Terms { cost_cents: blank.cost_cents, reserve: blank.reserve })
+  tx.must_change("""
+    update {worker.blanks()} set cost_cents = {terms.cost_cents}, reserve = {terms.reserve}
+    where id = {id}
+    """)
+  find(edit tx, worker, id)
+}
+
+type Change = Int where -1_000_000 <= it <= 1_000_000
+
+// A delivery, or a correction after the shelf was counted.
+data NewAdjustment is Json { change: Change }
+
+fn adjust(manager: Allowed<Managing>, edit tx: Tx, id: Id<Blanks>, new: NewAdjustment) -> Blank {
+  worker = manager.worker
+  if find(edit tx, worker, id).on_hand + new.change < 0 {
+    fail error.conflict("There aren't that many blanks on hand.", code: "out_of_blanks")
+  }
+
+  tx.must_change("update {worker.blanks()} set on_hand = on_hand + {new.change} where id = {id}")
+  tx.execute("""
+    insert into {worker.adjustments()} (blank_id, change, recorded_by)
+    values ({id}, {new.change}, {worker.id})
+    """)
+  find(edit tx, worker, id)
 }

@@ -1,6 +1,6 @@
 import keys
 import server/scenarios
-import ./shop { admin, test_keys, with_server }
+import ./shop { admin, on_hand, test_keys, with_server }
 
 with scenarios, Keys, keys.KeyChecks = test_keys()
 
@@ -17,5 +17,27 @@ test "a color and size is listed once, however it's spelled" {
     ] {
       expect admin().post("/blanks", body).status() == status
     }
+  })
+}
+
+test "deliveries and corrections move the count, but never below zero" {
+  with_server(() => {
+    (medium, large) = (shop.add_blank("M", 10), shop.add_blank("L", 3))
+    expect shop.adjust(medium, -11).text_at("code") == "out_of_blanks"
+    expect shop.adjust(medium, -10).int_at("on_hand") == 0
+    expect shop.adjust(medium, 4).int_at("on_hand") == 4
+    expect shop.adjust(99, 4).status() == 404
+    expect on_hand(large) == 3
+    expect admin().get("/blanks").int_at("items.0.on_hand") == 4
+  })
+}
+
+test "a blank's cost and reserve can be changed, and its count can't be set" {
+  with_server(() => {
+    path = "/blanks/{shop.add_blank("M", 10, reserve: 2)}"
+    changed = admin().patch(path, `{"reserve":7}`)
+    expect changed.int_at("reserve") == 7 and changed.int_at("cost_cents") == 400
+    expect admin().patch(path, `{"cost_cents":450}`).int_at("cost_cents") == 450
+    expect admin().patch(path, `{"on_hand":99}`).status() == 400
   })
 }

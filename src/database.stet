@@ -36,5 +36,17 @@ pub Migrations is db.Schema {
         create unique index blank_by_name on blank (lower(color), lower(size))
         """,
     ),
+    db.step(
+      "create_adjustment",
+      """
+        create table adjustment (
+          id bigserial primary key,
+          blank_id bigint not null references blank,
+          change bigint not null,
+          recorded_by bigint not null references account,
+          recorded_at timestamptz not null default now());
+        create index adjustment_by_blank on adjustment (blank_id) include (change)
+        """,
+    ),
   ]
 }

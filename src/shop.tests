@@ -37,3 +37,17 @@ pub fn hire(name: Str, role: Str) -> Person {
   )
   Person { id, client: with_token(name, admin().post("/accounts/{id}/token", "").text_at("token")) }
 }
+
+pub fn adjust(blank: Int, change: Int) -> Reply {
+  admin().post("/blanks/{blank}/adjustments", json.object().put("change", change).finish())
+}
+
+// Adds a black shirt that costs $4.
+pub fn add_blank(size: Str, on_hand: Int, reserve: Int = 0) -> Int {
+  body = json.object().put("color", "black").put("size", size).put("cost_cents", 400)
+  id = created(admin().post("/blanks", body.put("reserve", reserve).finish()))
+  expect adjust(id, on_hand).status() == 200
+  id
+}
+
+pub fn on_hand(blank: Int) -> Int { admin().get("/blanks/{blank}").int_at("on_hand") }
