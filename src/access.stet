@@ -93,3 +93,22 @@ pub type Adjustments {}
 Adjustments is tables.Shared { name = "adjustment" }
 
 pub fn Worker.adjustments(self) -> Writable<Adjustments, Everyone> { Adjustments.rows() }
+
+pub type Designs {}
+
+Designs is tables.Shared {
+  name = "design"
+  fixed = ["designer_id"]
+}
+
+pub Designs is row_ids.Table {
+  Key = Int
+  fn column() -> row_ids.Column { Designs.whole().ids_in("id") }
+}
+
+pub fn Worker.designs(self) -> Writable<Designs, Everyone> { Designs.rows() }
+
+pub fn visible_designs(caller: SignedIn<Text>) -> sql.Rows<Designs> {
+  if Looking.roles.has(role_of(caller)) { return Designs.rows().read_only() }
+  Designs.rows().where("designer_id = {account_of(caller)}").read_only()
+}

@@ -48,5 +48,17 @@ pub Migrations is db.Schema {
         create index adjustment_by_blank on adjustment (blank_id) include (change)
         """,
     ),
+    db.step(
+      "create_design",
+      """
+        create table design (
+          id bigserial primary key,
+          name text not null,
+          designer_id bigint not null references account,
+          setup_cents bigint not null check (setup_cents >= 0),
+          print_cents bigint not null check (print_cents >= 0));
+        create index design_by_designer on design (designer_id, id)
+        """,
+    ),
   ]
 }

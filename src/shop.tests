@@ -51,3 +51,9 @@ pub fn add_blank(size: Str, on_hand: Int, reserve: Int = 0) -> Int {
 }
 
 pub fn on_hand(blank: Int) -> Int { admin().get("/blanks/{blank}").int_at("on_hand") }
+
+// Adds a design that costs $2 a shirt to print.
+pub fn add_design(name: Str, designer: Person, setup_cents: Int = 2500) -> Int {
+  body = json.object().put("name", name).put("designer_id", designer.id).put("print_cents", 200)
+  created(admin().post("/designs", body.put("setup_cents", setup_cents).finish()))
+}
