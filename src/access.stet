@@ -50,6 +50,9 @@ pub trait Duty { const roles: List<Role> }
 pub type Looking {}
 pub Looking is Duty { roles = [:clerk, :operator, :packer, :manager] }
 
+pub type Selling {}
+pub Selling is Duty { roles = [:clerk, :manager] }
+
 pub type Managing {}
 pub Managing is Duty { roles = [:manager] }
 
@@ -111,4 +114,23 @@ pub fn Worker.designs(self) -> Writable<Designs, Everyone> { Designs.rows() }
 pub fn visible_designs(caller: SignedIn<Text>) -> sql.Rows<Designs> {
   if Looking.roles.has(role_of(caller)) { return Designs.rows().read_only() }
   Designs.rows().where("designer_id = {account_of(caller)}").read_only()
+}
+
+pub type Orders {}
+
+Orders is tables.Shared {
+  name = "orders"
+  fixed = ["design_id", "blank_id", "quantity"]
+}
+
+pub Orders is row_ids.Table {
+  Key = Int
+  fn column() -> row_ids.Column { Orders.whole().ids_in("id") }
+}
+
+pub fn Worker.orders(self) -> Writable<Orders, Everyone> { Orders.rows() }
+
+pub fn visible_orders(caller: SignedIn<Text>) -> sql.Rows<Orders> {
+  if Looking.roles.has(role_of(caller)) { return Orders.rows().read_only() }
+  Orders.rows().where("design_id in (select design.id from {visible_designs(caller)})").read_only()
 }

@@ -7,6 +7,7 @@ import server/http { Created }
 import server/row_ids { Id }
 import server/verbs { Verbs }
 import ./access { Allowed, Blanks, Looking, Managing, Worker }
+import ./rules/press { Supply }
 import ./units { Cents, Name, Paging, Reserve }
 
 pub fn add_routes(edit router: http.Router<Text>) {
@@ -17,40 +18,66 @@ pub fn add_routes(edit router: http.Router<Text>) {
   router.change("POST /blanks/:id/adjustments", adjust)
 }
 
-pub data Blank is Json, Row {
+pub data Blank is Row { id: Id<Blanks>, color: Text, size: Text, cost_cents: Cents, supply: Supply }
+
+data BlankView is Json {
   id: Id<Blanks>,
   color: Text,
   size: Text,
   cost_cents: Cents,
-  reserve: Reserve,
   on_hand: Size,
+  needed: Size,
+  reserve: Size,
+  spare: Size,
 }
 
-fn rows(worker: Worker) -> sql.Rows<Blank> { "select * from {worker.blanks()}" }
+fn Blank.view(self) -> BlankView {
+  BlankView {
+    id: @id,
+    color: @color,
+    size: @size,
+    cost_cents: @cost_cents,
+    on_hand: @supply.on_hand,
+    needed: @supply.needed,
+    reserve: @supply.reserve,
+    spare: @supply.spare(),
+  }
+}
+
+fn rows(worker: Worker) -> sql.Rows<Blank> {
+  """
+    select blank.*, (
+      select coalesce(sum(waiting), 0)::bigint from {worker.orders()}
+      where orders.blank_id = blank.id and waiting > 0
+    ) as needed
+    from {worker.blanks()}
+    """
+}
 
 // Fails with 404 if there's no such blank.
 pub fn find(edit tx: Tx, worker: Worker, id: Id<Blanks>) -> Blank {
   tx.find<Blank>(rows(worker), id) else fail error.not_found("There's no such blank.")
 }
 
-fn list_blanks(caller: Allowed<Looking>, paging: Paging) -> Page<Blank> {
-  db.page<Blank>(rows(caller.worker), "id", paging.page())
+fn list_blanks(caller: Allowed<Looking>, paging: Paging) -> Page<BlankView> {
+  page = db.page<Blank>(rows(caller.worker), "id", paging.page())
+  Page { items: page.items.map(blank => blank.view()), next: page.next }
 }
 
-fn show_blank(caller: Allowed<Looking>, edit tx: Tx, id: Id<Blanks>) -> Blank {
-  find(edit tx, caller.worker, id)
+fn show_blank(caller: Allowed<Looking>, edit tx: Tx, id: Id<Blanks>) -> BlankView {
+  find(edit tx, caller.worker, id).view()
 }
 
 data NewBlank is Json { color: Name, size: Name, cost_cents: Cents, reserve: Reserve }
 
-fn add_blank(manager: Allowed<Managing>, edit tx: Tx, new: NewBlank) -> Created<Blank> {
+fn add_blank(manager: Allowed<Managing>, edit tx: Tx, new: NewBlank) -> Created<BlankView> {
   id = tx.execute_one<Id<Blanks>>("""
     insert into {manager.worker.blanks()} (color, size, cost_cents, reserve)
     values ({new.color}, {new.size}, {new.cost_cents}, {new.reserve})
     on conflict do nothing returning id
     """)
     else fail error.conflict("That color and size is already listed.", code: "taken")
-  Created(find(edit tx, manager.worker, id))
+  Created(find(edit tx, manager.worker, id).view())
 }
 
 data Terms is Json { cost_cents: Cents, reserve: Reserve }
@@ -60,15 +87,15 @@ fn change_terms(
   edit tx: Tx,
   id: Id<Blanks>,
   patch: http.Patch<Terms>,
-) -> Blank {
+) -> BlankView {
   worker = manager.worker
   blank = find(edit tx, worker, id)
-  terms = patch.applied_to(Terms { cost_cents: blank.cost_cents, reserve: blank.reserve })
+  terms = patch.applied_to(Terms { cost_cents: blank.cost_cents, reserve: blank.supply.reserve })
   tx.must_change("""
     update {worker.blanks()} set cost_cents = {terms.cost_cents}, reserve = {terms.reserve}
     where id = {id}
     """)
-  find(edit tx, worker, id)
+  find(edit tx, worker, id).view()
 }
 
 type Change = Int where -1_000_000 <= it <= 1_000_000
@@ -76,9 +103,14 @@ type Change = Int where -1_000_000 <= it <= 1_000_000
 // A delivery, or a correction after the shelf was counted.
 data NewAdjustment is Json { change: Change }
 
-fn adjust(manager: Allowed<Managing>, edit tx: Tx, id: Id<Blanks>, new: NewAdjustment) -> Blank {
+fn adjust(
+  manager: Allowed<Managing>,
+  edit tx: Tx,
+  id: Id<Blanks>,
+  new: NewAdjustment,
+) -> BlankView {
   worker = manager.worker
-  if find(edit tx, worker, id).on_hand + new.change < 0 {
+  if find(edit tx, worker, id).supply.on_hand + new.change < 0 {
     fail error.conflict("There aren't that many blanks on hand.", code: "out_of_blanks")
   }
 
@@ -87,5 +119,5 @@ fn adjust(manager: Allowed<Managing>, edit tx: Tx, id: Id<Blanks>, new: NewAdjus
     insert into {worker.adjustments()} (blank_id, change, recorded_by)
     values ({id}, {new.change}, {worker.id})
     """)
-  find(edit tx, worker, id)
+  find(edit tx, worker, id).view()
 }

@@ -60,5 +60,38 @@ pub Migrations is db.Schema {
         create index design_by_designer on design (designer_id, id)
         """,
     ),
+    db.step(
+      "create_orders",
+      """
+        create table orders (
+          id bigserial primary key,
+          reference text,
+          design_id bigint not null references design,
+          blank_id bigint not null references blank,
+          quantity bigint not null check (quantity > 0),
+          returned_shirts bigint not null default 0 check (returned_shirts >= 0),
+          new_shirts bigint not null default 0 check (new_shirts >= 0),
+          closed_as text check (closed_as in ('shipped', 'canceled')),
+          placed_at timestamptz not null default now(),
+          waiting bigint not null generated always as (
+            case when closed_as is null then quantity - returned_shirts - new_shirts else 0 end
+          ) stored,
+          status text not null generated always as (
+            coalesce(
+              closed_as,
+              case when returned_shirts + new_shirts = quantity then 'ready' else 'waiting' end)
+          ) stored,
+          constraint holds_what_it_should check (
+            case closed_as
+              when 'shipped' then returned_shirts + new_shirts = quantity
+              when 'canceled' then returned_shirts + new_shirts = 0
+              else returned_shirts + new_shirts <= quantity
+            end));
+        create index orders_waiting on orders (blank_id, design_id, id) where waiting > 0;
+        create index orders_by_design on orders (design_id, id);
+        create index orders_by_status on orders (status, id);
+        create index orders_by_reference on orders (reference, id)
+        """,
+    ),
   ]
 }

@@ -12,12 +12,14 @@ import ./access
 import ./accounts
 import ./blanks
 import ./database
+import ./orders
 import ./designs
 
 fn add_routes(edit router: http.Router<Text>) {
   accounts.add_routes(edit router)
   blanks.add_routes(edit router)
   designs.add_routes(edit router)
+  orders.add_routes(edit router)
   router.health("/healthz", () => true)
 }
 

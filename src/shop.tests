@@ -57,3 +57,23 @@ pub fn add_design(name: Str, designer: Person, setup_cents: Int = 2500) -> Int {
   body = json.object().put("name", name).put("designer_id", designer.id).put("print_cents", 200)
   created(admin().post("/designs", body.put("setup_cents", setup_cents).finish()))
 }
+
+pub fn two_designs() -> (Int, Int) {
+  designer = hire("ann", "designer")
+  (add_design("Fox", designer), add_design("Owl", designer))
+}
+
+pub fn place(client: TestClient, design: Int, blank: Int, quantity: Int) -> Reply {
+  body = json.object().put("design_id", design).put("blank_id", blank).put("quantity", quantity)
+  client.post("/orders", body.finish())
+}
+
+pub fn order(design: Int, blank: Int, quantity: Int) -> Int {
+  created(place(admin(), design, blank, quantity))
+}
+
+// Returns how many returned and new shirts an order holds, and how many it's waiting for.
+pub fn holds(order_id: Int) -> (Int, Int, Int) {
+  found = admin().get("/orders/{order_id}")
+  (found.int_at("returned_shirts"), found.int_at("new_shirts"), found.int_at("waiting"))
+}

@@ -1,0 +1,82 @@
+// Orders. Each is for some shirts of one design on one blank.
+import error
+import json { Json }
+import sql { Row }
+import server/db { Page, Tx }
+import server/http { Created, SignedIn }
+import server/row
+import server/row_ids { Id }
+import server/verbs { Verbs }
+import ./access { Allowed, Blanks, Designs, Orders, Selling, Worker }
+import ./blanks
+import ./designs
+import ./units { Name, Paging, Quantity }
+
+pub fn add_routes(edit router: http.Router<Text>) {
+  router.read("GET /orders", list_orders)
+  router.read("GET /orders/:id", show_order)
+  router.change("POST /orders", place)
+}
+
+// An order is open while it's waiting for shirts, or has them all and is ready to ship.
+pub type Status = waiting | ready | shipped | canceled
+pub Status is Json
+pub Status is Row
+
+pub data Order is Json, Row {
+  id: Id<Orders>,
+  reference: Text?,
+  design_id: Int,
+  blank_id: Int,
+  quantity: Quantity,
+  status: Status,
+  returned_shirts: Size,  // it was given these, which another buyer had sent back
+  new_shirts: Size,       // and these, which nobody has had before
+  waiting: Size,          // and these still have to be printed
+  placed_at: Moment,
+}
+
+// Fails with 404 if there's no such order.
+pub fn find(edit tx: Tx, worker: Worker, id: Id<Orders>) -> Order {
+  tx.find<Order>(worker.orders(), id) else fail error.not_found("There's no such order.")
+}
+
+data Filter is http.Query {
+  status: Status? = none,
+  design_id: Int? = none,
+  reference: Text? = none,
+}
+
+fn list_orders(caller: SignedIn<Text>, filter: Filter, paging: Paging) -> Page<Order> {
+  var rows = access.visible_orders(caller)
+  if filter.status is some(status) { rows = rows.where("status = {status}") }
+  if filter.design_id is some(design_id) { rows = rows.where("design_id = {design_id}") }
+  if filter.reference is some(reference) { rows = rows.where("reference = {reference}") }
+  db.page<Order>(rows, "id", paging.page())
+}
+
+// Another designer's order gets 404, as if it didn't exist.
+fn show_order(caller: SignedIn<Text>, id: Id<Orders>) -> Order {
+  db.find<Order>(access.visible_orders(caller), id)
+    else fail error.not_found("There's no such order.")
+}
+
+data NewOrder is Json {
+  design_id: Id<Designs>,
+  blank_id: Id<Blanks>,
+  quantity: Quantity,
+  reference: Name? = none,  // the storefront's name for the purchase, which orders may share
+}
+
+// An order is taken even if the blanks have run out. It then waits for a delivery.
+fn place(clerk: Allowed<Selling>, edit tx: Tx, new: NewOrder) -> Created<Order> {
+  worker = clerk.worker
+  _ = designs.find(edit tx, worker, new.design_id)
+  _ = blanks.find(edit tx, worker, new.blank_id)
+
+  id = row.required(tx.execute_one<Id<Orders>>("""
+    insert into {worker.orders()} (design_id, blank_id, quantity, reference)
+    values ({new.design_id}, {new.blank_id}, {new.quantity}, {new.reference}) returning id
+    """))
+  Created(find(edit tx, worker, id))
+}
