@@ -1,0 +1,44 @@
+// How the printed shirts of one design on one blank are handed to the orders that wait for them.
+import sql { Row }
+
+pub data Shirts is Row { returned: Size = 0, new: Size = 0 }
+
+pub fn Shirts.total(self) -> Int { @returned + @new }
+
+pub data Filled {
+  given: List<Shirts>,  // to each order
+  left: Shirts,         // on the shelf
+}
+
+// `waiting` has how many shirts each order still lacks, with the oldest order first.
+pub fn fill(shelf: Shirts, waiting: [Size]) -> Filled {
+  claim result.given.size == waiting.size
+
+  // No shirt is lost, or given to two orders.
+  claim result.given.sum(shirts => shirts.returned) + result.left.returned == shelf.returned
+  claim result.given.sum(shirts => shirts.new) + result.left.new == shelf.new
+
+  // No order gets more than it lacks.
+  claim every at, shirts in result.given { shirts.returned + shirts.new <= waiting[at] }
+
+  // An order that's left waiting has no shirt on the shelf, and none went to a newer order.
+  claim every at, shirts in result.given {
+    if shirts.returned + shirts.new < waiting[at] {
+      result.left == Shirts {}
+        and every later in at + 1..waiting.size { result.given[later] == Shirts {} }
+    }
+  }
+
+  // A new shirt only goes out once the returned ones are gone.
+  claim if result.left.new < shelf.new { result.left.returned == 0 }
+
+  var left = shelf, given = List<Shirts>()
+  for lacking in waiting {
+    returned = min(lacking, left.returned)
+    new = min(lacking - returned, left.new)
+    left = Shirts { returned: left.returned - returned, new: left.new - new }
+    given.push(Shirts { returned, new })
+  }
+
+  Filled { given, left }
+}
