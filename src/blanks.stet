@@ -59,6 +59,13 @@ pub fn find(edit tx: Tx, worker: Worker, id: Id<Blanks>) -> Blank {
   tx.find<Blank>(rows(worker), id) else fail error.not_found("There's no such blank.")
 }
 
+pub fn by_id(edit tx: Tx, worker: Worker) -> Map<Id<Blanks>, Blank> {
+  Map.of(
+    tx.all<Blank>("select * from {rows(worker)} listed order by id"),
+    blank => (blank.id, blank),
+  )
+}
+
 fn list_blanks(caller: Allowed<Looking>, paging: Paging) -> Page<BlankView> {
   page = db.page<Blank>(rows(caller.worker), "id", paging.page())
   Page { items: page.items.map(blank => blank.view()), next: page.next }

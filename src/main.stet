@@ -12,6 +12,7 @@ import ./access
 import ./accounts
 import ./blanks
 import ./database
+import ./plan
 import ./orders
 import ./designs
 
@@ -20,6 +21,7 @@ fn add_routes(edit router: http.Router<Text>) {
   blanks.add_routes(edit router)
   designs.add_routes(edit router)
   orders.add_routes(edit router)
+  plan.add_routes(edit router)
   router.health("/healthz", () => true)
 }
 

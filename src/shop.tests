@@ -77,3 +77,25 @@ pub fn holds(order_id: Int) -> (Int, Int, Int) {
   found = admin().get("/orders/{order_id}")
   (found.int_at("returned_shirts"), found.int_at("new_shirts"), found.int_at("waiting"))
 }
+
+// Describes the lines at a path in a reply, as in "5 M, 3 L".
+pub fn describe_lines(reply: Reply, path: Str) -> Text {
+  var parts = List<Text>()
+  for at in 0..reply.int_at("{path}.size") {
+    line = json.parse(reply.json_at("{path}.{at}"))
+    parts.push("{line.at("for_orders").int()} {line.at("size").text()}")
+  }
+
+  parts.join(", ")
+}
+
+// Describes each run in the plan, as in "Owl: 5 M, 3 L".
+pub fn planned() -> List<Text> {
+  plan = admin().get("/plan")
+  var runs = List<Text>()
+  for at in 0..plan.int_at("runs.size") {
+    runs.push("{plan.text_at("runs.{at}.name")}: {describe_lines(plan, "runs.{at}.lines")}")
+  }
+
+  runs
+}

@@ -1,0 +1,76 @@
+// The plan: which runs to put on the press, and what to print in each. It's worked out afresh at
+// each request and never stored, so it can't be out of date with the orders or the stock.
+import json { Json }
+import sql { Row }
+import server/db { Tx }
+import server/http
+import server/row_ids { Id }
+import server/verbs { Verbs }
+import ./access { Allowed, Blanks, Designs, Looking, Worker }
+import ./blanks { Blank }
+
+pub fn add_routes(edit router: http.Router<Text>) { router.query("GET /plan", show_plan) }
+
+// What to print of one design on one blank.
+pub data Line is Json { blank_id: Id<Blanks>, color: Text, size: Text, for_orders: Size = 0 }
+
+// A run is one setup, so it has one design in any number of colors and sizes.
+data PlannedRun is Json { design_id: Id<Designs>, name: Text, lines: List<Line> = [] }
+
+// The blanks that would have to be delivered for every open order to have one.
+data Shortage is Json { blank_id: Id<Blanks>, color: Text, size: Text, missing: Size }
+
+data Plan is Json { runs: List<PlannedRun>, shortages: List<Shortage> }
+
+fn show_plan(caller: Allowed<Looking>, edit tx: Tx) -> Plan { current(edit tx, caller.worker) }
+
+// The run with the oldest order comes first.
+fn current(edit tx: Tx, worker: Worker) -> Plan {
+  all_blanks = blanks.by_id(edit tx, worker)
+
+  var runs = Map<Id<Designs>, PlannedRun>()
+  for need in printable_needs(edit tx, worker) {
+    edit run =
+      runs.get_or_insert(need.design_id, PlannedRun { design_id: need.design_id, name: need.name })
+    run.line(all_blanks[need.blank_id]).for_orders = need.shirts
+  }
+
+  Plan { runs: runs.values(), shortages: all_blanks.filter_map((_, blank) => shortage(blank)) }
+}
+
+// Returns the run's line for a blank, which it adds if there's none.
+fn PlannedRun.line(edit self, blank: Blank) -> edit Line {
+  at = @lines.find_where(line => line.blank_id == blank.id) else @lines.size
+  if at == @lines.size {
+    @lines.push(Line { blank_id: blank.id, color: blank.color, size: blank.size })
+  }
+
+  @lines[at]
+}
+
+fn shortage(blank: Blank) -> Shortage? {
+  missing = blank.supply.needed - blank.supply.on_hand
+  if missing <= 0 { return none }
+  Shortage { blank_id: blank.id, color: blank.color, size: blank.size, missing }
+}
+
+data Need is Row { design_id: Id<Designs>, name: Text, blank_id: Id<Blanks>, shirts: Size }
+
+// Returns the waiting shirts that there are blanks for, by oldest order. If a blank is short, it
+// goes to the oldest orders, whatever their design.
+fn printable_needs(edit tx: Tx, worker: Worker) -> List<Need> {
+  tx.all<Need>("""
+    select design_id, design.name, blank_id,
+      sum(least(waiting, on_hand - taken_by_older))::bigint as shirts
+    from (
+      select id, design_id, blank_id, waiting,
+        sum(waiting) over (partition by blank_id order by id) - waiting as taken_by_older
+      from {worker.orders()} where waiting > 0
+    ) queue
+    join {worker.blanks()} on blank.id = blank_id
+    join {worker.designs()} on design.id = design_id
+    where taken_by_older < on_hand
+    group by design_id, design.name, blank_id
+    order by min(queue.id)
+    """)
+}
