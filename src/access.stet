@@ -53,6 +53,9 @@ pub Looking is Duty { roles = [:clerk, :operator, :packer, :manager] }
 pub type Selling {}
 pub Selling is Duty { roles = [:clerk, :manager] }
 
+pub type Printing {}
+pub Printing is Duty { roles = [:operator, :manager] }
+
 pub type Managing {}
 pub Managing is Duty { roles = [:manager] }
 
@@ -134,3 +137,12 @@ pub fn visible_orders(caller: SignedIn<Text>) -> sql.Rows<Orders> {
   if Looking.roles.has(role_of(caller)) { return Orders.rows().read_only() }
   Orders.rows().where("design_id in (select design.id from {visible_designs(caller)})").read_only()
 }
+
+pub type Runs {}
+
+Runs is tables.Shared {
+  name = "run"
+  fixed = ["design_id"]
+}
+
+pub fn Worker.runs(self) -> Writable<Runs, Everyone> { Runs.rows() }

@@ -93,5 +93,18 @@ pub Migrations is db.Schema {
         create index orders_by_reference on orders (reference, id)
         """,
     ),
+    db.step(
+      "create_run",
+      """
+        create table run (
+          id bigserial primary key,
+          design_id bigint not null references design,
+          started_by bigint not null references account,
+          started_at timestamptz not null default now(),
+          finished_at timestamptz,
+          unique (id, design_id));
+        create unique index one_open_run on run (design_id) where finished_at is null
+        """,
+    ),
   ]
 }

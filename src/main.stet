@@ -12,6 +12,7 @@ import ./access
 import ./accounts
 import ./blanks
 import ./database
+import ./runs
 import ./plan
 import ./orders
 import ./designs
@@ -22,6 +23,7 @@ fn add_routes(edit router: http.Router<Text>) {
   designs.add_routes(edit router)
   orders.add_routes(edit router)
   plan.add_routes(edit router)
+  runs.add_routes(edit router)
   router.health("/healthz", () => true)
 }
 

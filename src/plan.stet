@@ -15,7 +15,12 @@ pub fn add_routes(edit router: http.Router<Text>) { router.query("GET /plan", sh
 pub data Line is Json { blank_id: Id<Blanks>, color: Text, size: Text, for_orders: Size = 0 }
 
 // A run is one setup, so it has one design in any number of colors and sizes.
-data PlannedRun is Json { design_id: Id<Designs>, name: Text, lines: List<Line> = [] }
+data PlannedRun is Json {
+  design_id: Id<Designs>,
+  name: Text,
+  run_id: Int?,  // if it's on the press already
+  lines: List<Line> = [],
+}
 
 // The blanks that would have to be delivered for every open order to have one.
 data Shortage is Json { blank_id: Id<Blanks>, color: Text, size: Text, missing: Size }
@@ -24,14 +29,28 @@ data Plan is Json { runs: List<PlannedRun>, shortages: List<Shortage> }
 
 fn show_plan(caller: Allowed<Looking>, edit tx: Tx) -> Plan { current(edit tx, caller.worker) }
 
-// The run with the oldest order comes first.
+// Returns what's left to print of a design that's on the press.
+pub fn lines_for(edit tx: Tx, worker: Worker, design_id: Id<Designs>) -> List<Line> {
+  runs = current(edit tx, worker).runs
+  runs.first_where(run => run.design_id == design_id)?.lines else []
+}
+
+// The runs that are on the press come first, and then the others by their oldest order.
 fn current(edit tx: Tx, worker: Worker) -> Plan {
   all_blanks = blanks.by_id(edit tx, worker)
 
   var runs = Map<Id<Designs>, PlannedRun>()
+  for open in open_runs(edit tx, worker) {
+    runs[open.design_id] = PlannedRun {
+      design_id: open.design_id,
+      name: open.name,
+      run_id: open.id,
+    }
+  }
+
   for need in printable_needs(edit tx, worker) {
-    edit run =
-      runs.get_or_insert(need.design_id, PlannedRun { design_id: need.design_id, name: need.name })
+    proposed = PlannedRun { design_id: need.design_id, name: need.name, run_id: none }
+    edit run = runs.get_or_insert(need.design_id, proposed)
     run.line(all_blanks[need.blank_id]).for_orders = need.shirts
   }
 
@@ -52,6 +71,16 @@ fn shortage(blank: Blank) -> Shortage? {
   missing = blank.supply.needed - blank.supply.on_hand
   if missing <= 0 { return none }
   Shortage { blank_id: blank.id, color: blank.color, size: blank.size, missing }
+}
+
+data OpenRun is Row { id: Int, design_id: Id<Designs>, name: Text }
+
+fn open_runs(edit tx: Tx, worker: Worker) -> List<OpenRun> {
+  tx.all<OpenRun>("""
+    select run.id, design_id, name
+    from {worker.runs()} join {worker.designs()} on design.id = design_id
+    where finished_at is null order by run.id
+    """)
 }
 
 data Need is Row { design_id: Id<Designs>, name: Text, blank_id: Id<Blanks>, shirts: Size }

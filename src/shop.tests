@@ -79,7 +79,7 @@ pub fn holds(order_id: Int) -> (Int, Int, Int) {
 }
 
 // Describes the lines at a path in a reply, as in "5 M, 3 L".
-pub fn describe_lines(reply: Reply, path: Str) -> Text {
+fn describe_lines(reply: Reply, path: Str) -> Text {
   var parts = List<Text>()
   for at in 0..reply.int_at("{path}.size") {
     line = json.parse(reply.json_at("{path}.{at}"))
@@ -99,3 +99,11 @@ pub fn planned() -> List<Text> {
 
   runs
 }
+
+pub fn try_start(design: Int) -> Reply {
+  admin().post("/runs", json.object().put("design_id", design).finish())
+}
+
+pub fn start_run(design: Int) -> Int { created(try_start(design)) }
+pub fn finish_run(run: Int) -> Reply { admin().post("/runs/{run}/finish", "") }
+pub fn sheet(run: Int) -> Text { describe_lines(admin().get("/runs/{run}"), "to_print") }
