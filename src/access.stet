@@ -146,3 +146,13 @@ Runs is tables.Shared {
 }
 
 pub fn Worker.runs(self) -> Writable<Runs, Everyone> { Runs.rows() }
+
+pub type Prints {}
+Prints is tables.Shared { name = "print" }
+
+pub fn Worker.prints(self) -> Writable<Prints, Everyone> { Prints.rows() }
+
+pub type Shelves {}
+Shelves is tables.Shared { name = "shelf" }
+
+pub fn Worker.shelves(self) -> Writable<Shelves, Everyone> { Shelves.rows() }

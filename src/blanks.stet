@@ -117,9 +117,7 @@ fn adjust(
   new: NewAdjustment,
 ) -> BlankView {
   worker = manager.worker
-  if find(edit tx, worker, id).supply.on_hand + new.change < 0 {
-    fail error.conflict("There aren't that many blanks on hand.", code: "out_of_blanks")
-  }
+  if find(edit tx, worker, id).supply.on_hand + new.change < 0 { fail too_few() }
 
   tx.must_change("update {worker.blanks()} set on_hand = on_hand + {new.change} where id = {id}")
   tx.execute("""
@@ -127,4 +125,8 @@ fn adjust(
     values ({id}, {new.change}, {worker.id})
     """)
   find(edit tx, worker, id).view()
+}
+
+pub fn too_few() -> error.Error {
+  error.conflict("There aren't that many blanks on hand.", code: "out_of_blanks")
 }

@@ -106,5 +106,37 @@ pub Migrations is db.Schema {
         create unique index one_open_run on run (design_id) where finished_at is null
         """,
     ),
+    db.step(
+      "create_shelf",
+      """
+        create table shelf (
+          design_id bigint not null references design,
+          blank_id bigint not null references blank,
+          returned_shirts bigint not null check (returned_shirts >= 0),
+          new_shirts bigint not null check (new_shirts >= 0),
+          primary key (design_id, blank_id));
+        alter table orders
+          add foreign key (design_id, blank_id) references shelf deferrable initially deferred
+        """,
+    ),
+    db.step(
+      "create_print",
+      """
+        create table print (
+          id bigserial primary key,
+          run_id bigint not null,
+          design_id bigint not null,
+          blank_id bigint not null,
+          good bigint not null check (good >= 0),
+          misprints bigint not null check (misprints >= 0),
+          ahead bigint not null check (ahead between 0 and good),
+          recorded_by bigint not null references account,
+          recorded_at timestamptz not null default now(),
+          foreign key (run_id, design_id) references run (id, design_id),
+          foreign key (design_id, blank_id) references shelf);
+        create index print_by_run on print (run_id, id);
+        create index print_by_product on print (blank_id, design_id) include (good, misprints)
+        """,
+    ),
   ]
 }

@@ -12,6 +12,8 @@ import ./access
 import ./accounts
 import ./blanks
 import ./database
+import ./stock
+import ./prints
 import ./runs
 import ./plan
 import ./orders
@@ -24,6 +26,8 @@ fn add_routes(edit router: http.Router<Text>) {
   orders.add_routes(edit router)
   plan.add_routes(edit router)
   runs.add_routes(edit router)
+  prints.add_routes(edit router)
+  stock.add_routes(edit router)
   router.health("/healthz", () => true)
 }
 

@@ -10,6 +10,8 @@ import server/verbs { Verbs }
 import ./access { Allowed, Blanks, Designs, Orders, Selling, Worker }
 import ./blanks
 import ./designs
+import ./rules/filling { Shirts }
+import ./stock { Product }
 import ./units { Name, Paging, Quantity }
 
 pub fn add_routes(edit router: http.Router<Text>) {
@@ -26,8 +28,8 @@ pub Status is Row
 pub data Order is Json, Row {
   id: Id<Orders>,
   reference: Text?,
-  design_id: Int,
-  blank_id: Int,
+  design_id: Id<Designs>,
+  blank_id: Id<Blanks>,
   quantity: Quantity,
   status: Status,
   returned_shirts: Size,  // it was given these, which another buyer had sent back
@@ -78,5 +80,11 @@ fn place(clerk: Allowed<Selling>, edit tx: Tx, new: NewOrder) -> Created<Order> 
     insert into {worker.orders()} (design_id, blank_id, quantity, reference)
     values ({new.design_id}, {new.blank_id}, {new.quantity}, {new.reference}) returning id
     """))
+  stock.receive(
+    edit tx,
+    worker,
+    Product { design_id: new.design_id, blank_id: new.blank_id },
+    Shirts {},
+  )
   Created(find(edit tx, worker, id))
 }

@@ -26,7 +26,8 @@ pub data Run is Json, Row {
   finished_at: Moment?,
 }
 
-fn find(edit tx: Tx, worker: Worker, id: Int) -> Run {
+// Fails with 404 if there's no such run.
+pub fn find(edit tx: Tx, worker: Worker, id: Int) -> Run {
   tx.find<Run>(worker.runs(), id) else fail error.not_found("There's no such run.")
 }
 

@@ -107,3 +107,24 @@ pub fn try_start(design: Int) -> Reply {
 pub fn start_run(design: Int) -> Int { created(try_start(design)) }
 pub fn finish_run(run: Int) -> Reply { admin().post("/runs/{run}/finish", "") }
 pub fn sheet(run: Int) -> Text { describe_lines(admin().get("/runs/{run}"), "to_print") }
+
+pub fn report(client: TestClient, run: Int, blank: Int, good: Int, misprints: Int) -> Reply {
+  body = json.object().put("blank_id", blank).put("good", good).put("misprints", misprints)
+  client.post("/runs/{run}/prints", body.finish())
+}
+
+pub fn print(run: Int, blank: Int, good: Int, misprints: Int = 0) -> Reply {
+  report(admin(), run, blank, good, misprints)
+}
+
+// Returns how many returned and new shirts are on the shelf.
+pub fn shelf(design: Int, blank: Int) -> (Int, Int) {
+  listed = json.parse(admin().get("/stock?design_id={design}").body)
+  for item in listed.at("items").items() {
+    if item.at("blank_id").int() == blank {
+      return (item.at("returned_shirts").int(), item.at("new_shirts").int())
+    }
+  }
+
+  (0, 0)
+}

@@ -1,0 +1,85 @@
+import keys
+import tasks
+import server/scenarios
+import ./shop { admin, holds, on_hand, order, print, shelf, sheet, test_keys, with_server }
+
+with scenarios, Keys, keys.KeyChecks = test_keys()
+
+test "prints fill the oldest orders, and each print or misprint uses one blank of its size" {
+  with_server(() => {
+    (fox, _) = shop.two_designs()
+    (medium, large) = (shop.add_blank("M", 10), shop.add_blank("L", 10))
+    (in_large, first, second) = (order(fox, large, 1), order(fox, medium, 2), order(fox, medium, 2))
+    run = shop.start_run(fox)
+
+    expect print(run, medium, 3, misprints: 2).int_at("ahead") == 0
+    expect on_hand(medium) == 5 and on_hand(large) == 10
+    expect [in_large, first, second].map(id => holds(id)) == [(0, 0, 1), (0, 2, 0), (0, 1, 1)]
+    expect admin().get("/orders/{first}").text_at("status") == "ready"
+    expect sheet(run) == "1 L, 1 M"
+    expect admin().get("/runs/{run}/prints").int_at("items.0.misprints") == 2
+
+    expect print(run, medium, 0).status() == 400
+    expect print(run, medium, 1, misprints: 5).text_at("code") == "out_of_blanks"
+    _ = shop.finish_run(run)
+    expect print(run, medium, 1).text_at("code") == "run_finished"
+    expect on_hand(medium) == 5
+  })
+}
+
+test "extra copies leave the blanks that another design and the reserve need" {
+  with_server(() => {
+    ((fox, owl), medium) = (shop.two_designs(), shop.add_blank("M", 10, reserve: 3))
+    _ = order(fox, medium, 1)
+    run = shop.start_run(fox)
+    _ = order(owl, medium, 4)
+
+    expect print(run, medium, 4).text_at("code") == "not_spare"
+    expect print(run, medium, 3).int_at("ahead") == 2
+    expect print(run, medium, 0, misprints: 1).text_at("code") == "not_spare"
+    expect on_hand(medium) == 7 and shelf(fox, medium) == (0, 2)
+  })
+}
+
+test "an order is filled from the shelf, if the design and the blank are both its own" {
+  with_server(() => {
+    (fox, owl) = shop.two_designs()
+    (medium, large) = (shop.add_blank("M", 10), shop.add_blank("L", 10))
+    _ = order(fox, medium, 1)
+    _ = print(shop.start_run(fox), medium, 4)
+
+    expect holds(order(owl, medium, 1)) == (0, 0, 1)
+    expect holds(order(fox, large, 1)) == (0, 0, 1)
+    expect holds(order(fox, medium, 2)) == (0, 2, 0)
+    expect holds(order(fox, medium, 2)) == (0, 1, 1)
+    expect admin().get("/stock").int_at("items.size") == 0
+  })
+}
+
+test "two presses can't share the last spare blank, nor two orders the last shirt" {
+  with_server(() => {
+    ((fox, owl), medium) = (shop.two_designs(), shop.add_blank("M", 4, reserve: 1))
+    designs = [fox, owl]
+    for design in designs { _ = order(design, medium, 1) }
+    started = designs.map(design => shop.start_run(design))
+
+    statuses = tasks.map_index(2, i => print(started[i], medium, 2).status())
+    expect statuses.sorted() == [201, 409] and on_hand(medium) == 2
+
+    winner = if statuses[0] == 201 { fox } else { owl }
+    placed = tasks.map_index(2, _ => order(winner, medium, 1))
+    expect placed.map(id => holds(id)).sorted() == [(0, 0, 1), (0, 1, 0)]
+  })
+}
+
+test "a report that's sent again uses its blanks once, even if a reply was lost" {
+  with_server(() => {
+    ((fox, _), medium) = (shop.two_designs(), shop.add_blank("M", 10))
+    _ = order(fox, medium, 2)
+    run = shop.start_run(fox)
+    operator = admin().with_header("idempotency-key", "k")
+    _ = simulate(only: [:lost_reply], () => shop.report(operator, run, medium, 2, 1))
+    expect shop.report(operator, run, medium, 2, 1).status() == 201
+    expect on_hand(medium) == 7
+  })
+}
