@@ -56,6 +56,9 @@ pub Selling is Duty { roles = [:clerk, :manager] }
 pub type Printing {}
 pub Printing is Duty { roles = [:operator, :manager] }
 
+pub type Packing {}
+pub Packing is Duty { roles = [:packer, :manager] }
+
 pub type Managing {}
 pub Managing is Duty { roles = [:manager] }
 

@@ -7,7 +7,7 @@ import server/http { Created, SignedIn }
 import server/row
 import server/row_ids { Id }
 import server/verbs { Verbs }
-import ./access { Allowed, Blanks, Designs, Orders, Selling, Worker }
+import ./access { Allowed, Blanks, Designs, Orders, Packing, Selling, Worker }
 import ./blanks
 import ./designs
 import ./rules/filling { Shirts }
@@ -18,6 +18,8 @@ pub fn add_routes(edit router: http.Router<Text>) {
   router.read("GET /orders", list_orders)
   router.read("GET /orders/:id", show_order)
   router.change("POST /orders", place)
+  router.change("POST /orders/:id/ship", ship)
+  router.change("POST /orders/:id/cancel", cancel)
 }
 
 // An order is open while it's waiting for shirts, or has them all and is ready to ship.
@@ -37,6 +39,8 @@ pub data Order is Json, Row {
   waiting: Size,          // and these still have to be printed
   placed_at: Moment,
 }
+
+fn Order.product(self) -> Product { Product { design_id: @design_id, blank_id: @blank_id } }
 
 // Fails with 404 if there's no such order.
 pub fn find(edit tx: Tx, worker: Worker, id: Id<Orders>) -> Order {
@@ -87,4 +91,36 @@ fn place(clerk: Allowed<Selling>, edit tx: Tx, new: NewOrder) -> Created<Order> 
     Shirts {},
   )
   Created(find(edit tx, worker, id))
+}
+
+fn find_open(edit tx: Tx, worker: Worker, id: Id<Orders>) -> Order {
+  order = find(edit tx, worker, id)
+  match order.status {
+    :waiting | :ready => order
+    :shipped => fail error.conflict("That order has shipped.", code: "order_closed")
+    :canceled => fail error.conflict("That order was canceled.", code: "order_closed")
+  }
+}
+
+fn ship(packer: Allowed<Packing>, edit tx: Tx, id: Id<Orders>) -> Order {
+  worker = packer.worker
+  if find_open(edit tx, worker, id).waiting > 0 {
+    fail error.conflict("That order is still waiting for shirts.", code: "not_ready")
+  }
+
+  tx.must_change("update {worker.orders()} set closed_as = 'shipped' where id = {id}")
+  find(edit tx, worker, id)
+}
+
+// Its shirts never left the shop, so they go to the next order with no inspection.
+fn cancel(clerk: Allowed<Selling>, edit tx: Tx, id: Id<Orders>) -> Order {
+  worker = clerk.worker
+  order = find_open(edit tx, worker, id)
+  tx.must_change("""
+    update {worker.orders()} set closed_as = 'canceled', returned_shirts = 0, new_shirts = 0
+    where id = {id}
+    """)
+  freed = Shirts { returned: order.returned_shirts, new: order.new_shirts }
+  stock.receive(edit tx, worker, order.product(), freed)
+  find(edit tx, worker, id)
 }

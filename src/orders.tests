@@ -57,3 +57,32 @@ test "an order is found by its reference" {
     expect listed.int_at("items.size") == 1 and listed.int_at("items.0.id") == id
   })
 }
+
+test "an order ships once, and only when it has all its shirts" {
+  with_server(() => {
+    ((fox, _), medium) = (shop.two_designs(), shop.add_blank("M", 9))
+    id = order(fox, medium, 2)
+    run = shop.start_run(fox)
+    _ = shop.print(run, medium, 1)
+    expect shop.ship(id).text_at("code") == "not_ready"
+
+    _ = shop.print(run, medium, 1)
+    expect shop.ship(id).text_at("status") == "shipped"
+    expect shop.ship(id).text_at("code") == "order_closed"
+    expect shop.cancel(id).text_at("code") == "order_closed"
+  })
+}
+
+test "a canceled order gives up its shirts and its blanks" {
+  with_server(() => {
+    ((fox, _), medium) = (shop.two_designs(), shop.add_blank("M", 9))
+    (first, second) = (order(fox, medium, 5), order(fox, medium, 2))
+    _ = shop.print(shop.start_run(fox), medium, 3)
+
+    expect shop.cancel(first).text_at("status") == "canceled"
+    expect shop.cancel(first).text_at("code") == "order_closed"
+    expect shop.holds(first) == (0, 0, 0) and shop.holds(second) == (0, 2, 0)
+    expect shop.shelf(fox, medium) == (0, 1)
+    expect admin().get("/blanks/{medium}").int_at("spare") == 6
+  })
+}

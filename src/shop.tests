@@ -128,3 +128,6 @@ pub fn shelf(design: Int, blank: Int) -> (Int, Int) {
 
   (0, 0)
 }
+
+pub fn ship(order_id: Int) -> Reply { admin().post("/orders/{order_id}/ship", "") }
+pub fn cancel(order_id: Int) -> Reply { admin().post("/orders/{order_id}/cancel", "") }
