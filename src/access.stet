@@ -159,3 +159,8 @@ pub type Shelves {}
 Shelves is tables.Shared { name = "shelf" }
 
 pub fn Worker.shelves(self) -> Writable<Shelves, Everyone> { Shelves.rows() }
+
+pub type Returns {}
+Returns is tables.Shared { name = "returns" }
+
+pub fn Worker.returns(self) -> Writable<Returns, Everyone> { Returns.rows() }

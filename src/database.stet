@@ -138,5 +138,27 @@ pub Migrations is db.Schema {
         create index print_by_product on print (blank_id, design_id) include (good, misprints)
         """,
     ),
+    db.step(
+      "create_returns",
+      """
+        alter table orders add unique (id, design_id, blank_id);
+        create table returns (
+          id bigserial primary key,
+          order_id bigint not null,
+          design_id bigint not null,
+          blank_id bigint not null,
+          status text not null default 'uninspected'
+            check (status in ('uninspected', 'passed', 'failed')),
+          recorded_by bigint not null references account,
+          recorded_at timestamptz not null default now(),
+          inspected_by bigint references account,
+          inspected_at timestamptz,
+          check ((status = 'uninspected') = (inspected_by is null)),
+          foreign key (order_id, design_id, blank_id) references orders (id, design_id, blank_id));
+        create index returns_by_order on returns (order_id);
+        create index returns_by_product on returns (design_id, blank_id, status);
+        create index returns_by_status on returns (status, id)
+        """,
+    ),
   ]
 }

@@ -12,6 +12,7 @@ import ./access
 import ./accounts
 import ./blanks
 import ./database
+import ./returns
 import ./stock
 import ./prints
 import ./runs
@@ -28,6 +29,7 @@ fn add_routes(edit router: http.Router<Text>) {
   runs.add_routes(edit router)
   prints.add_routes(edit router)
   stock.add_routes(edit router)
+  returns.add_routes(edit router)
   router.health("/healthz", () => true)
 }
 

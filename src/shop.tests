@@ -131,3 +131,20 @@ pub fn shelf(design: Int, blank: Int) -> (Int, Int) {
 
 pub fn ship(order_id: Int) -> Reply { admin().post("/orders/{order_id}/ship", "") }
 pub fn cancel(order_id: Int) -> Reply { admin().post("/orders/{order_id}/cancel", "") }
+
+// Takes an order that the shelf can't fill through a run of its own, and ships it.
+pub fn sell(design: Int, blank: Int, quantity: Int) -> Int {
+  id = order(design, blank, quantity)
+  run = start_run(design)
+  _ = created(print(run, blank, quantity))
+  expect finish_run(run).status() == 200 and ship(id).status() == 200
+  id
+}
+
+pub fn send_back(order_id: Int) -> Reply {
+  admin().post("/returns", json.object().put("order_id", order_id).finish())
+}
+
+pub fn inspect(return_id: Int, passed: Bool) -> Reply {
+  admin().post("/returns/{return_id}/inspection", json.object().put("passed", passed).finish())
+}

@@ -1,0 +1,86 @@
+// Returns. Each is one shirt, which stays out of the stock until it has passed inspection.
+import error
+import json { Json }
+import sql { Row }
+import server/db { Page, Tx }
+import server/http { Created }
+import server/row
+import server/row_ids { Id }
+import server/verbs { Verbs }
+import ./access { Allowed, Blanks, Designs, Looking, Orders, Packing }
+import ./orders
+import ./rules/filling { Shirts }
+import ./stock { Product }
+import ./units { Paging }
+
+pub fn add_routes(edit router: http.Router<Text>) {
+  router.read("GET /returns", list_returns)
+  router.change("POST /returns", record)
+  router.change("POST /returns/:id/inspection", inspect)
+}
+
+type Status = uninspected | passed | failed
+Status is Json
+Status is Row
+
+data Return is Json, Row {
+  id: Int,
+  order_id: Int,
+  design_id: Id<Designs>,
+  blank_id: Id<Blanks>,
+  status: Status,
+  recorded_by: Int,
+  recorded_at: Moment,
+  inspected_by: Int?,
+  inspected_at: Moment?,
+}
+
+data Filter is http.Query { status: Status? = none }
+
+fn list_returns(caller: Allowed<Looking>, filter: Filter, paging: Paging) -> Page<Return> {
+  var rows = caller.worker.returns().read_only()
+  if filter.status is some(status) { rows = rows.where("status = {status}") }
+  db.page<Return>(rows, "id", paging.page())
+}
+
+data NewReturn is Json { order_id: Id<Orders> }
+
+fn record(packer: Allowed<Packing>, edit tx: Tx, new: NewReturn) -> Created<Return> {
+  worker = packer.worker
+  order = orders.find(edit tx, worker, new.order_id)
+  if order.status is not :shipped {
+    fail error.conflict("That order hasn't shipped.", code: "not_shipped")
+  }
+
+  earlier = tx.one<Int>("select count(*) from {worker.returns()} where order_id = {order.id}")
+  if row.required(earlier) >= order.quantity {
+    fail error.conflict("Every shirt of that order has come back.", code: "all_returned")
+  }
+
+  Created(row.required(tx.execute_one<Return>("""
+    insert into {worker.returns()} (order_id, design_id, blank_id, recorded_by)
+    values ({order.id}, {order.design_id}, {order.blank_id}, {worker.id}) returning *
+    """)))
+}
+
+data Inspection is Json { passed: Bool }
+
+// The verdict is final, since a shirt that passes may be given to an order at once.
+fn inspect(packer: Allowed<Packing>, edit tx: Tx, id: Int, inspection: Inspection) -> Return {
+  worker = packer.worker
+  shirt = tx.find<Return>(worker.returns(), id) else fail error.not_found("There's no such return.")
+  if shirt.status is not :uninspected {
+    fail error.conflict("That shirt has been inspected.", code: "already_inspected")
+  }
+
+  status: Status = if inspection.passed { :passed } else { :failed }
+  if status is :passed {
+    product = Product { design_id: shirt.design_id, blank_id: shirt.blank_id }
+    stock.receive(edit tx, worker, product, Shirts { returned: 1 })
+  }
+
+  row.required(tx.execute_one<Return>("""
+    update {worker.returns()} set status = {status}, inspected_by = {worker.id}, inspected_at = now()
+    where id = {id} returning *
+    """))
+}
