@@ -1,5 +1,6 @@
 // The tables. Every statement in the program is checked against them when it's tested.
 import server/db
+import server/db_rules
 import server/idempotency_sql
 
 pub type Migrations {}
@@ -158,6 +159,68 @@ pub Migrations is db.Schema {
         create index returns_by_order on returns (order_id);
         create index returns_by_product on returns (design_id, blank_id, status);
         create index returns_by_status on returns (status, id)
+        """,
+    ),
+    db.step(
+      "index_orders_by_product",
+      """
+        create index orders_by_product on orders (design_id, blank_id)
+          include (returned_shirts, new_shirts)
+        """,
+    ),
+
+    // The database checks these before each commit. No request should be able to break one, so
+    // that's a bug, and fails with 500.
+    db_rules.always(
+      "blanks_add_up",
+      "blank",
+      """
+        on_hand = (select coalesce(sum(change), 0) from adjustment where blank_id = blank.id)
+          - (select coalesce(sum(good + misprints), 0) from print where blank_id = blank.id)
+        """,
+    ),
+
+    // Either the orders and the reserve still have their blanks, or the print was all for orders:
+    // it left nothing on the shelf, and it wasn't a misprint of something that nobody waits for.
+    db_rules.on_insert(
+      "only_spare_blanks_go_ahead",
+      "print",
+      """
+        (select on_hand - reserve from blank where id = new.blank_id)
+            >= (select coalesce(sum(waiting), 0) from orders
+              where blank_id = new.blank_id and waiting > 0)
+          or ((select returned_shirts + new_shirts from shelf
+              where design_id = new.design_id and blank_id = new.blank_id) = 0
+            and (new.good > 0 or exists (select 1 from orders
+              where design_id = new.design_id and blank_id = new.blank_id and waiting > 0)))
+        """,
+    ),
+    db_rules.always(
+      "new_shirts_add_up",
+      "shelf",
+      """
+        new_shirts + (select coalesce(sum(orders.new_shirts), 0) from orders
+            where design_id = shelf.design_id and blank_id = shelf.blank_id)
+          = (select coalesce(sum(good), 0) from print
+            where design_id = shelf.design_id and blank_id = shelf.blank_id)
+        """,
+    ),
+    db_rules.always(
+      "only_passed_returns_are_stock",
+      "shelf",
+      """
+        returned_shirts + (select coalesce(sum(orders.returned_shirts), 0) from orders
+            where design_id = shelf.design_id and blank_id = shelf.blank_id)
+          = (select count(*) from returns
+            where design_id = shelf.design_id and blank_id = shelf.blank_id and status = 'passed')
+        """,
+    ),
+    db_rules.always(
+      "no_order_waits_beside_stock",
+      "shelf",
+      """
+        returned_shirts + new_shirts = 0 or not exists (select 1 from orders
+          where design_id = shelf.design_id and blank_id = shelf.blank_id and waiting > 0)
         """,
     ),
   ]

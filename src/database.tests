@@ -1,0 +1,53 @@
+// The database has to refuse these writes by itself, since no route sends them.
+import keys
+import sql
+import server/db { Db }
+import server/scenarios
+import server/test_db
+import ./shop { created, order, test_keys, with_server }
+
+with scenarios, Keys, keys.KeyChecks = test_keys()
+
+fn expect_broken(rule: Str, statements: [Sql]) {
+  with db.Pool = db.new_pool(), Db = test_db.of_scene() {
+    db.transaction(
+      tx => for statement in statements { tx.execute(db.unchecked(statement)) }
+    ) catch e {
+      expect "{e.detail()}".contains(rule)
+      return
+    }
+  }
+
+  panic("the database accepted the write")
+}
+
+fn print_row(good: Int, misprints: Int) -> Sql {
+  """
+    insert into print (run_id, design_id, blank_id, good, misprints, ahead, recorded_by)
+    values (1, 1, 1, {good}, {misprints}, 0, 1)
+    """
+}
+
+test "the database refuses a write that breaks a rule" {
+  with_server(() => {
+    // This leaves three blanks: two for an order, and one in reserve.
+    ((fox, owl), medium) = (shop.two_designs(), shop.add_blank("M", 4, reserve: 1))
+    _ = created(shop.send_back(shop.sell(fox, medium, 1)))
+    _ = order(owl, medium, 2)
+    take_blank: Sql = "update blank set on_hand = on_hand - 1"
+    shelve_new: Sql = "update shelf set new_shirts = 1 where design_id = 1"
+    shelve_return: Sql = "update shelf set returned_shirts = 1 where design_id = 1"
+
+    expect_broken("blanks_add_up", [take_blank])
+    expect_broken("only_spare_blanks_go_ahead", [take_blank, print_row(1, 0), shelve_new])
+    expect_broken("only_spare_blanks_go_ahead", [take_blank, print_row(0, 1)])
+    expect_broken("new_shirts_add_up", [shelve_new])
+    expect_broken("new_shirts_add_up", ["update orders set new_shirts = 1 where design_id = 2"])
+    expect_broken("only_passed_returns_are_stock", [shelve_return])
+    expect_broken("no_order_waits_beside_stock", [
+      "update returns set status = 'passed', inspected_by = 1",
+      shelve_return,
+      "insert into orders (design_id, blank_id, quantity) values (1, 1, 1)",
+    ])
+  })
+}
