@@ -1,0 +1,160 @@
+// Which extra copies are worth printing.
+//
+// The nth copy in stock sells within a week if that week's sales reach n. So its chance is the
+// number of recent weeks that reached n, out of one more than there were, since no record makes a
+// sale certain. If it sells, it saves its share of a setup. If not, its blank and ink are at risk.
+import /src/units { Cents }
+
+pub const weeks = 8
+const steady_weeks = 4
+
+// A level of sales has to have been reached this often, so that one bulk order is never copied.
+const least_weeks = 2
+
+// The shirts sold in each week, with the latest first.
+pub type Weekly = [Size; weeks]
+
+// A design on a blank, which could be added to a run.
+pub data Candidate {
+  weekly: Weekly,
+  stocked: Size,  // already printed, and without a buyer
+  saving_cents: Cents,
+  blank_cents: Cents,
+  print_cents: Cents,
+}
+
+// Returns the share of a setup that one shirt bears. With no stock, a design would be set up once
+// on each day that it sold.
+pub fn saving_per_shirt(setup_cents: Cents, selling_days: Size, shirts: Size) -> Cents {
+  require 1 <= selling_days <= shirts
+  claim result * shirts <= setup_cents * selling_days < (result + 1) * shirts
+
+  setup_cents * selling_days / shirts
+}
+
+fn Candidate.weeks_reaching(self, shirts: Int) -> Size { @weekly.count(sold => sold >= shirts) }
+
+fn Candidate.is_steady(self) -> Bool {
+  @weeks_reaching(1) >= steady_weeks and (@weekly[0] > 0 or @weekly[1] > 0)
+}
+
+fn Candidate.pays(self, hits: Size) -> Bool {
+  hits * @saving_cents > (weeks + 1 - hits) * (@blank_cents + @print_cents)
+}
+
+// README.md's rule for whether to have an nth copy in stock. It shares nothing with the code.
+spec fn is_worthwhile(candidate: Candidate, nth: Int) -> Bool {
+  weekly = candidate.weekly
+  hits = weekly.count(sold => sold >= nth)
+  weekly.count(sold => sold >= 1) >= 4
+    and weekly[0] + weekly[1] > 0
+    and hits >= 2
+    and hits * candidate.saving_cents > (9 - hits) * (candidate.blank_cents + candidate.print_cents)
+}
+
+// Returns how many copies are worth having, of those that would have sold in `least_hits` weeks.
+fn Candidate.target(self, least_hits: Size) -> Size {
+  require least_hits >= least_weeks
+  claim every nth: Int {
+    if 1 <= nth <= result { is_worthwhile(self, nth) }
+  }
+
+  claim every nth: Int {
+    if least_hits == 2 and nth > result { not is_worthwhile(self, nth) }
+  }
+
+  if not @is_steady() { return 0 }
+
+  var best: Size = 0
+  for at, sold in @weekly {
+    invariant every week in 0..at {
+      if least_hits == 2 and is_worthwhile(self, @weekly[week]) { @weekly[week] <= best }
+    }
+
+    hits = @weeks_reaching(sold)
+    if hits >= least_hits and @pays(hits) { best = max(best, sold) }
+  }
+
+  prove every nth: Int {
+    if least_hits == 2 and nth > best { not is_worthwhile(self, nth) }
+  } by {
+    some_week_is_as_likely(@weekly, nth)
+  }
+
+  best
+}
+
+// So only the weeks' own figures have to be tried as targets.
+proof fn some_week_is_as_likely(weekly: Weekly, nth: Int) {
+  claim if weekly.count(sold => sold >= nth) > 0 {
+    any week in 0..weeks {
+      weekly[week] >= nth
+        and weekly.count(sold => sold >= weekly[week]) == weekly.count(sold => sold >= nth)
+    }
+  }
+
+  if weekly.filter(sold => sold >= nth).min() is some(lowest) {
+    prove every sold in weekly { (sold >= lowest) == (sold >= nth) }
+    prove weekly.count(sold => sold >= lowest) == weekly.count(sold => sold >= nth)
+    prove weekly.has(lowest)
+  }
+}
+
+// Returns how many extra copies of each candidate to print from one blank's `spare`. The copies
+// that are likeliest to sell are served first, and a tie goes to the earlier candidate.
+pub fn share_out(spare: Size, candidates: [Candidate]) -> List<Size> {
+  claim result.size == candidates.size
+  claim result.sum() <= spare
+
+  // Each copy is of a steady seller, and its saved setup outweighs its risk.
+  claim every at, candidate in candidates {
+    every nth: Int {
+      if candidate.stocked < nth <= candidate.stocked + result[at] { is_worthwhile(candidate, nth) }
+    }
+  }
+
+  // No worthwhile copy is passed over while there's a blank to spare.
+  claim if result.sum() < spare {
+    every at, candidate in candidates {
+      not is_worthwhile(candidate, candidate.stocked + result[at] + 1)
+    }
+  }
+
+  // Whatever the costs, the shop isn't left with more than it has twice sold in a week.
+  claim every at, candidate in candidates {
+    if result[at] > 0 {
+      candidate.weekly.count(sold => sold >= candidate.stocked + result[at]) >= 2
+    }
+  }
+
+  var left = spare, copies: List<Size> = List.filled(candidates.size, 0)
+  for least_hits in reverse least_weeks..weeks + 1 {
+    invariant copies.size == candidates.size and copies.sum() + left == spare
+    invariant if least_hits == 2 and left > 0 {
+      every done in 0..candidates.size {
+        not is_worthwhile(candidates[done], candidates[done].stocked + copies[done] + 1)
+      }
+    }
+
+    for at, candidate in candidates {
+      invariant copies.size == candidates.size and copies.sum() + left == spare
+      invariant if least_hits == 2 and left > 0 {
+        every done in 0..at {
+          not is_worthwhile(candidates[done], candidates[done].stocked + copies[done] + 1)
+        }
+      }
+
+      more = min(left, candidate.target(least_hits) - candidate.stocked - copies[at])
+      if more > 0 {
+        copies[at] += more
+        left -= more
+      }
+    }
+  }
+
+  prove every at, candidate in candidates {
+    if copies[at] > 0 { is_worthwhile(candidate, candidate.stocked + copies[at]) }
+  }
+
+  copies
+}
