@@ -223,5 +223,6 @@ pub Migrations is db.Schema {
           where design_id = shelf.design_id and blank_id = shelf.blank_id and waiting > 0)
         """,
     ),
+    db.step("index_orders_by_time", "create index orders_by_time on orders (design_id, placed_at)"),
   ]
 }

@@ -8,11 +8,20 @@ import server/row_ids { Id }
 import server/verbs { Verbs }
 import ./access { Allowed, Blanks, Designs, Looking, Worker }
 import ./blanks { Blank }
+import ./rules/ahead { Candidate }
+import ./sales
+import ./stock { Product }
 
 pub fn add_routes(edit router: http.Router<Text>) { router.query("GET /plan", show_plan) }
 
 // What to print of one design on one blank.
-pub data Line is Json { blank_id: Id<Blanks>, color: Text, size: Text, for_orders: Size = 0 }
+pub data Line is Json {
+  blank_id: Id<Blanks>,
+  color: Text,
+  size: Text,
+  for_orders: Size = 0,
+  ahead: Size = 0,
+}
 
 // A run is one setup, so it has one design in any number of colors and sizes.
 data PlannedRun is Json {
@@ -54,7 +63,48 @@ fn current(edit tx: Tx, worker: Worker) -> Plan {
     run.line(all_blanks[need.blank_id]).for_orders = need.shirts
   }
 
+  for blank_id, contenders in contenders_by_blank(edit tx, worker, runs.keys(), all_blanks) {
+    blank = all_blanks[blank_id]
+    extras = ahead.share_out(blank.supply.spare(), contenders.map(each => each.candidate))
+    for at, copies in extras {
+      if copies > 0 { runs[contenders[at].design_id].line(blank).ahead = copies }
+    }
+  }
+
   Plan { runs: runs.values(), shortages: all_blanks.filter_map((_, blank) => shortage(blank)) }
+}
+
+data Contender { design_id: Id<Designs>, candidate: Candidate }
+
+// Returns, for each blank, which of the designs have sold on it lately, in the order of `designs`.
+// A run may get extra copies on a blank that none of its orders are for, since the setup is the
+// same.
+fn contenders_by_blank(
+  edit tx: Tx,
+  worker: Worker,
+  designs: [Id<Designs>],
+  all_blanks: Map<Id<Blanks>, Blank>,
+) -> Map<Id<Blanks>, List<Contender>> {
+  recent = sales.by_design(edit tx, worker, designs)
+  unsold = stock.unsold(edit tx, worker, designs)
+
+  var by_blank = Map<Id<Blanks>, List<Contender>>()
+  for design_id in designs {
+    sold = recent.get(design_id) else continue
+    for blank_id, weekly in sold.by_blank {
+      candidate = Candidate {
+        weekly,
+        stocked: unsold.get(Product { design_id, blank_id }) else 0,
+        saving_cents: sold.saving_cents,
+        blank_cents: all_blanks[blank_id].cost_cents,
+        print_cents: sold.print_cents,
+      }
+
+      by_blank.get_or_insert(blank_id, []).push(Contender { design_id, candidate })
+    }
+  }
+
+  by_blank
 }
 
 // Returns the run's line for a blank, which it adds if there's none.

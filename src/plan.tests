@@ -1,5 +1,5 @@
 import keys
-import server/scenarios
+import server/scenarios { day, move_clock }
 import ./shop { admin, order, planned, test_keys, with_server }
 
 with scenarios, Keys, keys.KeyChecks = test_keys()
@@ -32,5 +32,114 @@ test "scarce blanks go to the oldest orders, even from the reserve, and the rest
     expect planned() == ["Fox: 2 M", "Owl: 2 M"]
     _ = shop.adjust(medium, 2)
     expect planned() == ["Fox: 3 M", "Owl: 3 M"]
+  })
+}
+
+// Sells the same shirts in each of four weeks, the last of which ended a day ago.
+fn sell_for_four_weeks(sales: [(Int, Int, Int)]) -> List<Int> {
+  var sold = List<Int>()
+  for _ in 0..4 {
+    move_clock(day * 6)
+    for (design, blank, quantity) in sales { sold.push(shop.sell(design, blank, quantity)) }
+    move_clock(day)
+  }
+
+  sold
+}
+
+test "a steady seller's run gets extra copies, in any size that sells" {
+  with_server(() => {
+    (fox, owl) = shop.two_designs()
+    (medium, large) = (shop.add_blank("M", 50), shop.add_blank("L", 50))
+    _ = admin().patch("/designs/{fox}", `{"setup_cents":9000}`)
+    _ = sell_for_four_weeks([(fox, medium, 3), (fox, large, 2)])
+    expect planned() == []  // No setup is made just for extra copies.
+
+    _ = order(fox, medium, 1)
+    _ = order(owl, medium, 9)
+    expect planned() == ["Fox: 1+3 M, 0+2 L", "Owl: 9 M"]
+
+    run = shop.start_run(fox)
+    _ = shop.print(run, medium, 3)
+    expect shop.sheet(run) == "0+1 M, 0+2 L"
+    _ = shop.finish_run(run)
+    expect planned() == ["Owl: 9 M"]
+  })
+}
+
+test "extra copies give way to a new order and to the reserve, even on the press" {
+  with_server(() => {
+    ((fox, owl), medium) = (shop.two_designs(), shop.add_blank("M", 18, reserve: 2))
+    _ = sell_for_four_weeks([(fox, medium, 3)])
+    _ = order(fox, medium, 1)
+    run = shop.start_run(fox)
+    expect shop.sheet(run) == "1+3 M"
+
+    _ = order(owl, medium, 2)
+    expect shop.sheet(run) == "1+1 M"
+    expect shop.print(run, medium, 4).text_at("code") == "not_spare"
+    _ = admin().patch("/blanks/{medium}", `{"reserve":9}`)
+    expect shop.sheet(run) == "1 M"
+  })
+}
+
+test "two runs never count on the same spare blank" {
+  with_server(() => {
+    ((fox, owl), medium) = (shop.two_designs(), shop.add_blank("M", 30))
+    _ = sell_for_four_weeks([(fox, medium, 3), (owl, medium, 3)])
+    _ = order(owl, medium, 1)
+    _ = order(fox, medium, 1)
+    expect planned() == ["Owl: 1+3 M", "Fox: 1+1 M"]
+  })
+}
+
+test "nothing is printed ahead when the setup is too cheap, or the sales too old" {
+  with_server(() => {
+    ((fox, _), medium) = (shop.two_designs(), shop.add_blank("M", 50))
+    _ = sell_for_four_weeks([(fox, medium, 3)])
+    _ = order(fox, medium, 1)
+
+    // 13 shirts on 5 days bear $7.50 each of a $19.52 setup. At 4 chances in 9, that just equals
+    // the risk to a $6 shirt.
+    _ = admin().patch("/designs/{fox}", `{"setup_cents":1952}`)
+    expect planned() == ["Fox: 1 M"]
+    _ = admin().patch("/designs/{fox}", `{"setup_cents":1953}`)
+    expect planned() == ["Fox: 1+3 M"]
+
+    move_clock(day * 14)
+    expect planned() == ["Fox: 1 M"]
+
+    // It's selling again, and the first of its weeks is about to be forgotten.
+    _ = admin().patch("/designs/{fox}", `{"setup_cents":9000}`)
+    move_clock(day * 19)
+    _ = order(fox, medium, 1)
+    expect planned() == ["Fox: 2+3 M"]
+    move_clock(day * 15)
+    _ = order(fox, medium, 1)
+    expect planned() == ["Fox: 3+1 M"]
+  })
+}
+
+test "a return takes an extra copy's place, and neither it nor a canceled order is a sale" {
+  with_server(() => {
+    ((fox, _), medium) = (shop.two_designs(), shop.add_blank("M", 50))
+    _ = admin().patch("/designs/{fox}", `{"setup_cents":9000}`)
+    sold = sell_for_four_weeks([(fox, medium, 2)])
+    _ = order(fox, medium, 1)
+    expect planned() == ["Fox: 1+2 M"]
+
+    first = shop.created(shop.send_back(sold[0]))
+    expect planned() == ["Fox: 1+1 M"]
+    _ = shop.inspect(first, false)
+    expect planned() == ["Fox: 1+2 M"]
+
+    // That leaves three weeks with sales, which isn't steady.
+    _ = shop.inspect(shop.created(shop.send_back(sold[0])), false)
+    expect planned() == ["Fox: 1 M"]
+    move_clock(day * 8)
+    whim = order(fox, medium, 2)
+    expect planned() == ["Fox: 3+2 M"]
+    _ = shop.cancel(whim)
+    expect planned() == ["Fox: 1 M"]
   })
 }

@@ -78,12 +78,14 @@ pub fn holds(order_id: Int) -> (Int, Int, Int) {
   (found.int_at("returned_shirts"), found.int_at("new_shirts"), found.int_at("waiting"))
 }
 
-// Describes the lines at a path in a reply, as in "5 M, 3 L".
+// Describes the lines at a path in a reply, as in "5+2 M, 3 L", where 2 are extra copies.
 fn describe_lines(reply: Reply, path: Str) -> Text {
   var parts = List<Text>()
   for at in 0..reply.int_at("{path}.size") {
     line = json.parse(reply.json_at("{path}.{at}"))
-    parts.push("{line.at("for_orders").int()} {line.at("size").text()}")
+    ahead = line.at("ahead").int()
+    extras = if ahead > 0 { "+{ahead}" } else { "" }
+    parts.push("{line.at("for_orders").int()}{extras} {line.at("size").text()}")
   }
 
   parts.join(", ")

@@ -13,7 +13,7 @@ import ./units { Paging }
 pub fn add_routes(edit router: http.Router<Text>) { router.read("GET /stock", list_stock) }
 
 // A design on a blank. A printed shirt can only fill an order for the same product.
-pub data Product { design_id: Id<Designs>, blank_id: Id<Blanks> }
+pub data Product is Row { design_id: Id<Designs>, blank_id: Id<Blanks> }
 
 data Shelf is Json, Row { design_id: Int, blank_id: Int, returned_shirts: Size, new_shirts: Size }
 data Filter is http.Query { design_id: Int? = none }
@@ -35,6 +35,22 @@ pub fn shirts_wanted(edit tx: Tx, worker: Worker, product: Product) -> Size {
   row.required(
     tx.one<Size>("select coalesce(sum(waiting), 0)::bigint from {waiting_orders(worker, product)}")
   )
+}
+
+data Unsold is Row { product: Product, shirts: Size }
+
+// Returns how many printed shirts have no buyer, for each of the designs' products that has any.
+// That counts returns that await inspection, so that nothing is printed ahead in their place.
+pub fn unsold(edit tx: Tx, worker: Worker, designs: [Id<Designs>]) -> Map<Product, Size> {
+  rows = tx.all<Unsold>("""
+    select design_id, blank_id, sum(shirts)::bigint as shirts from (
+      select design_id, blank_id, returned_shirts + new_shirts as shirts from {worker.shelves()}
+      union all
+      select design_id, blank_id, 1 from {worker.returns()} where status = 'uninspected'
+    ) printed
+    where design_id = any({designs}) and shirts > 0 group by design_id, blank_id
+    """)
+  Map.of(rows, found => (found.product, found.shirts))
 }
 
 data Waiting is Row { id: Int, waiting: Size }
