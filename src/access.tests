@@ -1,0 +1,101 @@
+import json
+import keys
+import server/access_test { Customer }
+import server/request_search
+import server/scenarios { anonymous }
+import ./shop { created, hire, test_keys, with_server }
+
+with scenarios, Keys, keys.KeyChecks = test_keys()
+
+const workers: Str = "clerk operator packer"
+
+// Each route, and who may call it besides a manager.
+const routes: List<(Str, Str, Str)> = [
+  ("GET", "/accounts", ""),
+  ("POST", "/accounts", ""),
+  ("POST", "/accounts/99/token", ""),
+  ("GET", "/blanks", workers),
+  ("GET", "/blanks/99", workers),
+  ("POST", "/blanks", ""),
+  ("PATCH", "/blanks/99", ""),
+  ("POST", "/blanks/99/adjustments", ""),
+  ("GET", "/designs", "designer clerk operator packer"),
+  ("POST", "/designs", ""),
+  ("PATCH", "/designs/99", ""),
+  ("GET", "/orders", "designer clerk operator packer"),
+  ("GET", "/orders/99", "designer clerk operator packer"),
+  ("POST", "/orders", "clerk"),
+  ("POST", "/orders/99/cancel", "clerk"),
+  ("POST", "/orders/99/ship", "packer"),
+  ("GET", "/plan", workers),
+  ("GET", "/stock", workers),
+  ("GET", "/runs", workers),
+  ("GET", "/runs/99", workers),
+  ("POST", "/runs", "operator"),
+  ("POST", "/runs/99/finish", "operator"),
+  ("GET", "/runs/99/prints", workers),
+  ("POST", "/runs/99/prints", "operator"),
+  ("GET", "/returns", workers),
+  ("POST", "/returns", "packer"),
+  ("POST", "/returns/99/inspection", "packer"),
+]
+
+test "each role is let into its own routes, and no others" {
+  with_server(() => {
+    people = Role.all.map(role => (role.name, hire(role.name, role.name).client))
+    for (method, path, allowed) in routes {
+      body = if method == "GET" { "" } else { `{}` }
+      expect anonymous().call(method, path, body).status() == 401
+
+      for (role, client) in people {
+        status = client.call(method, path, body).status()
+        if role == "manager" or allowed.words().has(role) {
+          expect status is 200 | 400 | 404
+        } else {
+          expect status == 403
+        }
+      }
+    }
+  })
+}
+
+// A designer with two designs, whose orders are at each stage.
+fn set_up_designer(name: Str) -> Customer {
+  (designer, manager) = (hire(name, "designer"), hire("manager", "manager").client)
+  blank = shop.add_blank(name, 7, reserve: 1)
+  (design, _) = (shop.add_design(name, designer), shop.add_design("{name} 2", designer))
+  sold = shop.sell(design, blank, 3)
+  _ = shop.inspect(created(shop.send_back(sold)), true)
+  _ = created(manager.post("/returns", json.object().put("order_id", sold).finish()))
+
+  body = json.object().put("design_id", design).put("blank_id", blank).put("quantity", 3)
+  open = created(manager.post("/orders", body.put("reference", name).finish()))
+  _ = created(shop.report(manager, shop.start_run(design), blank, 1, 1))
+
+  _ = designer.client.get("/orders/{open}")
+  for list in ["/orders", "/designs"] {
+    _ = designer.client.get("{list}?after={designer.client.get("{list}?limit=1").text_at("next")}")
+  }
+
+  Customer {
+    people: [designer.client],
+    staff: [manager],
+    staff_only: [
+      "/accounts/*", "/blanks/*", "/plan", "/stock", "/runs/*", "/returns/*",
+      "POST /designs", "PATCH /designs/:id", "POST /orders/*",
+    ],
+  }
+}
+
+// This finds each route by itself, so it covers any that are added.
+test "each route keeps designers apart" {
+  set_time_limit(5m)
+  access_test.run(with_server, set_up_designer)
+}
+
+test "no request panics, or gets as far as breaking one of the database's rules" (
+  seed: request_search.Seed,
+) {
+  set_time_limit(5m)
+  request_search.run(with_server, seed, set_up_designer)
+}
