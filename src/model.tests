@@ -1,0 +1,127 @@
+// A plain model of the shop, written from SPEC.md and README.md. It follows each shirt by itself,
+// and calls nothing of the server's. Designs and blanks are numbered 0 and 1.
+
+pub type Stage = open | shipped | canceled
+
+pub data Order { design: Int, blank: Int, quantity: Int, day: Int, stage: Stage = :open }
+
+// `order` is the position of the order that has it, if it isn't on the shelf.
+pub data Shirt { design: Int, blank: Int, was_returned: Bool, order: Int? = none }
+
+pub data Return { order: Int, is_inspected: Bool = false }
+
+pub data Model {
+  setup_cents: [Int; 2],
+  today: Int = 0,
+  on_hand: [Int; 2] = [0, 0],
+  reserve: [Int; 2] = [0, 0],
+  orders: List<Order> = [],
+  shirts: List<Shirt> = [],
+  returns: List<Return> = [],
+}
+
+const shirt_cents = 600
+
+pub fn Model.held(self, order: Int, was_returned: Bool) -> Int {
+  @shirts.count(shirt => shirt.order == some(order) and shirt.was_returned == was_returned)
+}
+
+pub fn Model.waiting(self, order: Int) -> Int {
+  if @orders[order].stage is not :open { return 0 }
+  @orders[order].quantity - @held(order, true) - @held(order, false)
+}
+
+pub fn Model.on_shelf(self, design: Int, blank: Int, was_returned: Bool) -> Int {
+  @shirts.count(shirt => shirt == Shirt { design, blank, was_returned })
+}
+
+// Returns the design of each shirt that has yet to be printed on a blank, oldest first.
+fn Model.queue(self, blank: Int) -> List<Int> {
+  var designs = List<Int>()
+  for at, order in @orders {
+    if order.blank == blank { designs.grow_by(@waiting(at), order.design) }
+  }
+
+  designs
+}
+
+pub fn Model.hand_out(edit self) {
+  for at, order in copy @orders {
+    for was_returned in [true, false] {
+      wanted = Shirt { design: order.design, blank: order.blank, was_returned }
+      while @waiting(at) > 0 and @shirts.find(wanted) is some(found) { @shirts[found].order = at }
+    }
+  }
+}
+
+// Takes the blanks one by one, misprints first. Returns false, and does nothing, if one isn't
+// allowed.
+pub fn Model.print(edit self, design: Int, blank: Int, good: Int, misprints: Int) -> Bool {
+  var next = copy self
+  for made in 0..misprints + good {
+    queue = next.queue(blank)
+    is_spare = next.on_hand[blank] > queue.size + next.reserve[blank]
+    if next.on_hand[blank] == 0 or not (queue.has(design) or is_spare) { return false }
+
+    next.on_hand[blank] -= 1
+    if made >= misprints {
+      next.shirts.push(Shirt { design, blank, was_returned: false })
+    }
+
+    next.hand_out()
+  }
+
+  self = next
+  true
+}
+
+pub fn Model.for_orders(self, design: Int, blank: Int) -> Int {
+  @queue(blank).first_items(@on_hand[blank]).count(each => each == design)
+}
+
+// Returns the age in days of each shirt that was sold in the last eight weeks, and not sent back.
+fn Model.sales(self, design: Int, blanks: [Int]) -> List<Int> {
+  var ages = List<Int>()
+  for at, order in @orders {
+    age = @today - order.day
+    if order.design == design
+        and blanks.has(order.blank)
+        and order.stage is not :canceled
+        and age < 56 {
+      ages.grow_by(order.quantity - @returns.count(back => back.order == at), age)
+    }
+  }
+
+  ages
+}
+
+// Returns in how many weeks one more copy would have sold, or 0 if it isn't worth printing.
+fn Model.merit(self, design: Int, blank: Int, planned: Int) -> Int {
+  sales = @sales(design, [blank])
+  weekly = List.filled_by(8, week => sales.count(age => age / 7 == week))
+  if weekly.count(sold => sold > 0) < 4 or sales.all(age => age >= 14) { return 0 }
+
+  uninspected = @returns.count(back => {
+    order = @orders[back.order]
+    not back.is_inspected and order.design == design and order.blank == blank
+  })
+
+  unsold = @on_shelf(design, blank, true) + @on_shelf(design, blank, false) + uninspected + planned
+  hits = weekly.count(sold => sold > unsold)
+  all_sales = @sales(design, [0, 1])
+  saving = @setup_cents[design] * Set.of(all_sales).size / all_sales.size
+  if hits >= 2 and hits * saving > (9 - hits) * shirt_cents { hits } else { 0 }
+}
+
+// Returns each design's extra copies, when both are on the press and design 0 went on first.
+pub fn Model.ahead(self, blank: Int) -> [Int; 2] {
+  var copies = [0, 0]
+  for _ in @queue(blank).size + @reserve[blank]..@on_hand[blank] {
+    (first, second) = (@merit(0, blank, copies[0]), @merit(1, blank, copies[1]))
+    if max(first, second) > 0 {
+      copies[if first >= second { 0 } else { 1 }] += 1
+    }
+  }
+
+  copies
+}
