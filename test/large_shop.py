@@ -1,0 +1,70 @@
+#!/usr/bin/env python3
+"""Sends the largest requests to a shop that's far larger than a small one, and prints their times."""
+import os
+import subprocess
+import time
+
+from harness import serving
+
+# 1,000 designs on 60 blanks: 50,000 orders were shipped in the last
+# ten weeks, and every design has one waiting. Another 10,000 wait for design 1 on blank 1.
+HISTORY = """
+set client_min_messages = error;
+select setseed(0);
+begin;
+insert into account (name, role) values ('ann', 'designer');
+insert into blank (color, size, cost_cents, reserve, on_hand)
+  select 'color ' || n, 'M', 400, 10, 30000 from generate_series(1, 60) n;
+insert into design (name, designer_id, setup_cents, print_cents)
+  select 'design ' || n, 2, 2500, 200 from generate_series(1, 1000) n;
+insert into shelf select design.id, blank.id, 0, 0 from design, blank;
+insert into orders (design_id, blank_id, quantity, new_shirts, closed_as, placed_at)
+  select 1 + floor(1000 * random() ^ 2), 1 + n % 60, 1, 1, 'shipped',
+    now() - random() * interval '70 days'
+  from generate_series(1, 50000) n;
+insert into run (design_id, started_by, finished_at) select id, 1, now() from design order by id;
+insert into print (run_id, design_id, blank_id, good, misprints, ahead, recorded_by)
+  select design_id, design_id, blank_id, count(*), 0, 0, 1 from orders group by design_id, blank_id;
+insert into adjustment (blank_id, change, recorded_by)
+  select blank_id, 30000 + sum(good), 1 from print group by blank_id;
+analyze;
+commit;
+insert into orders (design_id, blank_id, quantity) select id, 2, 1 from design;
+insert into orders (design_id, blank_id, quantity) select 1, 1, 1 from generate_series(1, 10000);
+analyze;
+"""
+
+with serving() as server:
+    load = ["psql", "-q", "-o", os.devnull, "-v", "ON_ERROR_STOP=1", os.environ["DATABASE_URL"]]
+    subprocess.run(load, input=HISTORY, text=True, check=True)
+
+    def timed(method, path, body=None):
+        began = time.monotonic()
+        reply = server.must(method, path, body)
+        print(f"{time.monotonic() - began:6.2f} s  {method} {path}")
+        return reply
+
+    plan = timed("GET", "/plan")
+    assert len(plan["runs"]) == 1000
+    lines = [line for run in plan["runs"] for line in run["lines"]]
+    assert sum(line["for_orders"] for line in lines) == 11000
+    for blank in timed("GET", "/blanks")["items"]:
+        ahead = sum(line["ahead"] for line in lines if line["blank_id"] == blank["id"])
+        assert 0 < ahead <= blank["spare"], (blank, ahead)
+
+    run = timed("POST", "/runs", {"design_id": 1})["id"]
+    timed("GET", f"/runs/{run}")
+    most = {"blank_id": 1, "good": 10000, "misprints": 10000}
+    assert timed("POST", f"/runs/{run}/prints", most)["ahead"] == 0
+    assert timed("POST", f"/runs/{run}/prints", {"blank_id": 1, "good": 9990})["ahead"] == 9990
+
+    order = timed("POST", "/orders", {"design_id": 1, "blank_id": 1, "quantity": 10000})
+    assert order["waiting"] == 10
+    timed("POST", f"/orders/{order['id']}/cancel")
+    order = timed("POST", "/orders", {"design_id": 1, "blank_id": 1, "quantity": 1})
+    timed("POST", f"/orders/{order['id']}/ship")
+    shirt = timed("POST", "/returns", {"order_id": order["id"]})
+    timed("POST", f"/returns/{shirt['id']}/inspection", {"passed": True})
+    timed("POST", "/blanks/1/adjustments", {"change": 1000000})
+    for path in ("/orders?status=ready", "/designs", "/stock", "/runs?open=true", "/returns"):
+        assert timed("GET", path)["items"]
