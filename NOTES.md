@@ -2,6 +2,8 @@
 
 ## Open questions about the spec
 - **What if an order arrives, or a reserve is raised, after the extra copies are already on the press?** The order wins. The run's sheet shrinks at once, and a report of extra copies that no longer fit is refused. So operators should read the sheet just before they print extras, and report as they go.
+- **What if a refused report's shirts were really printed?** The spec says both that printing ahead never takes a needed blank and that every print uses one. The service keeps the first and refuses the whole report, even if the shirts only became extras because their order was canceled or filled by a return mid-print. A manager then has to lower the reserve so that it can be sent again, or write the blanks off with an adjustment.
+- **Whose is a misprint?** It's an order's if one is waiting for that design and blank and the report has no extra copies. Otherwise it counts as printing ahead. So misprints should be reported with or before the good prints that replace them.
 - **How large is "the shared reserve"?** A manager sets one for each color and size, and all designs share it. Orders may use it. Printing ahead may not.
 - **What are "recent", "steady" and "the risk"?** The spec gives no numbers. README.md has the ones chosen here, and the owner should check them against the shop's experience.
 - **Who enters orders and deliveries?** The spec names nobody, so there are two more roles. A clerk (a person or the storefront) enters orders, and a manager can do everything.
@@ -14,3 +16,16 @@
 5. No printed shirt is lost, or promised to two orders.
 6. Extra copies are only planned for steady sellers, and only when the saved setup outweighs the risk.
 7. A designer sees only their own designs and orders.
+
+## Other rules
+- The sheet is advice. A report may have more or other shirts than it lists, as long as rule 1 holds. That includes printing for a newer order on a scarce blank that the plan meant for an older one.
+- An order is taken even when its blanks have run out. It ships whole or not at all.
+- An order that's partly filled keeps its shirts, and one that holds a new shirt doesn't swap it for a later return.
+- A canceled order's shirts go to the next waiting order or to the shelf, with no inspection.
+- Only a shipped order's shirts can come back, each once. An inspection is final, and a shirt that fails is written off. A return doesn't create a replacement order.
+- A report can't be undone, and shirts on the shelf can't be written off.
+- A design has one open run at most, and it takes a waiting order to start one. An open run is offered extra copies until it's finished.
+- A new design is judged on all eight weeks, including those before it existed, so it's printed ahead cautiously at first.
+- A color and size is listed once, ignoring case.
+- Nothing is deleted. To lock someone out, a manager issues them a new token and discards it.
+- An order has up to 10,000 shirts, and a report up to 10,000 good prints and 10,000 misprints. A reserve or an adjustment is up to 1,000,000 blanks, a cost up to 10,000,000 cents, and a name up to 100 characters.

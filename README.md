@@ -1,3 +1,84 @@
 # Print Now or Keep Blank
 
-An HTTP service on Postgres that tracks a print shop's blank shirts, and decides which are safe to print ahead. SPEC.md describes it, and NOTES.md has its rules.
+An HTTP service for a print-to-order shop, with its data in Postgres. It fills orders from printed stock, returned shirts first, and groups the rest into press runs. To those it adds extra copies of steady sellers, from blanks that no order needs and that aren't in the reserve. NOTES.md has the open questions and the finer rules.
+
+## Running it
+With Postgres 14 or later installed, this builds it and serves it on a development database:
+
+    export ADMIN_TOKEN=$(openssl rand -hex 16)
+    stet build
+    kit/bin/with-database tmp/main &
+
+To ship it, `stet release` writes out/main. That takes `DATABASE_URL` and `ADMIN_TOKEN`, and optionally `HOST`, `PORT` (8080) and `HOSTS`, the names it answers to. It creates its own tables, and several copies can share them.
+
+Once it's up, this takes a shirt from order to return and on to its next buyer:
+
+    api() { curl -s "127.0.0.1:8080$1" -H "Authorization: Bearer $ADMIN_TOKEN" ${2:+--json} ${2:+"$2"}; echo; }
+    api /accounts '{"name": "Ann", "role": "designer"}'
+    api /blanks '{"color": "black", "size": "M", "cost_cents": 400, "reserve": 5}'
+    api /blanks/1/adjustments '{"change": 20}'
+    api /designs '{"name": "Fox", "designer_id": 2, "setup_cents": 2500, "print_cents": 200}'
+    api /orders '{"design_id": 1, "blank_id": 1, "quantity": 2}'
+    api /plan
+    api /runs '{"design_id": 1}'
+    api /runs/1/prints '{"blank_id": 1, "good": 2, "misprints": 1}'
+    api /runs/1/finish '{}'
+    api /orders/1/ship '{}'
+    api /returns '{"order_id": 1}'
+    api /returns/1/inspection '{"passed": true}'
+    api /orders '{"design_id": 1, "blank_id": 1, "quantity": 1}'
+
+The last order is `ready` at once, with the returned shirt.
+
+## Routes
+Callers send a bearer token. `ADMIN_TOKEN` is a manager's, and a manager may call every route. "Shop" is a clerk, an operator or a packer.
+
+| Route | Who | Body or filters |
+|-|-|-|
+| `GET`, `POST /accounts` | manager | `name`, and `role`: designer, clerk, operator, packer or manager |
+| `POST /accounts/:id/token` | manager | Returns a new token, and ends the last |
+| `GET /blanks`, `/blanks/:id` | shop | Shows `on_hand`, `needed` by orders, `reserve` and `spare` |
+| `POST /blanks` | manager | `color`, `size`, `cost_cents`, `reserve` |
+| `PATCH /blanks/:id` | manager | `cost_cents`, `reserve` |
+| `POST /blanks/:id/adjustments` | manager | `change`, for a delivery or a corrected count |
+| `GET /designs` | shop, or a designer for their own | |
+| `POST /designs` | manager | `name`, `designer_id`, `setup_cents` a run, `print_cents` a shirt |
+| `PATCH /designs/:id` | manager | `setup_cents`, `print_cents` |
+| `GET /orders`, `/orders/:id` | shop, or a designer for their own | `?status=` (waiting, ready, shipped, canceled), `?design_id=`, `?reference=` |
+| `POST /orders` | clerk | `design_id`, `blank_id`, `quantity`, and optionally `reference` |
+| `POST /orders/:id/cancel` | clerk | |
+| `POST /orders/:id/ship` | packer | |
+| `GET /plan` | shop | Shows `runs`, whose lines have `for_orders` and `ahead`, and `shortages` of blanks |
+| `GET /runs`, `/runs/:id` | shop | `?open=true`. One run shows its sheet, `to_print`, which is its part of the plan right now |
+| `POST /runs` | operator | `design_id` |
+| `POST /runs/:id/prints` | operator | `blank_id`, `good`, `misprints`. The shop can `GET` these |
+| `POST /runs/:id/finish` | operator | |
+| `GET /stock` | shop | Printed shirts on the shelf. `?design_id=` |
+| `GET /returns` | shop | `?status=` (uninspected, passed, failed) |
+| `POST /returns` | packer | `order_id`, once for each shirt |
+| `POST /returns/:id/inspection` | packer | `passed` |
+| `GET /healthz` | anyone | |
+
+A list has up to 100 `items`. Pass its `next` as `?after=` for more. Send a write with an `Idempotency-Key` header, and a retry within a day won't repeat it. A 409 has a `code`, such as `not_spare` or `out_of_blanks`.
+
+## When it prints ahead
+Extra copies are only added to a run that orders call for, in any color and size of its design. Each color and size is judged on its last eight weeks of sales, less cancellations and returns.
+
+- It's **steady** if it sold in at least four of those weeks, including one of the last two.
+- The **chance** that an nth copy in stock sells within a week is the number of weeks that sold n or more, out of nine. It takes two such weeks, so one bulk order is never copied. The stock includes returns that await inspection.
+- The **saving** if it sells is a shirt's share of a setup: the setup's cost, times the days (UTC) on which the design sold, divided by the shirts that it sold.
+- The **risk** if it doesn't is the cost of the blank and the print.
+
+A copy is planned if `chance × saving > (1 − chance) × risk`. If spare blanks are scarce, the likeliest copies get them. A tie goes to the run that's listed first: those on the press, and then by oldest order.
+
+## What's proved and what's tested
+**Proved,** of the functions in src/rules, for any counts that they're given:
+- An accepted report uses one blank for each print and misprint. If it prints ahead, enough blanks remain for the open orders and the reserve. A report that only serves orders is accepted whenever there are blanks for it.
+- Handing out shirts loses none, gives none twice and overfills no order. No order is left waiting while a shirt stays on the shelf or goes to a newer order, and no new shirt goes out while a returned one stays.
+- The extra copies planned for a blank fit within its spare. Each meets the rule above, and none that meets it is left out while a blank is spare.
+
+Reading those counts from the database, and saving or showing the answers, is only tested.
+
+**Checked by Postgres at each commit:** the blanks on hand equal adjustments less prints and misprints; a print ahead leaves the orders' blanks and the reserve; the printed shirts held by orders and shelves equal the good prints and the passed returns; and no order waits beside a shirt that fits it.
+
+**Only tested:** who may see and do what, the totals of recent sales, who gets scarce blanks, the steps of orders, runs and returns, and retries. The tests compare the server with an independent model, race two built copies, and send the largest requests to a shop with 1,000 designs and 61,000 orders. There a plan takes about half a second, and a report that fills 10,000 orders about seven.
