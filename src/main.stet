@@ -1,9 +1,9 @@
 // Print Now or Keep Blank: an API on Postgres for a print-to-order shop. Any number of copies can
 // share the database. NOTES.md lists the rules that must always hold.
 //
-// rules/ has the shop's decisions, as proved functions on plain numbers. The modules beside this one
-// have the routes, which read rows, ask those functions and save the answer. database.stet has the
-// tables and the rules that Postgres checks, and access.stet says who may do what.
+// rules/ has the shop's decisions, as proved functions on plain numbers. The modules beside this
+// one have the routes, which read rows, ask those functions and save the answer. database.stet has
+// the tables and the rules that Postgres checks, and access.stet says who may do what.
 
 import cores
 import keys
