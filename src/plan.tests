@@ -143,3 +143,33 @@ test "a return takes an extra copy's place, and neither it nor a canceled order 
     expect planned() == ["Fox: 1 M"]
   })
 }
+
+test "each copy is weighed by its own blank's and design's costs, as they are now" {
+  with_server(() => {
+    ann = shop.hire("ann", "designer")
+    fox = shop.add_design("Fox", ann, setup_cents: 1800, print_cents: 299)
+    owl = shop.add_design("Owl", ann, setup_cents: 2700, print_cents: 499)
+    medium = shop.add_blank("M", 50, cost_cents: 500)
+    large = shop.add_blank("L", 50, cost_cents: 700)
+    _ = sell_for_four_weeks([(fox, medium, 1), (fox, large, 1), (owl, medium, 1), (owl, large, 1)])
+    _ = order(fox, medium, 1)
+    _ = order(owl, medium, 1)
+
+    // Each design has sold 9 shirts on 5 days, so a Fox saves $10 and an Owl $15. At 4 chances in
+    // 9, a Fox has to cost less than $8 to make, and an Owl less than $12.
+    expect planned() == ["Fox: 1+1 M", "Owl: 1+1 M, 0+1 L"]
+
+    shop.set("/blanks/{large}", "cost_cents", 701)
+    expect planned() == ["Fox: 1+1 M", "Owl: 1+1 M"]
+    shop.set("/blanks/{large}", "cost_cents", 500)
+    expect planned() == ["Fox: 1+1 M, 0+1 L", "Owl: 1+1 M, 0+1 L"]
+    shop.set("/designs/{fox}", "print_cents", 300)
+    expect planned() == ["Fox: 1 M", "Owl: 1+1 M, 0+1 L"]
+    shop.set("/designs/{owl}", "print_cents", 700)
+    expect planned() == ["Fox: 1 M", "Owl: 1 M"]
+    shop.set("/blanks/{medium}", "cost_cents", 499)
+    expect planned() == ["Fox: 1+1 M", "Owl: 1+1 M"]
+    shop.set("/designs/{owl}", "setup_cents", 2698)
+    expect planned() == ["Fox: 1+1 M", "Owl: 1 M"]
+  })
+}

@@ -42,9 +42,13 @@ pub fn adjust(blank: Int, change: Int) -> Reply {
   admin().post("/blanks/{blank}/adjustments", json.object().put("change", change).finish())
 }
 
-// Adds a black shirt that costs $4.
-pub fn add_blank(size: Str, on_hand: Int, reserve: Int = 0) -> Int {
-  body = json.object().put("color", "black").put("size", size).put("cost_cents", 400)
+// Sets one of the numbers of a blank or a design.
+pub fn set(path: Str, field: Str, value: Int) {
+  expect admin().patch(path, json.object().put(field, value).finish()).status() == 200
+}
+
+pub fn add_blank(size: Str, on_hand: Int, reserve: Int = 0, cost_cents: Int = 400) -> Int {
+  body = json.object().put("color", "black").put("size", size).put("cost_cents", cost_cents)
   id = created(admin().post("/blanks", body.put("reserve", reserve).finish()))
   expect adjust(id, on_hand).status() == 200
   id
@@ -52,10 +56,15 @@ pub fn add_blank(size: Str, on_hand: Int, reserve: Int = 0) -> Int {
 
 pub fn on_hand(blank: Int) -> Int { admin().get("/blanks/{blank}").int_at("on_hand") }
 
-// Adds a design that costs $2 a shirt to print.
-pub fn add_design(name: Str, designer: Person, setup_cents: Int = 2500) -> Int {
-  body = json.object().put("name", name).put("designer_id", designer.id).put("print_cents", 200)
-  created(admin().post("/designs", body.put("setup_cents", setup_cents).finish()))
+pub fn add_design(
+  name: Str,
+  designer: Person,
+  setup_cents: Int = 2500,
+  print_cents: Int = 200,
+) -> Int {
+  body = json.object().put("name", name).put("designer_id", designer.id)
+  costed = body.put("setup_cents", setup_cents).put("print_cents", print_cents)
+  created(admin().post("/designs", costed.finish()))
 }
 
 pub fn two_designs() -> (Int, Int) {
