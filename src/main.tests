@@ -1,4 +1,5 @@
 // Runs generated steps on both the server and the model, and compares them after each.
+import arrays
 import json
 import keys
 import server/scenarios { day, kill, move_clock, start }
@@ -11,12 +12,16 @@ with scenarios, Keys, keys.KeyChecks = test_keys()
 type Which = Int where 0 <= it <= 1
 type Few = Int where 0 <= it <= 4
 type Days = Int where 1 <= it <= 20
+type Hours = Int where 1 <= it <= 23
 type Some = Int where 1 <= it <= 4
 
 // A Few that picks an order or a return counts back from the latest one.
 type Step =
   | adjust(Which, Few, Few)
   | set_reserve(Which, Few)
+  | set_blank_cost(Which, Few)
+  | set_print_cost(Which, Few)
+  | set_setup_cost(Which, Few)
   | order(Which, Which, Some)
   | cancel(Few)
   | ship(Few)
@@ -24,9 +29,15 @@ type Step =
   | send_back(Few)
   | inspect(Few, Bool)
   | skip_days(Days)
+  | skip_hours(Hours)
   | crash
 
 type Steps = List<Step> where it.size <= 24
+
+// What a Few picks from. Some of these make every copy worthwhile, and some make none.
+const blank_costs = [400, 150, 650, 0, 1100]
+const print_costs = [200, 500, 50, 900, 0]
+const setup_costs = [2500, 4000, 1700, 0, 9000]
 
 fn take_step(edit expected: Model, step: Step) {
   match step {
@@ -37,11 +48,23 @@ fn take_step(edit expected: Model, step: Step) {
       if is_allowed { expected.on_hand[blank] += change }
     }
     :set_reserve(blank, reserve) => {
-      _ = admin().patch("/blanks/{blank + 1}", json.object().put("reserve", reserve).finish())
+      shop.set("/blanks/{blank + 1}", "reserve", reserve)
       expected.reserve[blank] = reserve
     }
+    :set_blank_cost(blank, cost) => {
+      shop.set("/blanks/{blank + 1}", "cost_cents", blank_costs[cost])
+      expected.blank_cents[blank] = blank_costs[cost]
+    }
+    :set_print_cost(design, cost) => {
+      shop.set("/designs/{design + 1}", "print_cents", print_costs[cost])
+      expected.print_cents[design] = print_costs[cost]
+    }
+    :set_setup_cost(design, cost) => {
+      shop.set("/designs/{design + 1}", "setup_cents", setup_costs[cost])
+      expected.setup_cents[design] = setup_costs[cost]
+    }
     :order(design, blank, quantity) => {
-      expected.orders.push(Order { design, blank, quantity, day: expected.today })
+      expected.orders.push(Order { design, blank, quantity, hour: expected.hour })
       expect shop.order(design + 1, blank + 1, quantity) == expected.orders.size
     }
     :cancel(back) => {
@@ -88,7 +111,11 @@ fn take_step(edit expected: Model, step: Step) {
     }
     :skip_days(days) => {
       move_clock(day * days)
-      expected.today += days
+      expected.hour += 24 * days
+    }
+    :skip_hours(hours) => {
+      move_clock(1h * hours)
+      expected.hour += hours
     }
     :crash => {
       kill()
@@ -127,19 +154,46 @@ fn compare(expected: Model) {
   }
 }
 
-// Leaves both designs on the press, as steady sellers on blank 0, with a return to inspect.
-fn open_shop() -> Model {
-  var expected = Model { setup_cents: [2500, 2500], on_hand: [26, 3] }
-  _ = shop.two_designs()
-  _ = (shop.add_blank("M", 26), shop.add_blank("L", 3))
+// How the shop starts out. Each array has an item for each design, or for each blank.
+data Opening {
+  setup_costs: [Few; 2],
+  print_costs: [Few; 2],
+  blank_costs: [Few; 2],
+  blanks_used_up: [Few; 2],
+}
 
-  for week, quantity in [3, 1, 2, 3] {
+// The shirts that were sold in each of four weeks, by design and then by blank.
+const history = [[[3, 1], [3, 2]], [[1, 2], [1, 2]], [[2, 2], [2, 2]], [[3, 1], [3, 1]]]
+
+// Leaves both designs on the press, as steady sellers on both blanks, with a return to inspect and
+// up to eight of each blank.
+fn open_shop(opening: Opening) -> Model {
+  var expected = Model {
+    setup_cents: arrays.map(opening.setup_costs, cost => setup_costs[cost]),
+    print_cents: arrays.map(opening.print_costs, cost => print_costs[cost]),
+    blank_cents: arrays.map(opening.blank_costs, cost => blank_costs[cost]),
+  }
+
+  ann = shop.hire("ann", "designer")
+  for design, name in ["Fox", "Owl"] {
+    _ = shop.add_design(name, ann, expected.setup_cents[design], expected.print_cents[design])
+  }
+
+  for blank, size in ["M", "L"] {
+    sold = history.sum(week => week[0][blank] + week[1][blank])
+    expected.on_hand[blank] = sold + 8 - 2 * opening.blanks_used_up[blank]
+    _ = shop.add_blank(size, expected.on_hand[blank], cost_cents: expected.blank_cents[blank])
+  }
+
+  for week, sales in history {
     take_step(edit expected, :skip_days(7))
     for design in [0, 1] {
-      take_step(edit expected, :order(design, 0, quantity))
-      if week == 0 { _ = shop.start_run(design + 1) }
-      take_step(edit expected, :print(design, 0, quantity, 0))
-      take_step(edit expected, :ship(0))
+      for blank in [1, 0] {
+        take_step(edit expected, :order(design, blank, sales[design][blank]))
+        if week == 0 and blank == 1 { _ = shop.start_run(design + 1) }
+        take_step(edit expected, :print(design, blank, sales[design][blank], 0))
+        take_step(edit expected, :ship(0))
+      }
     }
   }
 
@@ -147,10 +201,10 @@ fn open_shop() -> Model {
   expected
 }
 
-test "the server agrees with a model that follows each shirt" (steps: Steps) {
+test "the server agrees with a model that follows each shirt" (opening: Opening, steps: Steps) {
   set_time_limit(5m)
   with_server(() => {
-    var expected = open_shop()
+    var expected = open_shop(opening)
     compare(expected)
     for step in steps {
       take_step(edit expected, step)

@@ -3,7 +3,7 @@
 
 pub type Stage = open | shipped | canceled
 
-pub data Order { design: Int, blank: Int, quantity: Int, day: Int, stage: Stage = :open }
+pub data Order { design: Int, blank: Int, quantity: Int, hour: Int, stage: Stage = :open }
 
 // `order` is the position of the order that has it, if it isn't on the shelf.
 pub data Shirt { design: Int, blank: Int, was_returned: Bool, order: Int? = none }
@@ -12,7 +12,9 @@ pub data Return { order: Int, is_inspected: Bool = false }
 
 pub data Model {
   setup_cents: [Int; 2],
-  today: Int = 0,
+  print_cents: [Int; 2],
+  blank_cents: [Int; 2],
+  hour: Int = 9,  // since a midnight in UTC
   on_hand: [Int; 2] = [0, 0],
   reserve: [Int; 2] = [0, 0],
   orders: List<Order> = [],
@@ -20,7 +22,7 @@ pub data Model {
   returns: List<Return> = [],
 }
 
-const shirt_cents = 600
+const hours_in_week = 168
 
 pub fn Model.held(self, order: Int, was_returned: Bool) -> Int {
   @shirts.count(shirt => shirt.order == some(order) and shirt.was_returned == was_returned)
@@ -79,27 +81,26 @@ pub fn Model.for_orders(self, design: Int, blank: Int) -> Int {
   @queue(blank).first_items(@on_hand[blank]).count(each => each == design)
 }
 
-// Returns the age in days of each shirt that was sold in the last eight weeks, and not sent back.
+// Returns the hour of sale of each shirt that was sold in the last eight weeks, and not sent back.
 fn Model.sales(self, design: Int, blanks: [Int]) -> List<Int> {
-  var ages = List<Int>()
+  var hours = List<Int>()
   for at, order in @orders {
-    age = @today - order.day
     if order.design == design
         and blanks.has(order.blank)
         and order.stage is not :canceled
-        and age < 56 {
-      ages.grow_by(order.quantity - @returns.count(back => back.order == at), age)
+        and @hour - order.hour < 8 * hours_in_week {
+      hours.grow_by(order.quantity - @returns.count(back => back.order == at), order.hour)
     }
   }
 
-  ages
+  hours
 }
 
 // Returns in how many weeks one more copy would have sold, or 0 if it isn't worth printing.
 fn Model.merit(self, design: Int, blank: Int, planned: Int) -> Int {
-  sales = @sales(design, [blank])
-  weekly = List.filled_by(8, week => sales.count(age => age / 7 == week))
-  if weekly.count(sold => sold > 0) < 4 or sales.all(age => age >= 14) { return 0 }
+  ages = @sales(design, [blank]).map(sold_at => (@hour - sold_at) / hours_in_week)
+  weekly = List.filled_by(8, week => ages.count(age => age == week))
+  if weekly.count(sold => sold > 0) < 4 or ages.all(age => age >= 2) { return 0 }
 
   uninspected = @returns.count(back => {
     order = @orders[back.order]
@@ -109,8 +110,10 @@ fn Model.merit(self, design: Int, blank: Int, planned: Int) -> Int {
   unsold = @on_shelf(design, blank, true) + @on_shelf(design, blank, false) + uninspected + planned
   hits = weekly.count(sold => sold > unsold)
   all_sales = @sales(design, [0, 1])
-  saving = @setup_cents[design] * Set.of(all_sales).size / all_sales.size
-  if hits >= 2 and hits * saving > (9 - hits) * shirt_cents { hits } else { 0 }
+  days = Set.of(all_sales.map(sold_at => sold_at / 24))
+  saving = @setup_cents[design] * days.size / all_sales.size
+  risk = @blank_cents[blank] + @print_cents[design]
+  if hits >= 2 and hits * saving > (9 - hits) * risk { hits } else { 0 }
 }
 
 // Returns each design's extra copies, when both are on the press and design 0 went on first.
