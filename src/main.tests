@@ -1,21 +1,23 @@
 // Runs generated steps on both the server and the model, and compares them after each.
 import arrays
-import json
+import json { Json }
 import keys
 import server/scenarios { day, kill, move_clock, start }
-import ./model { Model, Order, Return, Shirt }
+import ./model { Model, Order, Return, Run, Shirt }
 import ./shop { admin, created, test_keys, with_server }
 
 with scenarios, Keys, keys.KeyChecks = test_keys()
 
-// The model counts from 0, and the server's ids from 1. Each design's run has the design's id.
+// The model counts from 0, and the server's ids from 1. But a start that's refused can use up an
+// id, so the model is told each run's.
 type Which = Int where 0 <= it <= 1
 type Few = Int where 0 <= it <= 4
 type Days = Int where 1 <= it <= 20
 type Hours = Int where 1 <= it <= 23
 type Some = Int where 1 <= it <= 4
 
-// A Few that picks an order or a return counts back from the latest one.
+// A Few that picks an order or a return counts back from the latest one. A report or a finish is
+// for the design's latest run, which may be over.
 type Step =
   | adjust(Which, Few, Few)
   | set_reserve(Which, Few)
@@ -25,6 +27,8 @@ type Step =
   | order(Which, Which, Some)
   | cancel(Few)
   | ship(Few)
+  | start_run(Which)
+  | finish_run(Which)
   | print(Which, Which, Few, Few)
   | send_back(Few)
   | inspect(Few, Bool)
@@ -38,6 +42,10 @@ type Steps = List<Step> where it.size <= 24
 const blank_costs = [400, 150, 650, 0, 1100]
 const print_costs = [200, 500, 50, 900, 0]
 const setup_costs = [2500, 4000, 1700, 0, 9000]
+
+fn latest_run(expected: Model, design: Int) -> Int {
+  expected.runs.find_last_where(run => run.design == design) else panic("each design has had a run")
+}
 
 fn take_step(edit expected: Model, step: Step) {
   match step {
@@ -83,8 +91,22 @@ fn take_step(edit expected: Model, step: Step) {
       expect shop.ship(at + 1).status() == if is_allowed { 200 } else { 409 }
       if is_allowed { expected.orders[at].stage = :shipped }
     }
+    :start_run(design) => {
+      if expected.can_start(design) {
+        expected.runs.push(Run { id: shop.start_run(design + 1), design })
+      } else {
+        expect shop.try_start(design + 1).status() == 409
+      }
+    }
+    :finish_run(design) => {
+      at = latest_run(expected, design)
+      run = expected.runs[at]
+      expect shop.finish_run(run.id).status() == if run.is_open { 200 } else { 409 }
+      expected.runs[at].is_open = false
+    }
     :print(design, blank, good, misprints) => {
-      status = shop.print(design + 1, blank + 1, good, misprints).status()
+      run = expected.runs[latest_run(expected, design)]
+      status = shop.print(run.id, blank + 1, good, misprints).status()
       if good + misprints == 0 {
         expect status == 400
         return
@@ -134,23 +156,64 @@ fn compare(expected: Model) {
     expect orders.int_at("items.{at}.waiting") == expected.waiting(at)
   }
 
-  plan = json.parse(admin().get("/plan").body)
+  blanks = admin().get("/blanks")
   for blank in 0..2 {
-    expect shop.on_hand(blank + 1) == expected.on_hand[blank]
+    expect blanks.int_at("items.{blank}.on_hand") == expected.on_hand[blank]
+    expect blanks.int_at("items.{blank}.needed") == expected.needed(blank)
+    expect blanks.int_at("items.{blank}.spare") == expected.spare(blank)
 
     for design in 0..2 {
       shelf = (expected.on_shelf(design, blank, true), expected.on_shelf(design, blank, false))
       expect shop.shelf(design + 1, blank + 1) == shelf
-
-      var planned = (0, 0)
-      for line in plan.at("runs").item(design).at("lines").items() {
-        if line.at("blank_id").int() == blank + 1 {
-          planned = (line.at("for_orders").int(), line.at("ahead").int())
-        }
-      }
-
-      expect planned == (expected.for_orders(design, blank), expected.ahead(blank)[design])
     }
+  }
+
+  compare_plan(expected)
+}
+
+data Line is Json { blank_id: Int, size: Text, for_orders: Int, ahead: Int }
+data PlannedRun is Json { design_id: Int, run_id: Int?, lines: List<Line> }
+data Shortage is Json { blank_id: Int, size: Text, missing: Int }
+data Plan is Json { runs: List<PlannedRun>, shortages: List<Shortage> }
+data Sheet is Json { to_print: List<Line> }
+
+const sizes: List<Text> = ["M", "L"]
+
+fn lines_of(expected: Model, design: Int) -> List<Line> {
+  lines = List.filled_by(2, blank => Line {
+    blank_id: blank + 1,
+    size: sizes[blank],
+    for_orders: expected.for_orders(design, blank),
+    ahead: expected.ahead(blank)[design],
+  })
+
+  lines.filter(line => line.for_orders + line.ahead > 0)
+}
+
+// Nothing is promised about the order of a run's lines.
+fn by_blank(lines: [Line]) -> List<Line> { lines.sorted_by(line => line.blank_id) }
+
+fn compare_plan(expected: Model) {
+  plan = json.decode<Plan>(admin().get("/plan").body)
+  expect plan.runs.map(run => run.design_id - 1) == expected.planned_designs()
+  for run in plan.runs {
+    design = run.design_id - 1
+    expect run.run_id == expected.open_run(design)
+    expect by_blank(run.lines) == lines_of(expected, design)
+  }
+
+  shortages = List.filled_by(2, blank => Shortage {
+    blank_id: blank + 1,
+    size: sizes[blank],
+    missing: expected.needed(blank) - expected.on_hand[blank],
+  })
+
+  expect plan.shortages == shortages.filter(shortage => shortage.missing > 0)
+
+  for design in 0..2 {
+    run = expected.runs[latest_run(expected, design)]
+    sheet = json.decode<Sheet>(admin().get("/runs/{run.id}").body)
+    expect by_blank(sheet.to_print) == if run.is_open { lines_of(expected, design) } else { [] }
   }
 }
 
@@ -160,13 +223,18 @@ data Opening {
   print_costs: [Few; 2],
   blank_costs: [Few; 2],
   blanks_used_up: [Few; 2],
+  first_ordered: Which,
+  blanks_ordered: [Which; 2],
+  started: Started,
 }
+
+type Started = List<Which> where it.size <= 2
 
 // The shirts that were sold in each of four weeks, by design and then by blank.
 const history = [[[3, 1], [3, 2]], [[1, 2], [1, 2]], [[2, 2], [2, 2]], [[3, 1], [3, 1]]]
 
-// Leaves both designs on the press, as steady sellers on both blanks, with a return to inspect and
-// up to eight of each blank.
+// Leaves both designs as steady sellers on both blanks, with an order each, a return to inspect and
+// up to eight of each blank. Neither, one or both are on the press, in either order.
 fn open_shop(opening: Opening) -> Model {
   var expected = Model {
     setup_cents: arrays.map(opening.setup_costs, cost => setup_costs[cost]),
@@ -190,7 +258,7 @@ fn open_shop(opening: Opening) -> Model {
     for design in [0, 1] {
       for blank in [1, 0] {
         take_step(edit expected, :order(design, blank, sales[design][blank]))
-        if week == 0 and blank == 1 { _ = shop.start_run(design + 1) }
+        if week == 0 and blank == 1 { take_step(edit expected, :start_run(design)) }
         take_step(edit expected, :print(design, blank, sales[design][blank], 0))
         take_step(edit expected, :ship(0))
       }
@@ -198,11 +266,16 @@ fn open_shop(opening: Opening) -> Model {
   }
 
   take_step(edit expected, :send_back(0))
+  for design in [opening.first_ordered, 1 - opening.first_ordered] {
+    take_step(edit expected, :finish_run(design))
+    take_step(edit expected, :order(design, opening.blanks_ordered[design], 1))
+  }
+
+  for design in opening.started { take_step(edit expected, :start_run(design)) }
   expected
 }
 
-test "the server agrees with a model that follows each shirt" (opening: Opening, steps: Steps) {
-  set_time_limit(5m)
+fn follow(opening: Opening, steps: [Step]) {
   with_server(() => {
     var expected = open_shop(opening)
     compare(expected)
@@ -211,4 +284,41 @@ test "the server agrees with a model that follows each shirt" (opening: Opening,
       compare(expected)
     }
   })
+}
+
+test "the server agrees with a model that follows each shirt" (opening: Opening, steps: Steps) {
+  set_time_limit(5m)
+  follow(opening, steps)
+}
+
+// A plain `stet test` draws only a few steps, so these are written out. The designs tie for the one
+// spare M, which changes hands as they go on and off the press. Then both blanks run short.
+test "the server agrees with the model as runs overtake each other" {
+  opening = Opening {
+    setup_costs: [4, 1],
+    print_costs: [1, 0],
+    blank_costs: [0, 2],
+    blanks_used_up: [2, 3],
+    first_ordered: 0,
+    blanks_ordered: [0, 0],
+    started: [],
+  }
+
+  follow(opening, [
+    :inspect(0, false),
+    :set_reserve(0, 1),
+    :start_run(1),
+    :start_run(1),
+    :start_run(0),
+    :finish_run(1),
+    :start_run(1),
+    :finish_run(0),
+    :finish_run(1),
+    :print(0, 0, 1, 0),
+    :order(1, 1, 4),
+    :order(0, 1, 1),
+    :adjust(0, 0, 4),
+    :adjust(1, 2, 0),
+    :adjust(0, 1, 0),
+  ])
 }

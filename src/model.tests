@@ -10,6 +10,8 @@ pub data Shirt { design: Int, blank: Int, was_returned: Bool, order: Int? = none
 
 pub data Return { order: Int, is_inspected: Bool = false }
 
+pub data Run { id: Int, design: Int, is_open: Bool = true }
+
 pub data Model {
   setup_cents: [Int; 2],
   print_cents: [Int; 2],
@@ -20,6 +22,7 @@ pub data Model {
   orders: List<Order> = [],
   shirts: List<Shirt> = [],
   returns: List<Return> = [],
+  runs: List<Run> = [],
 }
 
 const hours_in_week = 168
@@ -47,6 +50,21 @@ fn Model.queue(self, blank: Int) -> List<Int> {
   designs
 }
 
+pub fn Model.needed(self, blank: Int) -> Int { @queue(blank).size }
+
+pub fn Model.spare(self, blank: Int) -> Int {
+  max(@on_hand[blank] - @needed(blank) - @reserve[blank], 0)
+}
+
+// Returns the id of the design's run, if it's on the press.
+pub fn Model.open_run(self, design: Int) -> Int? {
+  @runs.first_where(run => run.design == design and run.is_open)?.id
+}
+
+pub fn Model.can_start(self, design: Int) -> Bool {
+  @open_run(design) is none and (@queue(0).has(design) or @queue(1).has(design))
+}
+
 pub fn Model.hand_out(edit self) {
   for at, order in copy @orders {
     for was_returned in [true, false] {
@@ -59,6 +77,8 @@ pub fn Model.hand_out(edit self) {
 // Takes the blanks one by one, misprints first. Returns false, and does nothing, if one isn't
 // allowed.
 pub fn Model.print(edit self, design: Int, blank: Int, good: Int, misprints: Int) -> Bool {
+  if @open_run(design) is none { return false }
+
   var next = copy self
   for made in 0..misprints + good {
     queue = next.queue(blank)
@@ -116,14 +136,33 @@ fn Model.merit(self, design: Int, blank: Int, planned: Int) -> Int {
   if hits >= 2 and hits * saving > (9 - hits) * risk { hits } else { 0 }
 }
 
-// Returns each design's extra copies, when both are on the press and design 0 went on first.
+// Returns the designs that the plan has runs for. Those on the press come first, as they were
+// started, and then the others, by the oldest order that there's a blank for.
+pub fn Model.planned_designs(self) -> List<Int> {
+  var designs = @runs.filter(run => run.is_open).map(run => run.design), left = @on_hand
+  for at, order in @orders {
+    if @waiting(at) > 0 and left[order.blank] > 0 { designs.push_unique(order.design) }
+    left[order.blank] -= @waiting(at)
+  }
+
+  designs
+}
+
+// Returns each design's extra copies. Each spare blank in turn goes to the likeliest copy, and of
+// those to the first in the plan.
 pub fn Model.ahead(self, blank: Int) -> [Int; 2] {
   var copies = [0, 0]
-  for _ in @queue(blank).size + @reserve[blank]..@on_hand[blank] {
-    (first, second) = (@merit(0, blank, copies[0]), @merit(1, blank, copies[1]))
-    if max(first, second) > 0 {
-      copies[if first >= second { 0 } else { 1 }] += 1
+  for _ in 0..@spare(blank) {
+    var best: Int? = none, best_merit = 0
+    for design in @planned_designs() {
+      merit = @merit(design, blank, copies[design])
+      if merit > best_merit {
+        best = design
+        best_merit = merit
+      }
     }
+
+    if best is some(design) { copies[design] += 1 }
   }
 
   copies
