@@ -52,15 +52,25 @@ spec fn is_worthwhile(candidate: Candidate, nth: Int) -> Bool {
     and hits * candidate.saving_cents > (9 - hits) * (candidate.blank_cents + candidate.print_cents)
 }
 
+// The chance, out of nine, that an nth copy in stock sells within a week.
+spec fn chance(candidate: Candidate, nth: Int) -> Int {
+  candidate.weekly.count(sold => sold >= nth)
+}
+
+// Whether an nth copy is worth having, and has at least that chance.
+spec fn is_due(candidate: Candidate, nth: Int, least_chance: Int) -> Bool {
+  is_worthwhile(candidate, nth) and chance(candidate, nth) >= least_chance
+}
+
 // Returns how many copies are worth having, of those that would have sold in `least_hits` weeks.
 fn Candidate.target(self, least_hits: Size) -> Size {
   require least_hits >= least_weeks
   claim every nth: Int {
-    if 1 <= nth <= result { is_worthwhile(self, nth) }
+    if 1 <= nth <= result { is_due(self, nth, least_hits) }
   }
 
   claim every nth: Int {
-    if least_hits == 2 and nth > result { not is_worthwhile(self, nth) }
+    if nth > result { not is_due(self, nth, least_hits) }
   }
 
   if not @is_steady() { return 0 }
@@ -68,7 +78,7 @@ fn Candidate.target(self, least_hits: Size) -> Size {
   var best: Size = 0
   for at, sold in @weekly {
     invariant every week in 0..at {
-      if least_hits == 2 and is_worthwhile(self, @weekly[week]) { @weekly[week] <= best }
+      if is_due(self, @weekly[week], least_hits) { @weekly[week] <= best }
     }
 
     hits = @weeks_reaching(sold)
@@ -76,7 +86,7 @@ fn Candidate.target(self, least_hits: Size) -> Size {
   }
 
   prove every nth: Int {
-    if least_hits == 2 and nth > best { not is_worthwhile(self, nth) }
+    if nth > best { not is_due(self, nth, least_hits) }
   } by {
     some_week_is_as_likely(@weekly, nth)
   }
@@ -100,6 +110,23 @@ proof fn some_week_is_as_likely(weekly: Weekly, nth: Int) {
   }
 }
 
+// Whether each candidate's last copy is ahead of every worthwhile copy that's next in line.
+spec fn is_fair(candidates: [Candidate], copies: [Size]) -> Bool {
+  every served in 0..candidates.size {
+    every other in 0..candidates.size {
+      last = candidates[served].stocked + copies[served]
+      next = candidates[other].stocked + copies[other] + 1
+      if copies[served] > 0 and is_worthwhile(candidates[other], next) {
+        if other < served {
+          chance(candidates[served], last) > chance(candidates[other], next)
+        } else {
+          chance(candidates[served], last) >= chance(candidates[other], next)
+        }
+      }
+    }
+  }
+}
+
 // Returns how many extra copies of each candidate to print from one blank's `spare`. The copies
 // that are likeliest to sell are served first, and a tie goes to the earlier candidate.
 pub fn share_out(spare: Size, candidates: [Candidate]) -> List<Size> {
@@ -120,6 +147,10 @@ pub fn share_out(spare: Size, candidates: [Candidate]) -> List<Size> {
     }
   }
 
+  // No copy is planned while a likelier one is left out, or an earlier candidate's that's as
+  // likely.
+  claim is_fair(candidates, result)
+
   // Whatever the costs, the shop isn't left with more than it has twice sold in a week.
   claim every at, candidate in candidates {
     if result[at] > 0 {
@@ -130,17 +161,27 @@ pub fn share_out(spare: Size, candidates: [Candidate]) -> List<Size> {
   var left = spare, copies: List<Size> = List.filled(candidates.size, 0)
   for least_hits in reverse least_weeks..weeks + 1 {
     invariant copies.size == candidates.size and copies.sum() + left == spare
-    invariant if least_hits == 2 and left > 0 {
-      every done in 0..candidates.size {
-        not is_worthwhile(candidates[done], candidates[done].stocked + copies[done] + 1)
-      }
+    invariant is_fair(candidates, copies)
+    invariant every i, each in candidates {
+      if copies[i] > 0 { chance(each, each.stocked + copies[i]) >= least_hits }
+    }
+
+    invariant every i, each in candidates {
+      if left > 0 { not is_due(each, each.stocked + copies[i] + 1, least_hits) }
     }
 
     for at, candidate in candidates {
       invariant copies.size == candidates.size and copies.sum() + left == spare
-      invariant if least_hits == 2 and left > 0 {
-        every done in 0..at {
-          not is_worthwhile(candidates[done], candidates[done].stocked + copies[done] + 1)
+      invariant is_fair(candidates, copies)
+      invariant every i, each in candidates {
+        if copies[i] > 0 {
+          chance(each, each.stocked + copies[i]) >= least_hits + Int(i >= at)
+        }
+      }
+
+      invariant every i, each in candidates {
+        if left > 0 {
+          not is_due(each, each.stocked + copies[i] + 1, least_hits + Int(i >= at))
         }
       }
 

@@ -32,6 +32,19 @@ pub fn fill(shelf: Shirts, waiting: [Size]) -> Filled {
   // A new shirt only goes out once the returned ones are gone.
   claim if result.left.new < shelf.new { result.left.returned == 0 }
 
+  // The oldest orders get the returned shirts: each has as many as it lacks, of those that the
+  // older ones didn't need.
+  claim every at, shirts in result.given {
+    shirts.returned == min(waiting[at], max(shelf.returned - waiting[..at].sum(), 0))
+  }
+
+  // So none goes to a newer order while an older one has to wait, or to take a new shirt.
+  claim every at, shirts in result.given {
+    if shirts.returned < waiting[at] {
+      every later in at + 1..waiting.size { result.given[later].returned == 0 }
+    }
+  }
+
   var left = shelf, given = List<Shirts>()
   for lacking in waiting {
     returned = min(lacking, left.returned)
