@@ -224,5 +224,27 @@ pub Migrations is db.Schema {
         """,
     ),
     db.step("index_orders_by_time", "create index orders_by_time on orders (design_id, placed_at)"),
+
+    // The totals above would still add up if history were rewritten. A report could grow after
+    // rule 1 was checked, or a shipped shirt could go back on the shelf with no inspection.
+    db_rules.on_update("print_is_final", "print", "false"),
+    db_rules.on_delete("print_is_kept", "print", "false"),
+    db_rules.on_update("closed_order_is_final", "orders", "old.closed_as is null"),
+    db_rules.on_delete("order_is_kept", "orders", "false"),
+    db_rules.on_insert("return_awaits_inspection", "returns", "new.status = 'uninspected'"),
+    db_rules.on_update(
+      "inspection_is_final",
+      "returns",
+      "old.status = 'uninspected' and new.order_id = old.order_id",
+    ),
+    db_rules.on_delete("return_is_kept", "returns", "false"),
+    db_rules.on_insert(
+      "only_shipped_shirts_come_back",
+      "returns",
+      """
+        (select count(*) from returns where order_id = new.order_id)
+          <= (select quantity from orders where id = new.order_id and closed_as = 'shipped')
+        """,
+    ),
   ]
 }

@@ -51,3 +51,48 @@ test "the database refuses a write that breaks a rule" {
     ])
   })
 }
+
+fn return_row(order_id: Int, status: Str, inspected_by: Int?) -> Sql {
+  """
+    insert into returns (order_id, design_id, blank_id, recorded_by, status, inspected_by)
+    select id, design_id, blank_id, 1, {status}, {inspected_by} from orders where id = {order_id}
+    """
+}
+
+// Each of these leaves the totals right.
+test "the database refuses to rewrite a report, or to get around an inspection" {
+  with_server(() => {
+    // Only the reserve is left. Order 1's shirt came back and failed, order 2's is with its buyer,
+    // and order 3 is waiting.
+    ((fox, owl), medium) = (shop.two_designs(), shop.add_blank("M", 3, reserve: 1))
+    _ = shop.inspect(created(shop.send_back(shop.sell(fox, medium, 1))), false)
+    _ = shop.sell(fox, medium, 1)
+    _ = order(owl, medium, 1)
+    shelve_new: Sql = "update shelf set new_shirts = 1 where design_id = 1"
+    shelve_return: Sql = "update shelf set returned_shirts = 1 where design_id = 1"
+
+    expect_broken("print_is_final", [
+      "update print set good = 2 where id = 1",
+      "update blank set on_hand = 0",
+      shelve_new,
+    ])
+    expect_broken("closed_order_is_final", [
+      "update orders set closed_as = 'canceled', new_shirts = 0 where id = 2",
+      shelve_new,
+    ])
+    expect_broken("order_is_kept", ["delete from orders where id = 2", shelve_new])
+    expect_broken("return_awaits_inspection", [return_row(2, "passed", 1), shelve_return])
+    expect_broken("inspection_is_final", ["update returns set status = 'passed'", shelve_return])
+    expect_broken("return_is_kept", ["delete from returns"])
+    expect_broken("only_shipped_shirts_come_back", [return_row(1, "uninspected", none)])
+    expect_broken("only_shipped_shirts_come_back", [return_row(3, "uninspected", none)])
+
+    _ = created(shop.send_back(2))
+    expect_broken("inspection_is_final", ["update returns set order_id = 1 where order_id = 2"])
+    misprint = created(shop.print(shop.start_run(owl), medium, 0, misprints: 1))
+    expect_broken("print_is_kept", [
+      "delete from print where id = {misprint}",
+      "update blank set on_hand = 1",
+    ])
+  })
+}
