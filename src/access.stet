@@ -78,6 +78,9 @@ pub Allowed<D: Duty> is verbs.Caller<Text> {
 }
 
 // ## Tables
+//
+// A function whose name ends in `_to_change` gives rows that the shop's rules are about. main.stet
+// lists who may call each.
 
 pub type Accounts {}
 Accounts is tables.Shared { name = "account" }
@@ -96,7 +99,8 @@ pub Blanks is row_ids.Table {
   fn column() -> row_ids.Column { Blanks.whole().ids_in("id") }
 }
 
-pub fn Worker.blanks(self) -> Writable<Blanks, Everyone> { Blanks.rows() }
+pub fn Worker.blanks(self) -> sql.Rows<Blanks> { Blanks.rows().read_only() }
+pub fn Worker.blanks_to_change(self) -> Writable<Blanks, Everyone> { Blanks.rows() }
 
 pub type Adjustments {}
 Adjustments is tables.Shared { name = "adjustment" }
@@ -153,7 +157,8 @@ pub fn Worker.runs(self) -> Writable<Runs, Everyone> { Runs.rows() }
 pub type Prints {}
 Prints is tables.Shared { name = "print" }
 
-pub fn Worker.prints(self) -> Writable<Prints, Everyone> { Prints.rows() }
+pub fn Worker.prints(self) -> sql.Rows<Prints> { Prints.rows().read_only() }
+pub fn Worker.prints_to_change(self) -> Writable<Prints, Everyone> { Prints.rows() }
 
 pub type Shelves {}
 Shelves is tables.Shared { name = "shelf" }

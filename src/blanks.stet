@@ -66,6 +66,11 @@ pub fn by_id(edit tx: Tx, worker: Worker) -> Map<Id<Blanks>, Blank> {
   )
 }
 
+// Saves how many are left after a report.
+pub fn save_count(edit tx: Tx, worker: Worker, id: Id<Blanks>, on_hand: Size) {
+  tx.must_change("update {worker.blanks_to_change()} set on_hand = {on_hand} where id = {id}")
+}
+
 fn list_blanks(caller: Allowed<Looking>, paging: Paging) -> Page<BlankView> {
   page = db.page<Blank>(rows(caller.worker), "id", paging.page())
   Page { items: page.items.map(blank => blank.view()), next: page.next }
@@ -79,7 +84,7 @@ data NewBlank is Json { color: Name, size: Name, cost_cents: Cents, reserve: Res
 
 fn add_blank(manager: Allowed<Managing>, edit tx: Tx, new: NewBlank) -> Created<BlankView> {
   id = tx.execute_one<Id<Blanks>>("""
-    insert into {manager.worker.blanks()} (color, size, cost_cents, reserve)
+    insert into {manager.worker.blanks_to_change()} (color, size, cost_cents, reserve)
     values ({new.color}, {new.size}, {new.cost_cents}, {new.reserve})
     on conflict do nothing returning id
     """)
@@ -99,8 +104,8 @@ fn change_terms(
   blank = find(edit tx, worker, id)
   terms = patch.applied_to(Terms { cost_cents: blank.cost_cents, reserve: blank.supply.reserve })
   tx.must_change("""
-    update {worker.blanks()} set cost_cents = {terms.cost_cents}, reserve = {terms.reserve}
-    where id = {id}
+    update {worker.blanks_to_change()}
+    set cost_cents = {terms.cost_cents}, reserve = {terms.reserve} where id = {id}
     """)
   find(edit tx, worker, id).view()
 }
@@ -119,7 +124,9 @@ fn adjust(
   worker = manager.worker
   if find(edit tx, worker, id).supply.on_hand + new.change < 0 { fail too_few() }
 
-  tx.must_change("update {worker.blanks()} set on_hand = on_hand + {new.change} where id = {id}")
+  tx.must_change(
+    "update {worker.blanks_to_change()} set on_hand = on_hand + {new.change} where id = {id}"
+  )
   tx.execute("""
     insert into {worker.adjustments()} (blank_id, change, recorded_by)
     values ({id}, {new.change}, {worker.id})

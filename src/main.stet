@@ -24,6 +24,19 @@ import ./returns
 import ./runs
 import ./stock
 
+// A report is saved, and its blanks are taken, only by the route that's proved to keep the rules.
+// Apart from that, only a manager's routes change a blank.
+claim never uses access.Worker.prints_to_change except [prints.save]
+claim never uses prints.save except [prints.record]
+claim never uses blanks.save_count except [prints.record]
+
+claim never uses access.Worker.blanks_to_change except [
+  blanks.save_count,
+  blanks.add_blank,
+  blanks.change_terms,
+  blanks.adjust,
+]
+
 fn add_routes(edit router: http.Router<Text>) {
   accounts.add_routes(edit router)
   blanks.add_routes(edit router)

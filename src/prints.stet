@@ -7,10 +7,10 @@ import server/http { Created }
 import server/row
 import server/row_ids { Id }
 import server/verbs { Verbs }
-import ./access { Allowed, Blanks, Looking, Printing }
+import ./access { Allowed, Blanks, Looking, Printing, Worker }
 import ./blanks
 import ./rules/filling { Shirts }
-import ./rules/press { Refusal, Report }
+import ./rules/press { Refusal, Report, Supply }
 import ./runs
 import ./stock { Product }
 import ./units { Count, Paging }
@@ -38,33 +38,101 @@ fn list_prints(caller: Allowed<Looking>, edit tx: Tx, id: Int, paging: Paging) -
 
 data NewPrint is Json { blank_id: Id<Blanks>, good: Count = 0, misprints: Count = 0 }
 
+// Whether the supply that was read has the blanks for a report. If any of it isn't for the
+// `waiting` shirts, every open order and the reserve have to keep theirs.
+spec fn has_room(supply: Supply, waiting: Int, new: NewPrint) -> Bool {
+  left = supply.on_hand - new.good - new.misprints
+  still_needed = supply.needed - min(new.good, waiting)
+  left >= 0 and if new.good > waiting or waiting == 0 { left >= still_needed + supply.reserve }
+}
+
 // This goes by the blanks as they are now, and not by the sheet that the operator read. So a shirt
 // whose order was canceled meanwhile goes on the shelf, if its blank is spare.
 fn record(operator: Allowed<Printing>, edit tx: Tx, id: Int, new: NewPrint) -> Created<Print> {
+  // A report that's accepted takes its blanks, adds its shirts and is saved, once each.
+  claim if succeeds {
+    blanks.save_count.calls.size == 1 and stock.receive.calls.size == 1 and save.calls.size == 1
+  }
+
+  // Each print or misprint takes one blank, of the color and size that were reported.
+  claim before blanks.save_count(_, _, blank_id, on_hand) {
+    blank_id == new.blank_id
+      and last blanks.find(_, _, new.blank_id) returned blank
+      and on_hand == blank.supply.on_hand - new.good - new.misprints
+  }
+
+  // Printing ahead leaves the blanks of the open orders and the reserve. The orders are counted
+  // before this report's shirts fill any.
+  claim before blanks.save_count(_, _, _, _) { was_room(id, new) and stock.receive never called }
+
+  // Only the good prints become stock, as new shirts of the run's design on that blank.
+  claim before stock.receive(_, _, product, arrived) {
+    is_reported(product, id, new) and arrived == Shirts { returned: 0, new: new.good }
+  }
+
+  // The row that's saved says what was reported.
+  claim before save(_, _, run_id, product, report, ahead) {
+    run_id == id
+      and is_reported(product, id, new)
+      and report == Report { good: new.good, misprints: new.misprints }
+      and last stock.shirts_wanted(_, _, product) returned waiting
+      and ahead == max(new.good - waiting, 0)
+  }
+
+  // A report that there's room for is refused only if it can't be saved.
+  claim succeeds or not was_room(id, new) or stock.receive failed _ or save failed _
+
+  // And room is always looked for, unless the report is empty, or its run or blank can't be had.
+  claim stock.shirts_wanted called
+    or new.good + new.misprints == 0
+    or runs.find_open failed _
+    or blanks.find failed _
+
   if new.good + new.misprints == 0 { fail error.bad_request("Report at least one shirt.") }
 
   worker = operator.worker
   run = runs.find_open(edit tx, worker, id)
   blank = blanks.find(edit tx, worker, new.blank_id)
-  product = Product { design_id: run.design_id, blank_id: blank.id }
+  product = Product { design_id: run.design_id, blank_id: new.blank_id }
   waiting = stock.shirts_wanted(edit tx, worker, product)
-  printed = blank.supply.after(
-    Report { good: new.good, misprints: new.misprints },
-    waiting,
-  ) catch refusal {
-    fail explain(refusal)
-  }
+  report = Report { good: new.good, misprints: new.misprints }
+  printed = blank.supply.after(report, waiting) catch refusal { fail explain(refusal) }
 
-  tx.must_change(
-    "update {worker.blanks()} set on_hand = {printed.left.on_hand} where id = {blank.id}"
-  )
+  blanks.save_count(edit tx, worker, new.blank_id, printed.left.on_hand)
   stock.receive(edit tx, worker, product, Shirts { new: new.good })
-  Created(row.required(tx.execute_one<Print>("""
-    insert into {worker.prints()} (run_id, design_id, blank_id, good, misprints, ahead, recorded_by)
-    values ({run.id}, {run.design_id}, {blank.id}, {new.good}, {new.misprints}, {printed.ahead},
-      {worker.id})
+  Created(save(edit tx, worker, id, product, report, printed.ahead))
+}
+
+// Whether the product is the open run's design on the reported blank.
+spec fn is_reported(product: Product, run_id: Int, new: NewPrint) -> Bool {
+  last runs.find_open(_, _, run_id) returned run
+    and product.design_id == run.design_id
+    and product.blank_id == new.blank_id
+}
+
+// Whether the reported blank and its product's orders were read, and had room for the report.
+spec fn was_room(run_id: Int, new: NewPrint) -> Bool {
+  last blanks.find(_, _, new.blank_id) returned blank
+    and last stock.shirts_wanted(_, _, product) returned waiting
+    and is_reported(product, run_id, new)
+    and has_room(blank.supply, waiting, new)
+}
+
+fn save(
+  edit tx: Tx,
+  worker: Worker,
+  run_id: Int,
+  product: Product,
+  report: Report,
+  ahead: Size,
+) -> Print {
+  row.required(tx.execute_one<Print>("""
+    insert into {worker.prints_to_change()}
+      (run_id, design_id, blank_id, good, misprints, ahead, recorded_by)
+    values ({run_id}, {product.design_id}, {product.blank_id}, {report.good}, {report.misprints},
+      {ahead}, {worker.id})
     returning *
-    """)))
+    """))
 }
 
 fn explain(refusal: Refusal) -> error.Error {
