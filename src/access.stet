@@ -138,7 +138,8 @@ pub Orders is row_ids.Table {
   fn column() -> row_ids.Column { Orders.whole().ids_in("id") }
 }
 
-pub fn Worker.orders(self) -> Writable<Orders, Everyone> { Orders.rows() }
+pub fn Worker.orders(self) -> sql.Rows<Orders> { Orders.rows().read_only() }
+pub fn Worker.orders_to_change(self) -> Writable<Orders, Everyone> { Orders.rows() }
 
 pub fn visible_orders(caller: SignedIn<Text>) -> sql.Rows<Orders> {
   if Looking.roles.has(role_of(caller)) { return Orders.rows().read_only() }
@@ -163,9 +164,11 @@ pub fn Worker.prints_to_change(self) -> Writable<Prints, Everyone> { Prints.rows
 pub type Shelves {}
 Shelves is tables.Shared { name = "shelf" }
 
-pub fn Worker.shelves(self) -> Writable<Shelves, Everyone> { Shelves.rows() }
+pub fn Worker.shelves(self) -> sql.Rows<Shelves> { Shelves.rows().read_only() }
+pub fn Worker.shelves_to_change(self) -> Writable<Shelves, Everyone> { Shelves.rows() }
 
 pub type Returns {}
 Returns is tables.Shared { name = "returns" }
 
-pub fn Worker.returns(self) -> Writable<Returns, Everyone> { Returns.rows() }
+pub fn Worker.returns(self) -> sql.Rows<Returns> { Returns.rows().read_only() }
+pub fn Worker.returns_to_change(self) -> Writable<Returns, Everyone> { Returns.rows() }

@@ -37,6 +37,25 @@ claim never uses access.Worker.blanks_to_change except [
   blanks.adjust,
 ]
 
+// Printed shirts only reach a shelf or an order through `receive`, and each of its callers is
+// proved to pass it the right ones. So a returned shirt gets there only by passing inspection.
+claim never uses stock.receive except [prints.record, returns.inspect, orders.cancel, orders.place]
+claim never uses stock.save_shelf except [stock.receive]
+claim never uses stock.give_all except [stock.receive]
+claim never uses stock.give except [stock.give_all]
+claim never uses orders.insert except [orders.place]
+claim never uses orders.save_canceled except [orders.cancel]
+claim never uses returns.save_verdict except [returns.inspect]
+claim never uses access.Worker.shelves_to_change except [stock.save_shelf]
+claim never uses access.Worker.returns_to_change except [returns.record, returns.save_verdict]
+
+claim never uses access.Worker.orders_to_change except [
+  stock.give,
+  orders.save_canceled,
+  orders.insert,
+  orders.ship,
+]
+
 fn add_routes(edit router: http.Router<Text>) {
   accounts.add_routes(edit router)
   blanks.add_routes(edit router)

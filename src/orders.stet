@@ -76,14 +76,20 @@ data NewOrder is Json {
 
 // An order is taken even if the blanks have run out. It then waits for a delivery.
 fn place(clerk: Allowed<Selling>, edit tx: Tx, new: NewOrder) -> Created<Order> {
+  // It's offered what's on its own product's shelf, and brings no shirts of its own.
+  claim if succeeds { stock.receive called }
+  claim before stock.receive(_, _, product, arrived) {
+    insert returned _
+      and product.design_id == new.design_id
+      and product.blank_id == new.blank_id
+      and arrived == Shirts {}
+  }
+
   worker = clerk.worker
   _ = designs.find(edit tx, worker, new.design_id)
   _ = blanks.find(edit tx, worker, new.blank_id)
 
-  id = row.required(tx.execute_one<Id<Orders>>("""
-    insert into {worker.orders()} (design_id, blank_id, quantity, reference)
-    values ({new.design_id}, {new.blank_id}, {new.quantity}, {new.reference}) returning id
-    """))
+  id = insert(edit tx, worker, new)
   stock.receive(
     edit tx,
     worker,
@@ -91,6 +97,13 @@ fn place(clerk: Allowed<Selling>, edit tx: Tx, new: NewOrder) -> Created<Order> 
     Shirts {},
   )
   Created(find(edit tx, worker, id))
+}
+
+fn insert(edit tx: Tx, worker: Worker, new: NewOrder) -> Id<Orders> {
+  row.required(tx.execute_one<Id<Orders>>("""
+    insert into {worker.orders_to_change()} (design_id, blank_id, quantity, reference)
+    values ({new.design_id}, {new.blank_id}, {new.quantity}, {new.reference}) returning id
+    """))
 }
 
 fn find_open(edit tx: Tx, worker: Worker, id: Id<Orders>) -> Order {
@@ -108,19 +121,39 @@ fn ship(packer: Allowed<Packing>, edit tx: Tx, id: Id<Orders>) -> Order {
     fail error.conflict("That order is still waiting for shirts.", code: "not_ready")
   }
 
-  tx.must_change("update {worker.orders()} set closed_as = 'shipped' where id = {id}")
+  tx.must_change("update {worker.orders_to_change()} set closed_as = 'shipped' where id = {id}")
   find(edit tx, worker, id)
 }
 
 // Its shirts never left the shop, so they go to the next order with no inspection.
 fn cancel(clerk: Allowed<Selling>, edit tx: Tx, id: Id<Orders>) -> Order {
+  claim if succeeds {
+    save_canceled.calls.size == 1 and stock.receive.calls.size == 1
+  }
+
+  claim before save_canceled(_, _, canceled) { canceled == id }
+
+  // Just the shirts that it held go back into stock, and never those of an order that has shipped.
+  claim before stock.receive(_, _, product, freed) {
+    save_canceled called
+      and last find(_, _, id) returned order
+      and order.status is :waiting | :ready
+      and product.design_id == order.design_id
+      and product.blank_id == order.blank_id
+      and freed == Shirts { returned: order.returned_shirts, new: order.new_shirts }
+  }
+
   worker = clerk.worker
   order = find_open(edit tx, worker, id)
-  tx.must_change("""
-    update {worker.orders()} set closed_as = 'canceled', returned_shirts = 0, new_shirts = 0
-    where id = {id}
-    """)
+  save_canceled(edit tx, worker, id)
   freed = Shirts { returned: order.returned_shirts, new: order.new_shirts }
   stock.receive(edit tx, worker, order.product(), freed)
   find(edit tx, worker, id)
+}
+
+fn save_canceled(edit tx: Tx, worker: Worker, id: Id<Orders>) {
+  tx.must_change("""
+    update {worker.orders_to_change()}
+    set closed_as = 'canceled', returned_shirts = 0, new_shirts = 0 where id = {id}
+    """)
 }

@@ -7,7 +7,7 @@ import server/http { Created }
 import server/row
 import server/row_ids { Id }
 import server/verbs { Verbs }
-import ./access { Allowed, Blanks, Designs, Looking, Orders, Packing }
+import ./access { Allowed, Blanks, Designs, Looking, Orders, Packing, Worker }
 import ./orders
 import ./rules/filling { Shirts }
 import ./stock { Product }
@@ -38,7 +38,7 @@ data Return is Json, Row {
 data Filter is http.Query { status: Status? = none }
 
 fn list_returns(caller: Allowed<Looking>, filter: Filter, paging: Paging) -> Page<Return> {
-  var rows = caller.worker.returns().read_only()
+  var rows = caller.worker.returns()
   if filter.status is some(status) { rows = rows.where("status = {status}") }
   db.page<Return>(rows, "id", paging.page())
 }
@@ -58,7 +58,7 @@ fn record(packer: Allowed<Packing>, edit tx: Tx, new: NewReturn) -> Created<Retu
   }
 
   Created(row.required(tx.execute_one<Return>("""
-    insert into {worker.returns()} (order_id, design_id, blank_id, recorded_by)
+    insert into {worker.returns_to_change()} (order_id, design_id, blank_id, recorded_by)
     values ({order.id}, {order.design_id}, {order.blank_id}, {worker.id}) returning *
     """)))
 }
@@ -67,20 +67,59 @@ data Inspection is Json { passed: Bool }
 
 // The verdict is final, since a shirt that passes may be given to an order at once.
 fn inspect(packer: Allowed<Packing>, edit tx: Tx, id: Int, inspection: Inspection) -> Return {
+  // A shirt that passes becomes stock, once, and one that fails doesn't.
+  claim if succeeds {
+    save_verdict.calls.size == 1 and stock.receive.calls.size == Int(inspection.passed)
+  }
+
+  // The verdict that's saved is the packer's, and the shirt's first.
+  claim before save_verdict(_, _, judged, verdict) {
+    judged == id
+      and verdict == (if inspection.passed { Status.passed } else { :failed })
+      and last find(_, _, id) returned shirt
+      and shirt.status is :uninspected
+  }
+
+  // Nothing is offered to an order until the pass is saved, and then it's that one shirt.
+  claim before stock.receive(_, _, product, arrived) {
+    save_verdict(_, _, id, Status.passed) returned _
+      and last find(_, _, id) returned shirt
+      and product.design_id == shirt.design_id
+      and product.blank_id == shirt.blank_id
+      and arrived == Shirts { returned: 1, new: 0 }
+  }
+
+  // A shirt that awaits inspection is refused only if it can't be saved.
+  claim succeeds
+    or find failed _
+    or (last find(_, _, id) returned shirt and shirt.status is not :uninspected)
+    or save_verdict failed _
+    or stock.receive failed _
+
   worker = packer.worker
-  shirt = tx.find<Return>(worker.returns(), id) else fail error.not_found("There's no such return.")
+  shirt = find(edit tx, worker, id)
   if shirt.status is not :uninspected {
     fail error.conflict("That shirt has been inspected.", code: "already_inspected")
   }
 
-  status: Status = if inspection.passed { :passed } else { :failed }
-  if status is :passed {
+  inspected = save_verdict(edit tx, worker, id, if inspection.passed { :passed } else { :failed })
+  if inspection.passed {
     product = Product { design_id: shirt.design_id, blank_id: shirt.blank_id }
     stock.receive(edit tx, worker, product, Shirts { returned: 1 })
   }
 
+  inspected
+}
+
+// Fails with 404 if there's no such return.
+fn find(edit tx: Tx, worker: Worker, id: Int) -> Return {
+  tx.find<Return>(worker.returns(), id) else fail error.not_found("There's no such return.")
+}
+
+fn save_verdict(edit tx: Tx, worker: Worker, id: Int, verdict: Status) -> Return {
   row.required(tx.execute_one<Return>("""
-    update {worker.returns()} set status = {status}, inspected_by = {worker.id}, inspected_at = now()
+    update {worker.returns_to_change()}
+    set status = {verdict}, inspected_by = {worker.id}, inspected_at = now()
     where id = {id} returning *
     """))
 }

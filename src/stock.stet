@@ -27,7 +27,6 @@ fn list_stock(caller: Allowed<Looking>, filter: Filter, paging: Paging) -> Page<
 fn waiting_orders(worker: Worker, product: Product) -> sql.Rows<access.Orders> {
   worker.orders()
     .where("design_id = {product.design_id} and blank_id = {product.blank_id} and waiting > 0")
-    .read_only()
 }
 
 // Returns how many shirts of a product its open orders still lack.
@@ -58,33 +57,87 @@ data Waiting is Row { id: Int, waiting: Size }
 // Adds `arrived` to a product's shelf, and then fills its waiting orders from there. Pass no shirts
 // to fill an order that has just been placed.
 pub fn receive(edit tx: Tx, worker: Worker, product: Product, arrived: Shirts) {
-  Product { design_id, blank_id } = product
-  stored = tx.one<Shirts>("""
-    select returned_shirts as returned, new_shirts as new from {worker.shelves()}
-    where design_id = {design_id} and blank_id = {blank_id}
-    """)
+  claim if succeeds { give_all.calls.size == 1 and save_shelf.calls.size == 1 }
+
+  // The product's own waiting orders get what `fill` gives them, of its shelf and the arrivals.
+  claim before give_all(_, _, queue, given) {
+    last read_shelf(_, _, product) returned stored
+      and last read_queue(_, _, product, most) returned waiting
+      and queue == waiting
+      and most == (stored else Shirts {}).total() + arrived.total()
+      and last filling.fill(shelf, lacking) returned filled
+      and given == filled.given
+      and lacking == queue.map(order => order.waiting)
+      and shelf.returned == (stored else Shirts {}).returned + arrived.returned
+      and shelf.new == (stored else Shirts {}).new + arrived.new
+  }
+
+  // The shelf and the orders together gain just the shirts that arrived, of each kind.
+  claim before save_shelf(_, _, saved, stored, left) {
+    was = stored else Shirts {}
+    saved == product
+      and last read_shelf(_, _, product) returned found
+      and stored == found
+      and last give_all(_, _, _, given) returned _
+      and left.returned + given.sum(shirts => shirts.returned) == was.returned + arrived.returned
+      and left.new + given.sum(shirts => shirts.new) == was.new + arrived.new
+  }
+
+  stored = read_shelf(edit tx, worker, product)
   before = stored else Shirts {}
   shelf = Shirts { returned: before.returned + arrived.returned, new: before.new + arrived.new }
 
   // Each of these lacks at least one shirt, so the shelf can't reach any past the limit.
-  queue = tx.all<Waiting>(
-    "select id, waiting from {waiting_orders(worker, product)} order by id limit {shelf.total()}"
-  )
+  queue = read_queue(edit tx, worker, product, most: shelf.total())
   filled = filling.fill(shelf, queue.map(order => order.waiting))
 
-  for at, given in filled.given {
-    if given.total() == 0 { continue }
-    tx.must_change("""
-      update {worker.orders()}
-      set returned_shirts = returned_shirts + {given.returned}, new_shirts = new_shirts + {given.new}
-      where id = {queue[at].id}
-      """)
+  give_all(edit tx, worker, queue, filled.given)
+  save_shelf(edit tx, worker, product, stored, filled.left)
+}
+
+fn give_all(edit tx: Tx, worker: Worker, queue: [Waiting], given: [Shirts]) {
+  proved require queue.size == given.size
+
+  // Each order is given its own shirts, once.
+  claim if succeeds { give.calls.size == queue.size }
+  claim before give(_, _, order_id, shirts) {
+    at = give.calls.size
+    at < queue.size and order_id == queue[at].id and shirts == given[at]
   }
 
-  if stored == some(filled.left) { return }
+  for at, shirts in given { give(edit tx, worker, queue[at].id, shirts) }
+}
+
+// ## The statements that `receive` sends
+
+fn read_shelf(edit tx: Tx, worker: Worker, product: Product) -> Shirts? {
+  tx.one<Shirts>("""
+    select returned_shirts as returned, new_shirts as new from {worker.shelves()}
+    where design_id = {product.design_id} and blank_id = {product.blank_id}
+    """)
+}
+
+// Returns the oldest of the product's waiting orders, in order.
+fn read_queue(edit tx: Tx, worker: Worker, product: Product, most: Int) -> List<Waiting> {
+  tx.all<Waiting>(
+    "select id, waiting from {waiting_orders(worker, product)} order by id limit {most}"
+  )
+}
+
+fn give(edit tx: Tx, worker: Worker, order_id: Int, shirts: Shirts) {
+  if shirts.total() == 0 { return }
+  tx.must_change("""
+    update {worker.orders_to_change()}
+    set returned_shirts = returned_shirts + {shirts.returned}, new_shirts = new_shirts + {shirts.new}
+    where id = {order_id}
+    """)
+}
+
+fn save_shelf(edit tx: Tx, worker: Worker, product: Product, stored: Shirts?, left: Shirts) {
+  if stored == some(left) { return }
   tx.execute("""
-    insert into {worker.shelves()} (design_id, blank_id, returned_shirts, new_shirts)
-    values ({design_id}, {blank_id}, {filled.left.returned}, {filled.left.new})
+    insert into {worker.shelves_to_change()} (design_id, blank_id, returned_shirts, new_shirts)
+    values ({product.design_id}, {product.blank_id}, {left.returned}, {left.new})
     on conflict (design_id, blank_id) do update
     set returned_shirts = excluded.returned_shirts, new_shirts = excluded.new_shirts
     """)
