@@ -3,6 +3,7 @@ import keys
 import server/access_test { Customer }
 import server/request_search
 import server/scenarios { anonymous }
+import server/two_worlds
 import ./shop { created, hire, test_keys, with_server }
 
 with scenarios, Keys, keys.KeyChecks = test_keys()
@@ -98,4 +99,53 @@ test "no request panics, or gets as far as breaking one of the database's rules"
 ) {
   set_time_limit(5m)
   request_search.run(with_server, seed, set_up_designer)
+}
+
+// Ids are counted across the shop, so a gap in Bo's would show that there was another order or
+// design (NOTES.md). So Ann has as many in both worlds, and the secret is what they are.
+test "a designer can't tell what another's design is, or how it sells" {
+  set_time_limit(5m)
+  two_worlds.run(with_server, worlds => {
+    (ann, bo) = (hire("ann", "designer"), hire("bo", "designer"))
+    (medium, large) = (shop.add_blank("M", 3), shop.add_blank("L", 3))
+    (fox, owl) = (shop.add_design("Fox", ann), shop.add_design("Owl", bo))
+    _ = shop.order(owl, medium, 1)
+
+    _ = worlds.secretly_either(
+      owner: ann.client,
+      outsiders: [bo.client, anonymous()],
+      () => {
+        _ = shop.add_design("Hare", ann, setup_cents: 900)
+        shop.place(shop.admin(), fox, medium, 9)  // That's more than there are blanks for.
+      },
+      () => {
+        _ = shop.add_design("Wren", ann)
+        shop.send_back(shop.sell(fox, large, 1))
+      },
+    )
+
+    _ = shop.order(owl, medium, 2)
+    worlds.also_get([
+      "/orders?design_id={fox}",
+      "/orders?status=waiting",
+      "/orders?status=shipped",
+      "/orders?limit=1",
+      "/designs?limit=1",
+    ])
+  })
+}
+
+test "a designer can't tell another's order from one that doesn't exist" {
+  set_time_limit(5m)
+  two_worlds.run(with_server, worlds => {
+    (ann, bo, medium) = (hire("ann", "designer"), hire("bo", "designer"), shop.add_blank("M", 3))
+    (fox, owl) = (shop.add_design("Fox", ann), shop.add_design("Owl", bo))
+    _ = shop.order(owl, medium, 1)
+    _ = worlds.secretly(
+      owner: ann.client,
+      outsiders: [bo.client, anonymous()],
+      () => shop.place(shop.admin(), fox, medium, 1),
+    )
+    worlds.also_get(["/orders?design_id={fox}", "/orders?limit=1"])
+  })
 }
