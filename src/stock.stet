@@ -59,6 +59,9 @@ data Waiting is Row { id: Int, waiting: Size }
 pub fn receive(edit tx: Tx, worker: Worker, product: Product, arrived: Shirts) {
   claim if succeeds { give_all.calls.size == 1 and save_shelf.calls.size == 1 }
 
+  // It refuses nothing of its own accord, so its callers' refusals are the only ones.
+  claim succeeds or read_shelf failed _ or read_queue failed _
+
   // The product's own waiting orders get what `fill` gives them, of its shelf and the arrivals.
   claim before give_all(_, _, queue, given) {
     last read_shelf(_, _, product) returned stored
