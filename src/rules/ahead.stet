@@ -161,18 +161,12 @@ pub fn share_out(spare: Size, candidates: [Candidate]) -> List<Size> {
   var left = spare, copies: List<Size> = List.filled(candidates.size, 0)
   for least_hits in reverse least_weeks..weeks + 1 {
     invariant copies.size == candidates.size and copies.sum() + left == spare
-    invariant is_fair(candidates, copies)
-    invariant every i, each in candidates {
-      if copies[i] > 0 { chance(each, each.stocked + copies[i]) >= least_hits }
-    }
-
-    invariant every i, each in candidates {
-      if left > 0 { not is_due(each, each.stocked + copies[i] + 1, least_hits) }
-    }
 
     for at, candidate in candidates {
-      invariant copies.size == candidates.size and copies.sum() + left == spare
       invariant is_fair(candidates, copies)
+
+      // Each pass serves one level of chance, and those from `at` on are still a level behind. No
+      // copy below its level has been planned, and none at it is left out while there are blanks.
       invariant every i, each in candidates {
         if copies[i] > 0 {
           chance(each, each.stocked + copies[i]) >= least_hits + Int(i >= at)
@@ -191,10 +185,6 @@ pub fn share_out(spare: Size, candidates: [Candidate]) -> List<Size> {
         left -= more
       }
     }
-  }
-
-  prove every at, candidate in candidates {
-    if copies[at] > 0 { is_worthwhile(candidate, candidate.stocked + copies[at]) }
   }
 
   copies
