@@ -7,24 +7,28 @@
 - **How large is "the shared reserve"?** A manager sets one for each color and size, and all designs share it. Orders may use it. Printing ahead may not.
 - **What are "recent", "steady" and "the risk"?** The spec gives no numbers. README.md has the ones chosen here, and the owner should check them against the shop's experience.
 - **Who enters orders and deliveries?** The spec names nobody, so there are two more roles. A clerk (a person or the storefront) enters orders, and a manager can do everything.
+- **May a designer know how busy the shop is?** Orders and designs are numbered across the whole shop, so the gaps in a designer's own ids show how many others there were, though not whose or what. Hiding that would take random ids.
 
 ## Rules that must always hold
 1. Printing ahead never takes a blank that an open order needs, and never dips into the reserve.
 2. Every print or misprint uses exactly one blank, of its own color and size.
 3. A returned shirt goes to nobody until it has passed inspection.
-4. No order waits while a shirt that would fill it sits on the shelf. Returned shirts go first, and the oldest order is served first.
+4. No order waits while a shirt that would fill it sits on the shelf. Returned shirts go first, and the oldest order is served first, so it gets the returned ones.
 5. No printed shirt is lost, or promised to two orders.
-6. Extra copies are only planned for steady sellers, and only when the saved setup outweighs the risk.
+6. Extra copies are only planned for steady sellers, and only when the saved setup outweighs the risk. Scarce blanks go to the likeliest copies.
 7. A designer sees only their own designs and orders.
+8. A report, a shipment, a cancellation and an inspection are final. Only a shipped order's shirts can come back, each once.
 
 ## Other rules
 - The sheet is advice. A report may have more or other shirts than it lists, as long as rule 1 holds. That includes printing for a newer order on a scarce blank that the plan meant for an older one.
 - An order is taken even when its blanks have run out. It ships whole or not at all.
 - An order that's partly filled keeps its shirts, and one that holds a new shirt doesn't swap it for a later return.
 - A canceled order's shirts go to the next waiting order or to the shelf, with no inspection.
-- Only a shipped order's shirts can come back, each once. An inspection is final, and a shirt that fails is written off. A return doesn't create a replacement order.
-- A report can't be undone, and shirts on the shelf can't be written off.
+- A shirt that fails inspection is written off. A return doesn't create a replacement order.
+- Shirts on the shelf can't be written off.
 - A design has one open run at most, and it takes a waiting order to start one. An open run is offered extra copies until it's finished.
+- A run that isn't on the press is placed in the plan by its oldest order that there's a blank for. If there's a blank for none, it isn't listed and gets no extra copies.
+- Weeks are counted back from the present moment, and not by the calendar. If the clock is put back, a sale isn't counted until its time comes again.
 - A new design is judged on all eight weeks, including those before it existed, so it's printed ahead cautiously at first.
 - A color and size is listed once, ignoring case.
 - Nothing is deleted. To lock someone out, a manager issues them a new token and discards it.

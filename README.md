@@ -66,19 +66,35 @@ Extra copies are only added to a run that orders call for, in any color and size
 
 - It's **steady** if it sold in at least four of those weeks, including one of the last two.
 - The **chance** that an nth copy in stock sells within a week is the number of weeks that sold n or more, out of nine. It takes two such weeks, so one bulk order is never copied. The stock includes returns that await inspection.
-- The **saving** if it sells is a shirt's share of a setup: the setup's cost, times the days (UTC) on which the design sold, divided by the shirts that it sold.
+- The **saving** if it sells is a shirt's share of a setup: the setup's cost, times the days (UTC) on which the design sold, divided by the shirts that it sold, rounded down to a cent.
 - The **risk** if it doesn't is the cost of the blank and the print.
 
 A copy is planned if `chance × saving > (1 − chance) × risk`. If spare blanks are scarce, the likeliest copies get them. A tie goes to the run that's listed first: those on the press, and then by oldest order.
 
 ## What's proved and what's tested
-**Proved,** of the functions in src/rules, for any counts that they're given:
+**Proved of the decisions** in src/rules, for any counts that they're given:
 - An accepted report uses one blank for each print and misprint. If it prints ahead, enough blanks remain for the open orders and the reserve. A report that only serves orders is accepted whenever there are blanks for it.
-- Handing out shirts loses none, gives none twice and overfills no order. No order is left waiting while a shirt stays on the shelf or goes to a newer order, and no new shirt goes out while a returned one stays.
-- The extra copies planned for a blank fit within its spare. Each meets the rule above, and none that meets it is left out while a blank is spare.
+- Handing out shirts loses none, gives none twice and overfills no order. No order is left waiting while a shirt stays on the shelf or goes to a newer order. No new shirt goes out while a returned one stays, and the oldest orders get the returned ones.
+- The extra copies planned for a blank fit within its spare. Each meets the rule above, and none that meets it is left out while a blank is spare. If blanks are scarce, no copy is planned ahead of a likelier one, and a tie goes to the design that was passed in first.
 
-Reading those counts from the database, and saving or showing the answers, is only tested.
+**Proved of the routes,** about the values that they save, given the rows that they've just read:
+- Only one route saves a report. It takes one of the reported blank for each print and misprint, once, and adds just the good prints to the stock of the run's design on that blank.
+- It saves a report that prints ahead only if the open orders and the reserve keep their blanks. It refuses none that there's room for, unless the report is empty, or looking up its open run, its blank or its orders fails, or saving it does.
+- A returned shirt is added to the stock once, when its first verdict is saved as a pass. The only other shirts that are added are good prints, and those held by an open order that's canceled.
+- A product's shelf and its waiting orders together gain exactly the shirts that were added, handed out as above.
 
-**Checked by Postgres at each commit:** the blanks on hand equal adjustments less prints and misprints; a print ahead leaves the orders' blanks and the reserve; the printed shirts held by orders and shelves equal the good prints and the passed returns; and no order waits beside a shirt that fits it.
+src/main.stet lists the functions that may change a blank, a report, an order, a shelf or a return, so a new route that changes one in another way doesn't compile.
 
-**Only tested:** who may see and do what, the totals of recent sales, who gets scarce blanks, the steps of orders, runs and returns, and retries. The tests compare the server with an independent model, race two built copies, and send the largest requests to a shop with 1,000 designs and 61,000 orders. There a plan takes about half a second, and a report that fills 10,000 orders about seven.
+**Where the proofs stop.** They don't see inside SQL. That each statement reads or writes the rows that its function names is only tested, and so is that transactions run as if one at a time and are undone when they fail. The routes that add, edit or adjust a blank, ship an order or record a return are on those lists, but have no claims. Nothing is proved of how the plan gathers sales, costs and stock, orders its runs or shows the answer.
+
+**Checked by Postgres at each commit,** whoever writes:
+- The blanks on hand equal adjustments less prints and misprints, and a print ahead leaves the orders' blanks and the reserve.
+- The printed shirts held by orders and shelves equal the good prints and the passed returns, and no order waits beside a shirt that fits it.
+- A return starts out uninspected, and is of a shipped order that has a shirt left to return.
+- A report, a closed order and an inspected return never change, and no report, order or return is deleted.
+
+**Only tested:** the plan as a whole, who may see and do what, the other steps of orders, runs and returns, and retries. The tests:
+- compare the server with an independent model of two designs on two blanks, as costs change, hours pass and runs start and finish, including the order of the runs, their sheets and the shortages
+- try sales a second either side of midnight UTC, and of one, two, seven and eight weeks old
+- check that a designer's replies are the same whatever another's designs and orders are, apart from the gaps in ids (NOTES.md)
+- race two built copies, and send the largest requests to a shop with 1,000 designs and 61,000 orders. There a plan takes about half a second, and a report that fills 10,000 orders about seven.

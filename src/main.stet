@@ -2,8 +2,9 @@
 // share the database. NOTES.md lists the rules that must always hold.
 //
 // rules/ has the shop's decisions, as proved functions on plain numbers. The modules beside this
-// one have the routes, which read rows, ask those functions and save the answer. database.stet has
-// the tables and the rules that Postgres checks, and access.stet says who may do what.
+// one have the routes, which read rows, ask those functions and save the answer. Those that move
+// shirts have claims about what they save. database.stet has the tables and the rules that Postgres
+// checks, and access.stet says who may do what.
 
 import cores
 import keys
