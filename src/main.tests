@@ -1,5 +1,4 @@
 // Runs generated steps on both the server and the model, and compares them after each.
-import arrays
 import json { Json }
 import keys
 import server/scenarios { day, kill, move_clock, start }
@@ -237,9 +236,9 @@ const history = [[[3, 1], [3, 2]], [[1, 2], [1, 2]], [[2, 2], [2, 2]], [[3, 1], 
 // up to eight of each blank. Neither, one or both are on the press, in either order.
 fn open_shop(opening: Opening) -> Model {
   var expected = Model {
-    setup_cents: arrays.map(opening.setup_costs, cost => setup_costs[cost]),
-    print_cents: arrays.map(opening.print_costs, cost => print_costs[cost]),
-    blank_cents: arrays.map(opening.blank_costs, cost => blank_costs[cost]),
+    setup_cents: opening.setup_costs.map(cost => setup_costs[cost]),
+    print_cents: opening.print_costs.map(cost => print_costs[cost]),
+    blank_cents: opening.blank_costs.map(cost => blank_costs[cost]),
   }
 
   ann = shop.hire("ann", "designer")

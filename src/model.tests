@@ -13,9 +13,9 @@ pub data Return { order: Int, is_inspected: Bool = false }
 pub data Run { id: Int, design: Int, is_open: Bool = true }
 
 pub data Model {
-  setup_cents: [Int; 2],
-  print_cents: [Int; 2],
-  blank_cents: [Int; 2],
+  setup_cents: List<Int>,
+  print_cents: List<Int>,
+  blank_cents: List<Int>,
   hour: Int = 9,  // since a midnight in UTC
   on_hand: [Int; 2] = [0, 0],
   reserve: [Int; 2] = [0, 0],
