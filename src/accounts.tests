@@ -1,9 +1,9 @@
 import keys
-import server/scenarios { anonymous }
+import server/scenarios { anonymous, start }
 import server/test_db
 import ./database
 import ./main
-import ./shop { admin, hire, test_keys, with_server, with_token }
+import ./shop { admin, admin_token, hire, test_keys, with_server, with_token }
 
 with scenarios, Keys, keys.KeyChecks = test_keys()
 
@@ -46,6 +46,41 @@ test "a manager who was hired can list the accounts, and no other role can" {
 
     for role in ["designer", "clerk", "operator", "packer"] {
       expect hire("ann", role).client.get("/accounts").status() == 403
+    }
+  })
+}
+
+// The admin is account 1, and the others have no token at first.
+type AccountId = Int where 1 <= it <= 3
+type TokenStep = issue(AccountId) | change_setting
+type TokenSteps = List<TokenStep> where it.size <= 8
+
+test "only the latest token of each account works, however it was replaced" (steps: TokenSteps) {
+  with_server(() => {
+    for body in [`{"name":"max","role":"manager"}`, `{"name":"ann","role":"designer"}`] {
+      _ = shop.created(admin().post("/accounts", body))
+    }
+
+    var setting: Text = admin_token, issued: List<(Int, Text)> = [(1, admin_token)]
+    for at, step in steps {
+      match step {
+        :issue(id) => {
+          reply = with_token("admin", setting).post("/accounts/{id}/token", "")
+          if id != 1 or reply.status() != 409 { issued.push((id, reply.text_at("token"))) }
+        }
+        :change_setting => {
+          setting = "{admin_token}, after step {at}"
+          Keys.put("ADMIN_TOKEN", setting.bytes)
+          start([])
+          issued.push((1, setting))
+        }
+      }
+
+      for place, (id, token) in issued {
+        is_latest = issued[place + 1..].all(later => later.0 != id)
+        expect with_token("holder", token).get("/designs").status()
+          == if is_latest { 200 } else { 401 }
+      }
     }
   })
 }
