@@ -18,6 +18,7 @@
 6. Extra copies are only planned for steady sellers, and only when the saved setup outweighs the risk. Scarce blanks go to the likeliest copies.
 7. A designer sees only their own designs and orders.
 8. A report, a shipment, a cancellation and an inspection are final. Only a shipped order's shirts can come back, each once.
+9. Only an account's latest token works. The admin's is always `ADMIN_TOKEN`.
 
 ## Other rules
 - The sheet is advice. A report may have more or other shirts than it lists, as long as rule 1 holds. That includes printing for a newer order on a scarce blank that the plan meant for an older one.

@@ -31,12 +31,12 @@ Once it's up, this takes a shirt from order to return and on to its next buyer:
 The last order is `ready` at once, with the returned shirt.
 
 ## Routes
-Callers send a bearer token. `ADMIN_TOKEN` is a manager's, and a manager may call every route. "Shop" is a clerk, an operator or a packer.
+Callers send a bearer token. `ADMIN_TOKEN` is the admin's, who is account 1 and a manager. To replace it, change the setting and restart every copy. A manager may call every route. "Shop" is a clerk, an operator or a packer.
 
 | Route | Who | Body or filters |
 |-|-|-|
 | `GET`, `POST /accounts` | manager | `name`, and `role`: designer, clerk, operator, packer or manager |
-| `POST /accounts/:id/token` | manager | Returns a new token, and ends the last |
+| `POST /accounts/:id/token` | manager | Returns a new token, and ends the last. Not for the admin |
 | `GET /blanks`, `/blanks/:id` | shop | Shows `on_hand`, `needed` by orders, `reserve` and `spare` |
 | `POST /blanks` | manager | `color`, `size`, `cost_cents`, `reserve` |
 | `PATCH /blanks/:id` | manager | `cost_cents`, `reserve` |

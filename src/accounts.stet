@@ -1,4 +1,5 @@
 // Managers add accounts, and hand out their tokens.
+import error
 import json { Json }
 import sql { Row }
 import server/auth
@@ -35,6 +36,13 @@ fn add_account(manager: Allowed<Managing>, edit tx: Tx, new: NewAccount) -> Crea
 
 // The account's last token stops working. `must_change` fails with 404 if no row matches.
 fn replace_token(manager: Allowed<Managing>, edit tx: Tx, id: Int) -> http.Response {
+  if id == access.admin_id {
+    fail error.conflict(
+      "The admin's token is the ADMIN_TOKEN setting. To replace it, change that and restart.",
+      code: "admin_token",
+    )
+  }
+
   token = auth.new_token()
   tx.must_change("update {access.accounts(manager)} set token_hash = {token.hash} where id = {id}")
   http.json_with_token(201, "token", token)

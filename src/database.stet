@@ -246,5 +246,15 @@ pub Migrations is db.Schema {
           <= (select quantity from orders where id = new.order_id and closed_as = 'shipped')
         """,
     ),
+
+    // The admin's only token is the ADMIN_TOKEN setting. A stored one would outlast a change to it.
+    db.step(
+      "admin_has_no_stored_token",
+      """
+        update account set token_hash = null where id = 1;
+        alter table account
+          add constraint admin_has_no_stored_token check (id <> 1 or token_hash is null)
+        """,
+    ),
   ]
 }

@@ -52,6 +52,12 @@ test "the database refuses a write that breaks a rule" {
   })
 }
 
+test "the database refuses to store a token for the admin" {
+  with_server(() => {
+    expect_broken("admin_has_no_stored_token", ["update account set token_hash = sha256('second')"])
+  })
+}
+
 fn return_row(order_id: Int, status: Str, inspected_by: Int?) -> Sql {
   """
     insert into returns (order_id, design_id, blank_id, recorded_by, status, inspected_by)
