@@ -1,5 +1,7 @@
+import json
 import keys
-import server/scenarios
+import tasks
+import server/scenarios { Reply }
 import ./shop { admin, on_hand, test_keys, with_server }
 
 with scenarios, Keys, keys.KeyChecks = test_keys()
@@ -16,6 +18,39 @@ test "a color and size is listed once, however it's spelled" {
       (`{"color":"Black","size":"L","cost_cents":400,"reserve":0}`, 201),
     ] {
       expect admin().post("/blanks", body).status() == status
+    }
+  })
+}
+
+fn list_blank(color: Str, size: Str) -> Reply {
+  body = json.object().put("color", color).put("size", size)
+  admin().post("/blanks", body.put("cost_cents", 400).put("reserve", 0).finish())
+}
+
+// Each pair differs in case, or in whether an accent was typed as a character of its own.
+const spellings: List<(Str, Str)> = [
+  ("\u{e9}cru", "e\u{301}cru"),
+  ("Weiß", "WEISS"),
+  ("καφές", "ΚΑΦΈΣ"),
+]
+
+test "a color or a size in any alphabet is listed once" {
+  with_server(() => {
+    for (first, second) in spellings {
+      expect list_blank(first, "M").status() == 201 and list_blank("black", first).status() == 201
+      expect list_blank(second, "M").status() == 409 and list_blank("black", second).status() == 409
+      expect list_blank(second, "L").text_at("color") == second
+    }
+
+    expect list_blank("ecru", "M").status() == 201  // An accent still counts.
+  })
+}
+
+test "when two managers list the same blank at once, it's listed once" {
+  with_server(() => {
+    for (first, second) in spellings {
+      statuses = tasks.map([first, second], color => list_blank(color, "M").status())
+      expect statuses.sorted() == [201, 409]
     }
   })
 }
