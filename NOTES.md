@@ -31,6 +31,6 @@
 - A run that isn't on the press is placed in the plan by its oldest order that there's a blank for. If there's a blank for none, it isn't listed and gets no extra copies.
 - Weeks are counted back from the present moment, and not by the calendar. If the clock is put back, a sale isn't counted until its time comes again.
 - A new design is judged on all eight weeks, including those before it existed, so it's printed ahead cautiously at first.
-- A color and size is listed once, ignoring case.
+- A color and size is listed once, ignoring case and how an accent was typed. Any other difference, even a doubled space, makes it another blank.
 - Nothing is deleted. To lock someone out, a manager issues them a new token and discards it.
 - An order has up to 10,000 shirts, and a report up to 10,000 good prints and 10,000 misprints. A reserve or an adjustment is up to 1,000,000 blanks, a cost up to 10,000,000 cents, and a name up to 100 characters.

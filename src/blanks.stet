@@ -2,6 +2,7 @@
 import error
 import json { Json }
 import sql { Row }
+import unicode
 import server/db { Page, Tx }
 import server/http { Created }
 import server/row_ids { Id }
@@ -82,14 +83,27 @@ fn show_blank(caller: Allowed<Looking>, edit tx: Tx, id: Id<Blanks>) -> BlankVie
 
 data NewBlank is Json { color: Name, size: Name, cost_cents: Cents, reserve: Reserve }
 
+data Label is Row { color: Text, size: Text }
+
+// The table's unique index only compares by `lower`, which misses some spellings of the same name.
+fn Label.key(self) -> (Text, Text) { (unicode.name_key(@color), unicode.name_key(@size)) }
+
 fn add_blank(manager: Allowed<Managing>, edit tx: Tx, new: NewBlank) -> Created<BlankView> {
+  key = Label { color: new.color, size: new.size }.key()
+  listed = tx.all<Label>("select color, size from {manager.worker.blanks()}")
+  if listed.any(label => label.key() == key) { fail already_listed() }
+
   id = tx.execute_one<Id<Blanks>>("""
     insert into {manager.worker.blanks_to_change()} (color, size, cost_cents, reserve)
     values ({new.color}, {new.size}, {new.cost_cents}, {new.reserve})
     on conflict do nothing returning id
     """)
-    else fail error.conflict("That color and size is already listed.", code: "taken")
+    else fail already_listed()
   Created(find(edit tx, manager.worker, id).view())
+}
+
+fn already_listed() -> error.Error {
+  error.conflict("That color and size is already listed.", code: "taken")
 }
 
 data Terms is Json { cost_cents: Cents, reserve: Reserve }
