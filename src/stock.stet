@@ -67,12 +67,12 @@ pub fn receive(edit tx: Tx, worker: Worker, product: Product, arrived: Shirts) {
     last read_shelf(_, _, product) returned stored
       and last read_queue(_, _, product, most) returned waiting
       and queue == waiting
-      and most == (stored else Shirts {}).total() + arrived.total()
       and last filling.fill(shelf, lacking) returned filled
       and given == filled.given
       and lacking == queue.map(order => order.waiting)
       and shelf.returned == (stored else Shirts {}).returned + arrived.returned
       and shelf.new == (stored else Shirts {}).new + arrived.new
+      and most == shelf.returned + shelf.new
   }
 
   // The shelf and the orders together gain just the shirts that arrived, of each kind.
@@ -128,6 +128,8 @@ fn read_queue(edit tx: Tx, worker: Worker, product: Product, most: Int) -> List<
 }
 
 fn give(edit tx: Tx, worker: Worker, order_id: Int, shirts: Shirts) {
+  claim Tx.must_change.calls.size == Int(shirts != Shirts {})
+
   if shirts.total() == 0 { return }
   tx.must_change("""
     update {worker.orders_to_change()}
@@ -137,6 +139,8 @@ fn give(edit tx: Tx, worker: Worker, order_id: Int, shirts: Shirts) {
 }
 
 fn save_shelf(edit tx: Tx, worker: Worker, product: Product, stored: Shirts?, left: Shirts) {
+  claim Tx.execute called or stored == some(left)
+
   if stored == some(left) { return }
   tx.execute("""
     insert into {worker.shelves_to_change()} (design_id, blank_id, returned_shirts, new_shirts)
