@@ -59,7 +59,7 @@ Callers send a bearer token. `ADMIN_TOKEN` is the admin's, who is account 1 and 
 | `POST /returns/:id/inspection` | packer | `passed` |
 | `GET /healthz` | anyone | |
 
-A list has up to 100 `items`. Pass its `next` as `?after=` for more. Send a write with an `Idempotency-Key` header, and a retry within a day won't repeat it. A 409 has a `code`, such as `not_spare` or `out_of_blanks`.
+A list has up to 100 `items`. Pass its `next` as `?after=` for more. Send a write with an `Idempotency-Key` header, and a retry within a day won't repeat it, except that asking for a token always issues another. A 409 has a `code`, such as `not_spare` or `out_of_blanks`.
 
 ## When it prints ahead
 Extra copies are only added to a run that orders call for, in any color and size of its design. Each color and size is judged on its last eight weeks of sales, less cancellations and returns.
@@ -73,7 +73,7 @@ A copy is planned if `chance × saving > (1 − chance) × risk`. If spare blank
 
 ## What's proved and what's tested
 **Proved of the decisions** in src/rules, for any counts that they're given:
-- An accepted report uses one blank for each print and misprint. If it prints ahead, enough blanks remain for the open orders and the reserve. A report that only serves orders is accepted whenever there are blanks for it.
+- An accepted report uses one blank for each print and misprint. If it prints ahead, enough blanks remain for the open orders and the reserve. A report that only serves orders is accepted whenever there are blanks for it. Its misprints count as the orders', however many there are, so they may use the reserve and other orders' blanks.
 - Handing out shirts loses none, gives none twice and overfills no order. No order is left waiting while a shirt stays on the shelf or goes to a newer order. No new shirt goes out while a returned one stays, and the oldest orders get the returned ones.
 - The extra copies planned for a blank fit within its spare. Each meets the rule above, and none that meets it is left out while a blank is spare. If blanks are scarce, no copy is planned ahead of a likelier one, and a tie goes to the design that was passed in first.
 
@@ -83,9 +83,9 @@ A copy is planned if `chance × saving > (1 − chance) × risk`. If spare blank
 - A returned shirt is added to the stock once, when its first verdict is saved as a pass. The only other shirts that are added are good prints, and those held by an open order that's canceled.
 - A product's shelf and its waiting orders together gain exactly the shirts that were added, handed out as above.
 
-src/main.stet lists the functions that may change a blank, a report, an order, a shelf or a return, so a new route that changes one in another way doesn't compile.
+src/main.stet lists the functions that may change a blank, a report, an order, a shelf or a return, so a new route that changes one in another way doesn't compile, unless src/access.stet is given a new way to reach those tables.
 
-**Where the proofs stop.** They don't see inside SQL. That each statement reads or writes the rows that its function names is only tested, and so is that transactions run as if one at a time and are undone when they fail. The routes that add, edit or adjust a blank, ship an order or record a return are on those lists, but have no claims. Nothing is proved of how the plan gathers sales, costs and stock, orders its runs or shows the answer.
+**Where the proofs stop.** They don't see inside SQL. That each statement reads or writes the rows that its function names is only tested, and so is that transactions run as if one at a time and are undone when they fail. The routes that add, edit or adjust a blank, ship an order or record a return are on those lists, but have no claims. Nothing is proved of how the plan gathers sales, costs and stock, orders its runs or shows the answer. And only planned copies are proved to be worthwhile: an operator may report others, on any spare blank.
 
 **Checked by Postgres at each commit,** whoever writes:
 - The blanks on hand equal adjustments less prints and misprints, and a print ahead leaves the orders' blanks and the reserve.
@@ -97,4 +97,5 @@ src/main.stet lists the functions that may change a blank, a report, an order, a
 - compare the server with an independent model of two designs on two blanks, as costs change, hours pass and runs start and finish, including the order of the runs, their sheets and the shortages
 - try sales a second either side of midnight UTC, and of one, two, seven and eight weeks old
 - check that a designer's replies are the same whatever another's designs and orders are, apart from the gaps in ids (NOTES.md)
+- replace tokens and `ADMIN_TOKEN` in any order, and try every earlier one
 - race two built copies, and send the largest requests to a shop with 1,000 designs and 61,000 orders. There a plan takes about half a second, and a report that fills 10,000 orders about seven.
