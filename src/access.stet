@@ -172,3 +172,9 @@ Returns is tables.Shared { name = "returns" }
 
 pub fn Worker.returns(self) -> sql.Rows<Returns> { Returns.rows().read_only() }
 pub fn Worker.returns_to_change(self) -> Writable<Returns, Everyone> { Returns.rows() }
+
+pub type WriteOffs {}
+WriteOffs is tables.Shared { name = "write_off" }
+
+pub fn Worker.write_offs(self) -> sql.Rows<WriteOffs> { WriteOffs.rows().read_only() }
+pub fn Worker.write_offs_to_change(self) -> Writable<WriteOffs, Everyone> { WriteOffs.rows() }

@@ -39,6 +39,8 @@ const routes: List<(Str, Str, Str)> = [
   ("GET", "/returns", workers),
   ("POST", "/returns", "packer"),
   ("POST", "/returns/99/inspection", "packer"),
+  ("GET", "/write-offs", workers),
+  ("POST", "/stock/write-offs", ""),
 ]
 
 test "each role is let into its own routes, and no others" {
@@ -63,8 +65,8 @@ test "each role is let into its own routes, and no others" {
 // A designer with two designs, whose orders are at each stage.
 fn set_up_designer(name: Str) -> Customer {
   (designer, manager) = (hire(name, "designer"), hire("manager", "manager").client)
-  blank = shop.add_blank(name, 7, reserve: 1)
-  (design, _) = (shop.add_design(name, designer), shop.add_design("{name} 2", designer))
+  blank = shop.add_blank(name, 13, reserve: 1)
+  (design, other) = (shop.add_design(name, designer), shop.add_design("{name} 2", designer))
   sold = shop.sell(design, blank, 3)
   _ = shop.inspect(created(shop.send_back(sold)), true)
   _ = created(manager.post("/returns", json.object().put("order_id", sold).finish()))
@@ -72,6 +74,12 @@ fn set_up_designer(name: Str) -> Customer {
   body = json.object().put("design_id", design).put("blank_id", blank).put("quantity", 3)
   open = created(manager.post("/orders", body.put("reference", name).finish()))
   _ = created(shop.report(manager, shop.start_run(design), blank, 1, 1))
+
+  // The other design has shirts to write off.
+  _ = shop.order(other, blank, 1)
+  _ = created(shop.report(manager, shop.start_run(other), blank, 6, 0))
+  product = json.object().put("design_id", other).put("blank_id", blank)
+  _ = created(manager.post("/stock/write-offs", product.put("new_shirts", 1).finish()))
 
   _ = designer.client.get("/orders/{open}")
   for list in ["/orders", "/designs"] {
@@ -82,7 +90,7 @@ fn set_up_designer(name: Str) -> Customer {
     people: [designer.client],
     staff: [manager],
     staff_only: [
-      "/accounts/*", "/blanks/*", "/plan", "/stock", "/runs/*", "/returns/*",
+      "/accounts/*", "/blanks/*", "/plan", "/stock/*", "/runs/*", "/returns/*", "/write-offs",
       "POST /designs", "PATCH /designs/:id", "POST /orders/*",
     ],
   }

@@ -256,5 +256,55 @@ pub Migrations is db.Schema {
           add constraint admin_has_no_stored_token check (id <> 1 or token_hash is null)
         """,
     ),
+    db.step(
+      "create_write_off",
+      """
+        create table write_off (
+          id bigserial primary key,
+          design_id bigint not null,
+          blank_id bigint not null,
+          order_id bigint,
+          returned_shirts bigint not null check (returned_shirts >= 0),
+          new_shirts bigint not null check (new_shirts >= 0),
+          recorded_by bigint not null references account,
+          recorded_at timestamptz not null default now(),
+          check (returned_shirts + new_shirts > 0),
+          foreign key (design_id, blank_id) references shelf,
+          foreign key (order_id, design_id, blank_id) references orders (id, design_id, blank_id));
+        create index write_off_by_product on write_off (design_id, blank_id)
+          include (returned_shirts, new_shirts)
+        """,
+    ),
+    db_rules.on_update("write_off_is_final", "write_off", "false"),
+    db_rules.on_delete("write_off_is_kept", "write_off", "false"),
+
+    // A shelf's totals now count its write-offs. Each rule is added before the one that it replaces
+    // is dropped, so that no write goes unchecked during an upgrade.
+    db_rules.always(
+      "new_shirts_are_accounted_for",
+      "shelf",
+      """
+        new_shirts + (select coalesce(sum(orders.new_shirts), 0) from orders
+            where design_id = shelf.design_id and blank_id = shelf.blank_id)
+          + (select coalesce(sum(write_off.new_shirts), 0) from write_off
+            where design_id = shelf.design_id and blank_id = shelf.blank_id)
+          = (select coalesce(sum(good), 0) from print
+            where design_id = shelf.design_id and blank_id = shelf.blank_id)
+        """,
+    ),
+    db_rules.drop("new_shirts_add_up"),
+    db_rules.always(
+      "passed_returns_are_accounted_for",
+      "shelf",
+      """
+        returned_shirts + (select coalesce(sum(orders.returned_shirts), 0) from orders
+            where design_id = shelf.design_id and blank_id = shelf.blank_id)
+          + (select coalesce(sum(write_off.returned_shirts), 0) from write_off
+            where design_id = shelf.design_id and blank_id = shelf.blank_id)
+          = (select count(*) from returns
+            where design_id = shelf.design_id and blank_id = shelf.blank_id and status = 'passed')
+        """,
+    ),
+    db_rules.drop("only_passed_returns_are_stock"),
   ]
 }

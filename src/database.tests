@@ -41,9 +41,11 @@ test "the database refuses a write that breaks a rule" {
     expect_broken("blanks_add_up", [take_blank])
     expect_broken("only_spare_blanks_go_ahead", [take_blank, print_row(1, 0), shelve_new])
     expect_broken("only_spare_blanks_go_ahead", [take_blank, print_row(0, 1)])
-    expect_broken("new_shirts_add_up", [shelve_new])
-    expect_broken("new_shirts_add_up", ["update orders set new_shirts = 1 where design_id = 2"])
-    expect_broken("only_passed_returns_are_stock", [shelve_return])
+    expect_broken("new_shirts_are_accounted_for", [shelve_new])
+    expect_broken("new_shirts_are_accounted_for", [
+      "update orders set new_shirts = 1 where design_id = 2",
+    ])
+    expect_broken("passed_returns_are_accounted_for", [shelve_return])
     expect_broken("no_order_waits_beside_stock", [
       "update returns set status = 'passed', inspected_by = 1",
       shelve_return,
@@ -100,5 +102,34 @@ test "the database refuses to rewrite a report, or to get around an inspection" 
       "delete from print where id = {misprint}",
       "update blank set on_hand = 1",
     ])
+  })
+}
+
+fn write_off_row(returned: Int, new: Int) -> Sql {
+  """
+    insert into write_off (design_id, blank_id, returned_shirts, new_shirts, recorded_by)
+    values (1, 1, {returned}, {new}, 1)
+    """
+}
+
+test "the database refuses to lose a shirt with no write-off, or to count or undo one wrongly" {
+  with_server(() => {
+    // One new shirt is written off, which leaves one of each kind on the shelf.
+    ((fox, _), medium) = (shop.two_designs(), shop.add_blank("M", 3))
+    sold = order(fox, medium, 1)
+    _ = shop.print(shop.start_run(fox), medium, 3)
+    _ = shop.ship(sold)
+    _ = shop.inspect(created(shop.send_back(sold)), true)
+    _ = created(shop.write_off_shelf(fox, medium, new: 1))
+
+    expect_broken("new_shirts_are_accounted_for", ["update shelf set new_shirts = 0"])
+    expect_broken("new_shirts_are_accounted_for", [write_off_row(0, 1)])
+    expect_broken("passed_returns_are_accounted_for", ["update shelf set returned_shirts = 0"])
+    expect_broken("passed_returns_are_accounted_for", [write_off_row(1, 0)])
+    expect_broken("write_off_is_final", [
+      "update write_off set new_shirts = 2",
+      "update shelf set new_shirts = 0",
+    ])
+    expect_broken("write_off_is_kept", ["delete from write_off", "update shelf set new_shirts = 2"])
   })
 }

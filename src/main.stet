@@ -24,6 +24,7 @@ import ./prints
 import ./returns
 import ./runs
 import ./stock
+import ./write_offs
 
 // A report is saved, and its blanks are taken, only by the route that's proved to keep the rules.
 // Apart from that, only a manager's routes change a blank.
@@ -41,7 +42,7 @@ claim never uses access.Worker.blanks_to_change except [
 // Printed shirts only reach a shelf or an order through `receive`, and each of its callers is
 // proved to pass it the right ones. So a returned shirt gets there only by passing inspection.
 claim never uses stock.receive except [prints.record, returns.inspect, orders.cancel, orders.place]
-claim never uses stock.save_shelf except [stock.receive]
+claim never uses stock.save_shelf except [stock.receive, write_offs.from_shelf]
 claim never uses stock.give_all except [stock.receive]
 claim never uses stock.give except [stock.give_all]
 claim never uses orders.insert except [orders.place]
@@ -57,6 +58,10 @@ claim never uses access.Worker.orders_to_change except [
   orders.ship,
 ]
 
+// A write-off is saved only by a route that takes its shirts from where they were.
+claim never uses access.Worker.write_offs_to_change except [write_offs.save]
+claim never uses write_offs.save except [write_offs.from_shelf]
+
 fn add_routes(edit router: http.Router<Text>) {
   accounts.add_routes(edit router)
   blanks.add_routes(edit router)
@@ -67,6 +72,7 @@ fn add_routes(edit router: http.Router<Text>) {
   prints.add_routes(edit router)
   stock.add_routes(edit router)
   returns.add_routes(edit router)
+  write_offs.add_routes(edit router)
   router.health("/healthz", () => true)
 }
 

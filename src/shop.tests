@@ -159,3 +159,9 @@ pub fn send_back(order_id: Int) -> Reply {
 pub fn inspect(return_id: Int, passed: Bool) -> Reply {
   admin().post("/returns/{return_id}/inspection", json.object().put("passed", passed).finish())
 }
+
+pub fn write_off_shelf(design: Int, blank: Int, returned: Int = 0, new: Int = 0) -> Reply {
+  body = json.object().put("design_id", design).put("blank_id", blank)
+  counted = body.put("returned_shirts", returned).put("new_shirts", new)
+  admin().post("/stock/write-offs", counted.finish())
+}

@@ -113,7 +113,7 @@ fn give_all(edit tx: Tx, worker: Worker, queue: [Waiting], given: [Shirts]) {
 
 // ## The statements that `receive` sends
 
-fn read_shelf(edit tx: Tx, worker: Worker, product: Product) -> Shirts? {
+pub fn read_shelf(edit tx: Tx, worker: Worker, product: Product) -> Shirts? {
   tx.one<Shirts>("""
     select returned_shirts as returned, new_shirts as new from {worker.shelves()}
     where design_id = {product.design_id} and blank_id = {product.blank_id}
@@ -138,7 +138,7 @@ fn give(edit tx: Tx, worker: Worker, order_id: Int, shirts: Shirts) {
     """)
 }
 
-fn save_shelf(edit tx: Tx, worker: Worker, product: Product, stored: Shirts?, left: Shirts) {
+pub fn save_shelf(edit tx: Tx, worker: Worker, product: Product, stored: Shirts?, left: Shirts) {
   claim Tx.execute called or stored == some(left)
 
   if stored == some(left) { return }

@@ -5,6 +5,16 @@ pub data Shirts is Row { returned: Size = 0, new: Size = 0 }
 
 pub fn Shirts.total(self) -> Int { @returned + @new }
 
+// Returns what's left after a write-off, or none if there are too few of either kind.
+pub fn Shirts.without(self, lost: Shirts) -> Shirts? {
+  claim (result is none) == (lost.returned > @returned or lost.new > @new)
+  claim if result is some(left) {
+    left.returned + lost.returned == @returned and left.new + lost.new == @new
+  }
+
+  Shirts { returned: try Size.of(@returned - lost.returned), new: try Size.of(@new - lost.new) }
+}
+
 pub data Filled {
   given: List<Shirts>,  // to each order
   left: Shirts,         // on the shelf

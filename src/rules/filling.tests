@@ -7,3 +7,10 @@ test "returned shirts go first, to the oldest order" {
 
 expect fill(Shirts { returned: 2, new: 2 }, [1]).left == Shirts { returned: 1, new: 2 }
 expect fill(Shirts { returned: 2, new: 2 }, []).left == Shirts { returned: 2, new: 2 }
+
+test "one kind of shirt can't be written off in place of the other" {
+  held = Shirts { returned: 1, new: 3 }
+  expect held.without(Shirts { returned: 1, new: 2 }) == Shirts { new: 1 }
+  expect held.without(Shirts { returned: 2 }) is none
+  expect held.without(Shirts { new: 4 }) is none
+}

@@ -1,0 +1,80 @@
+// Write-offs. A manager takes printed shirts out of the books, because they're lost or spoiled, or
+// never existed.
+import error
+import json { Json }
+import sql { Row }
+import server/db { Page, Tx }
+import server/http { Created }
+import server/row
+import server/row_ids { Id }
+import server/verbs { Verbs }
+import ./access { Allowed, Blanks, Designs, Looking, Managing, Orders, Worker }
+import ./blanks
+import ./designs
+import ./rules/filling { Shirts }
+import ./stock { Product }
+import ./units { Count, Paging }
+
+pub fn add_routes(edit router: http.Router<Text>) {
+  router.read("GET /write-offs", list_write_offs)
+  router.change("POST /stock/write-offs", from_shelf)
+}
+
+data WriteOff is Json, Row {
+  id: Int,
+  design_id: Int,
+  blank_id: Int,
+  order_id: Int?,  // if the shirts weren't on the shelf
+  returned_shirts: Count,
+  new_shirts: Count,
+  recorded_by: Int,
+  recorded_at: Moment,
+}
+
+fn list_write_offs(caller: Allowed<Looking>, paging: Paging) -> Page<WriteOff> {
+  db.page<WriteOff>(caller.worker.write_offs(), "id", paging.page())
+}
+
+data ShelfWriteOff is Json {
+  design_id: Id<Designs>,
+  blank_id: Id<Blanks>,
+  returned_shirts: Count = 0,
+  new_shirts: Count = 0,
+}
+
+fn from_shelf(manager: Allowed<Managing>, edit tx: Tx, new: ShelfWriteOff) -> Created<WriteOff> {
+  lost = Shirts { returned: new.returned_shirts, new: new.new_shirts }
+  if lost.total() == 0 { fail no_shirts() }
+
+  worker = manager.worker
+  _ = designs.find(edit tx, worker, new.design_id)
+  _ = blanks.find(edit tx, worker, new.blank_id)
+  product = Product { design_id: new.design_id, blank_id: new.blank_id }
+  stored = stock.read_shelf(edit tx, worker, product)
+  left = (stored else Shirts {}).without(lost) else fail too_few()
+
+  stock.save_shelf(edit tx, worker, product, stored, left)
+  Created(save(edit tx, worker, product, none, lost))
+}
+
+fn save(
+  edit tx: Tx,
+  worker: Worker,
+  product: Product,
+  order_id: Id<Orders>?,
+  lost: Shirts,
+) -> WriteOff {
+  row.required(tx.execute_one<WriteOff>("""
+    insert into {worker.write_offs_to_change()}
+      (design_id, blank_id, order_id, returned_shirts, new_shirts, recorded_by)
+    values ({product.design_id}, {product.blank_id}, {order_id}, {lost.returned}, {lost.new},
+      {worker.id})
+    returning *
+    """))
+}
+
+fn no_shirts() -> error.Error { error.bad_request("Write off at least one shirt.") }
+
+fn too_few() -> error.Error {
+  error.conflict("It doesn't hold that many shirts of each kind.", code: "too_few_shirts")
+}
