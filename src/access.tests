@@ -41,6 +41,7 @@ const routes: List<(Str, Str, Str)> = [
   ("POST", "/returns/99/inspection", "packer"),
   ("GET", "/write-offs", workers),
   ("POST", "/stock/write-offs", ""),
+  ("POST", "/orders/99/write-offs", ""),
 ]
 
 test "each role is let into its own routes, and no others" {
@@ -76,10 +77,16 @@ fn set_up_designer(name: Str) -> Customer {
   _ = created(shop.report(manager, shop.start_run(design), blank, 1, 1))
 
   // The other design has shirts to write off.
-  _ = shop.order(other, blank, 1)
-  _ = created(shop.report(manager, shop.start_run(other), blank, 6, 0))
+  ready = shop.order(other, blank, 1)
+  run = shop.start_run(other)
+  _ = created(shop.report(manager, run, blank, 6, 0))
   product = json.object().put("design_id", other).put("blank_id", blank)
   _ = created(manager.post("/stock/write-offs", product.put("new_shirts", 1).finish()))
+  _ = created(manager.post("/orders/{ready}/write-offs", `{"returned_shirts":0,"new_shirts":1}`))
+
+  // It's left with an order that needs a new run.
+  _ = shop.finish_run(run)
+  _ = shop.order(other, shop.add_blank("{name} 2", 1), 1)
 
   _ = designer.client.get("/orders/{open}")
   for list in ["/orders", "/designs"] {

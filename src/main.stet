@@ -41,7 +41,14 @@ claim never uses access.Worker.blanks_to_change except [
 
 // Printed shirts only reach a shelf or an order through `receive`, and each of its callers is
 // proved to pass it the right ones. So a returned shirt gets there only by passing inspection.
-claim never uses stock.receive except [prints.record, returns.inspect, orders.cancel, orders.place]
+claim never uses stock.receive except [
+  prints.record,
+  returns.inspect,
+  orders.cancel,
+  orders.place,
+  write_offs.from_order,
+]
+
 claim never uses stock.save_shelf except [stock.receive, write_offs.from_shelf]
 claim never uses stock.give_all except [stock.receive]
 claim never uses stock.give except [stock.give_all]
@@ -54,13 +61,15 @@ claim never uses access.Worker.returns_to_change except [returns.record, returns
 claim never uses access.Worker.orders_to_change except [
   stock.give,
   orders.save_canceled,
+  orders.save_held,
   orders.insert,
   orders.ship,
 ]
 
 // A write-off is saved only by a route that takes its shirts from where they were.
 claim never uses access.Worker.write_offs_to_change except [write_offs.save]
-claim never uses write_offs.save except [write_offs.from_shelf]
+claim never uses write_offs.save except [write_offs.from_shelf, write_offs.from_order]
+claim never uses orders.save_held except [write_offs.from_order]
 
 fn add_routes(edit router: http.Router<Text>) {
   accounts.add_routes(edit router)

@@ -40,7 +40,8 @@ pub data Order is Json, Row {
   placed_at: Moment,
 }
 
-fn Order.product(self) -> Product { Product { design_id: @design_id, blank_id: @blank_id } }
+pub fn Order.product(self) -> Product { Product { design_id: @design_id, blank_id: @blank_id } }
+pub fn Order.held(self) -> Shirts { Shirts { returned: @returned_shirts, new: @new_shirts } }
 
 // Fails with 404 if there's no such order.
 pub fn find(edit tx: Tx, worker: Worker, id: Id<Orders>) -> Order {
@@ -106,7 +107,8 @@ fn insert(edit tx: Tx, worker: Worker, new: NewOrder) -> Id<Orders> {
     """))
 }
 
-fn find_open(edit tx: Tx, worker: Worker, id: Id<Orders>) -> Order {
+// Fails with 404 if there's no such order, and with 409 if it's closed.
+pub fn find_open(edit tx: Tx, worker: Worker, id: Id<Orders>) -> Order {
   order = find(edit tx, worker, id)
   match order.status {
     :waiting | :ready => order
@@ -146,8 +148,7 @@ fn cancel(clerk: Allowed<Selling>, edit tx: Tx, id: Id<Orders>) -> Order {
   worker = clerk.worker
   order = find_open(edit tx, worker, id)
   save_canceled(edit tx, worker, id)
-  freed = Shirts { returned: order.returned_shirts, new: order.new_shirts }
-  stock.receive(edit tx, worker, order.product(), freed)
+  stock.receive(edit tx, worker, order.product(), order.held())
   find(edit tx, worker, id)
 }
 
@@ -155,5 +156,13 @@ fn save_canceled(edit tx: Tx, worker: Worker, id: Id<Orders>) {
   tx.must_change("""
     update {worker.orders_to_change()}
     set closed_as = 'canceled', returned_shirts = 0, new_shirts = 0 where id = {id}
+    """)
+}
+
+// Saves the shirts that an order has left after a write-off.
+pub fn save_held(edit tx: Tx, worker: Worker, id: Id<Orders>, left: Shirts) {
+  tx.must_change("""
+    update {worker.orders_to_change()}
+    set returned_shirts = {left.returned}, new_shirts = {left.new} where id = {id}
     """)
 }

@@ -56,6 +56,12 @@ pub fn add_blank(size: Str, on_hand: Int, reserve: Int = 0, cost_cents: Int = 40
 
 pub fn on_hand(blank: Int) -> Int { admin().get("/blanks/{blank}").int_at("on_hand") }
 
+// Returns how many of a blank are on hand, needed and spare.
+pub fn supply(blank: Int) -> (Int, Int, Int) {
+  found = admin().get("/blanks/{blank}")
+  (found.int_at("on_hand"), found.int_at("needed"), found.int_at("spare"))
+}
+
 pub fn add_design(
   name: Str,
   designer: Person,
@@ -86,6 +92,8 @@ pub fn holds(order_id: Int) -> (Int, Int, Int) {
   found = admin().get("/orders/{order_id}")
   (found.int_at("returned_shirts"), found.int_at("new_shirts"), found.int_at("waiting"))
 }
+
+pub fn status(order_id: Int) -> Text { admin().get("/orders/{order_id}").text_at("status") }
 
 // Describes the lines at a path in a reply, as in "5+2 M, 3 L", where 2 are extra copies.
 fn describe_lines(reply: Reply, path: Str) -> Text {
@@ -164,4 +172,9 @@ pub fn write_off_shelf(design: Int, blank: Int, returned: Int = 0, new: Int = 0)
   body = json.object().put("design_id", design).put("blank_id", blank)
   counted = body.put("returned_shirts", returned).put("new_shirts", new)
   admin().post("/stock/write-offs", counted.finish())
+}
+
+pub fn write_off_order(order_id: Int, returned: Int = 0, new: Int = 0) -> Reply {
+  body = json.object().put("returned_shirts", returned).put("new_shirts", new)
+  admin().post("/orders/{order_id}/write-offs", body.finish())
 }

@@ -11,6 +11,7 @@ import server/verbs { Verbs }
 import ./access { Allowed, Blanks, Designs, Looking, Managing, Orders, Worker }
 import ./blanks
 import ./designs
+import ./orders
 import ./rules/filling { Shirts }
 import ./stock { Product }
 import ./units { Count, Paging }
@@ -18,6 +19,7 @@ import ./units { Count, Paging }
 pub fn add_routes(edit router: http.Router<Text>) {
   router.read("GET /write-offs", list_write_offs)
   router.change("POST /stock/write-offs", from_shelf)
+  router.change("POST /orders/:id/write-offs", from_order)
 }
 
 data WriteOff is Json, Row {
@@ -55,6 +57,27 @@ fn from_shelf(manager: Allowed<Managing>, edit tx: Tx, new: ShelfWriteOff) -> Cr
 
   stock.save_shelf(edit tx, worker, product, stored, left)
   Created(save(edit tx, worker, product, none, lost))
+}
+
+data OrderWriteOff is Json { returned_shirts: Count = 0, new_shirts: Count = 0 }
+
+// The order keeps its id, and so its place among those that wait.
+fn from_order(
+  manager: Allowed<Managing>,
+  edit tx: Tx,
+  id: Id<Orders>,
+  new: OrderWriteOff,
+) -> Created<WriteOff> {
+  lost = Shirts { returned: new.returned_shirts, new: new.new_shirts }
+  if lost.total() == 0 { fail no_shirts() }
+
+  worker = manager.worker
+  order = orders.find_open(edit tx, worker, id)
+  left = order.held().without(lost) else fail too_few()
+
+  orders.save_held(edit tx, worker, id, left)
+  stock.receive(edit tx, worker, order.product(), Shirts {})
+  Created(save(edit tx, worker, order.product(), id, lost))
 }
 
 fn save(
