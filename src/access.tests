@@ -36,6 +36,7 @@ const routes: List<(Str, Str, Str)> = [
   ("POST", "/runs/99/finish", "operator"),
   ("GET", "/runs/99/prints", workers),
   ("POST", "/runs/99/prints", "operator"),
+  ("POST", "/runs/99/late-prints", ""),
   ("GET", "/returns", workers),
   ("POST", "/returns", "packer"),
   ("POST", "/returns/99/inspection", "packer"),
@@ -66,7 +67,7 @@ test "each role is let into its own routes, and no others" {
 // A designer with two designs, whose orders are at each stage.
 fn set_up_designer(name: Str) -> Customer {
   (designer, manager) = (hire(name, "designer"), hire("manager", "manager").client)
-  blank = shop.add_blank(name, 13, reserve: 1)
+  blank = shop.add_blank(name, 14, reserve: 1)
   (design, other) = (shop.add_design(name, designer), shop.add_design("{name} 2", designer))
   sold = shop.sell(design, blank, 3)
   _ = shop.inspect(created(shop.send_back(sold)), true)
@@ -86,6 +87,7 @@ fn set_up_designer(name: Str) -> Customer {
 
   // It's left with an order that needs a new run.
   _ = shop.finish_run(run)
+  _ = created(shop.report_late(manager, run, blank, 1, 0))
   _ = shop.order(other, shop.add_blank("{name} 2", 1), 1)
 
   _ = designer.client.get("/orders/{open}")

@@ -306,5 +306,23 @@ pub Migrations is db.Schema {
         """,
     ),
     db_rules.drop("only_passed_returns_are_stock"),
+    db.step("add_print_late", "alter table print add column late boolean not null default false"),
+
+    // This is only_spare_blanks_go_ahead, with an exception for a manager's late report.
+    db_rules.on_insert(
+      "only_spare_blanks_go_ahead_unless_late",
+      "print",
+      """
+        (new.late and (select role from account where id = new.recorded_by) = 'manager')
+          or (select on_hand - reserve from blank where id = new.blank_id)
+            >= (select coalesce(sum(waiting), 0) from orders
+              where blank_id = new.blank_id and waiting > 0)
+          or ((select returned_shirts + new_shirts from shelf
+              where design_id = new.design_id and blank_id = new.blank_id) = 0
+            and (new.good > 0 or exists (select 1 from orders
+              where design_id = new.design_id and blank_id = new.blank_id and waiting > 0)))
+        """,
+    ),
+    db_rules.drop("only_spare_blanks_go_ahead"),
   ]
 }

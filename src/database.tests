@@ -4,7 +4,9 @@ import sql
 import server/db { Db }
 import server/scenarios
 import server/test_db
-import ./shop { created, order, test_keys, with_server }
+import ./database
+import ./main
+import ./shop { admin, created, order, test_keys, with_server }
 
 with scenarios, Keys, keys.KeyChecks = test_keys()
 
@@ -39,8 +41,12 @@ test "the database refuses a write that breaks a rule" {
     shelve_return: Sql = "update shelf set returned_shirts = 1 where design_id = 1"
 
     expect_broken("blanks_add_up", [take_blank])
-    expect_broken("only_spare_blanks_go_ahead", [take_blank, print_row(1, 0), shelve_new])
-    expect_broken("only_spare_blanks_go_ahead", [take_blank, print_row(0, 1)])
+    expect_broken("only_spare_blanks_go_ahead_unless_late", [
+      take_blank,
+      print_row(1, 0),
+      shelve_new,
+    ])
+    expect_broken("only_spare_blanks_go_ahead_unless_late", [take_blank, print_row(0, 1)])
     expect_broken("new_shirts_are_accounted_for", [shelve_new])
     expect_broken("new_shirts_are_accounted_for", [
       "update orders set new_shirts = 1 where design_id = 2",
@@ -50,6 +56,26 @@ test "the database refuses a write that breaks a rule" {
       "update returns set status = 'passed', inspected_by = 1",
       shelve_return,
       "insert into orders (design_id, blank_id, quantity) values (1, 1, 1)",
+    ])
+  })
+}
+
+fn late_misprint_row(recorded_by: Int) -> Sql {
+  """
+    insert into print (run_id, design_id, blank_id, good, misprints, ahead, late, recorded_by)
+    values (1, 1, 1, 0, 1, 0, true, {recorded_by})
+    """
+}
+
+test "the database refuses a late report that takes no blank, or the reserve without a manager" {
+  with_server(() => {
+    ((fox, _), medium) = (shop.two_designs(), shop.add_blank("M", 2, reserve: 1))
+    _ = shop.sell(fox, medium, 1)
+
+    expect_broken("blanks_add_up", [late_misprint_row(1)])
+    expect_broken("only_spare_blanks_go_ahead_unless_late", [
+      "update blank set on_hand = 0",
+      late_misprint_row(shop.hire("olly", "operator").id),
     ])
   })
 }
@@ -131,5 +157,32 @@ test "the database refuses to lose a shirt with no write-off, or to count or und
       "update shelf set new_shirts = 0",
     ])
     expect_broken("write_off_is_kept", ["delete from write_off", "update shelf set new_shirts = 2"])
+  })
+}
+
+test "books from before write-offs and late reports can be put right after an upgrade" {
+  // 100 good prints were typed for 10. The rows only add up together, so they are one statement.
+  inserts: List<Sql> = [
+    """
+      do $$ begin
+      insert into account (name, role) values ('ann', 'designer');
+      insert into design (name, designer_id, setup_cents, print_cents) values ('Fox', 2, 2500, 200);
+      insert into blank (color, size, cost_cents, reserve, on_hand) values ('black', 'M', 400, 5, 100);
+      insert into adjustment (blank_id, change, recorded_by) values (1, 200, 1);
+      insert into shelf values (1, 1, 0, 90);
+      insert into orders (design_id, blank_id, quantity, new_shirts) values (1, 1, 10, 10);
+      insert into run (design_id, started_by, finished_at) values (1, 1, now());
+      insert into print (run_id, design_id, blank_id, good, misprints, ahead, recorded_by)
+        values (1, 1, 1, 100, 0, 90, 1);
+      end $$
+      """,
+  ]
+
+  test_db.run(main.main, database.Migrations.steps[..27], inserts: inserts, () => {
+    _ = created(shop.write_off_shelf(1, 1, new: 90))
+    _ = created(shop.print_late(1, 1, 0, misprints: 100))
+    reports = admin().get("/runs/1/prints")
+    expect reports.json_at("items.0.late") == "false" and reports.json_at("items.1.late") == "true"
+    expect shop.shelf(1, 1) == (0, 0) and shop.on_hand(1) == 0
   })
 }

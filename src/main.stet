@@ -26,10 +26,11 @@ import ./runs
 import ./stock
 import ./write_offs
 
-// A report is saved, and its blanks are taken, only by the route that's proved to keep the rules.
-// Apart from that, only a manager's routes change a blank.
+// A report is saved, and its blanks are taken, only by the function that's proved to keep the
+// rules. Apart from that, only a manager's routes change a blank.
 claim never uses access.Worker.prints_to_change except [prints.save]
 claim never uses prints.save except [prints.record]
+claim never uses prints.record except [prints.record_ordinary, prints.record_late]
 claim never uses blanks.save_count except [prints.record]
 
 claim never uses access.Worker.blanks_to_change except [

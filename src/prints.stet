@@ -1,4 +1,4 @@
-// Operators report what came off the press.
+// Operators report what came off the press. A manager can report it late, once it's past refusing.
 import error
 import json { Json }
 import sql { Row }
@@ -7,7 +7,7 @@ import server/http { Created }
 import server/row
 import server/row_ids { Id }
 import server/verbs { Verbs }
-import ./access { Allowed, Blanks, Looking, Printing, Worker }
+import ./access { Allowed, Blanks, Looking, Managing, Printing, Worker }
 import ./blanks
 import ./rules/filling { Shirts }
 import ./rules/press { Refusal, Report, Supply }
@@ -17,7 +17,8 @@ import ./units { Count, Paging }
 
 pub fn add_routes(edit router: http.Router<Text>) {
   router.query("GET /runs/:id/prints", list_prints)
-  router.change("POST /runs/:id/prints", record)
+  router.change("POST /runs/:id/prints", record_ordinary)
+  router.change("POST /runs/:id/late-prints", record_late)
 }
 
 data Print is Json, Row {
@@ -27,6 +28,7 @@ data Print is Json, Row {
   good: Count,
   misprints: Count,
   ahead: Count,  // the good ones that went on the shelf
+  late: Bool,
   recorded_by: Int,
   recorded_at: Moment,
 }
@@ -38,17 +40,31 @@ fn list_prints(caller: Allowed<Looking>, edit tx: Tx, id: Int, paging: Paging) -
 
 data NewPrint is Json { blank_id: Id<Blanks>, good: Count = 0, misprints: Count = 0 }
 
-// Whether the supply that was read has the blanks for a report. If any of it isn't for the
-// `waiting` shirts, every open order and the reserve have to keep theirs.
-spec fn has_room(supply: Supply, waiting: Int, new: NewPrint) -> Bool {
+fn record_ordinary(
+  operator: Allowed<Printing>,
+  edit tx: Tx,
+  id: Int,
+  new: NewPrint,
+) -> Created<Print> {
+  Created(record(edit tx, operator.worker, id, new, is_late: false))
+}
+
+fn record_late(manager: Allowed<Managing>, edit tx: Tx, id: Int, new: NewPrint) -> Created<Print> {
+  Created(record(edit tx, manager.worker, id, new, is_late: true))
+}
+
+// Whether the supply that was read has the blanks for a report. If any of an ordinary one isn't for
+// the `waiting` shirts, every open order and the reserve have to keep theirs.
+spec fn has_room(supply: Supply, waiting: Int, new: NewPrint, is_late: Bool) -> Bool {
   left = supply.on_hand - new.good - new.misprints
   still_needed = supply.needed - min(new.good, waiting)
-  left >= 0 and if new.good > waiting or waiting == 0 { left >= still_needed + supply.reserve }
+  is_ahead = new.good > waiting or waiting == 0
+  left >= 0 and if is_ahead and not is_late { left >= still_needed + supply.reserve }
 }
 
 // This goes by the blanks as they are now, and not by the sheet that the operator read. So a shirt
 // whose order was canceled meanwhile goes on the shelf, if its blank is spare.
-fn record(operator: Allowed<Printing>, edit tx: Tx, id: Int, new: NewPrint) -> Created<Print> {
+fn record(edit tx: Tx, worker: Worker, id: Int, new: NewPrint, is_late: Bool) -> Print {
   // A report that's accepted takes its blanks, adds its shirts and is saved, once each.
   claim if succeeds {
     blanks.save_count.calls.size == 1 and stock.receive.calls.size == 1 and save.calls.size == 1
@@ -61,9 +77,14 @@ fn record(operator: Allowed<Printing>, edit tx: Tx, id: Int, new: NewPrint) -> C
       and on_hand == blank.supply.on_hand - new.good - new.misprints
   }
 
-  // Printing ahead leaves the blanks of the open orders and the reserve. The orders are counted
-  // before this report's shirts fill any.
-  claim before blanks.save_count(_, _, _, _) { was_room(id, new) and stock.receive never called }
+  // An ordinary report that prints ahead leaves the blanks of the open orders and the reserve. The
+  // orders are counted before its shirts fill any.
+  claim before blanks.save_count(_, _, _, _) {
+    was_room(id, new, is_late) and stock.receive never called
+  }
+
+  // Only a late report is taken on a run that's over.
+  claim before blanks.save_count(_, _, _, _) { is_late or runs.find_open(_, _, id) returned _ }
 
   // Only the good prints become stock, as new shirts of the run's design on that blank.
   claim before stock.receive(_, _, product, arrived) {
@@ -74,48 +95,48 @@ fn record(operator: Allowed<Printing>, edit tx: Tx, id: Int, new: NewPrint) -> C
   claim before save(_, _, run_id, product, report, ahead) {
     run_id == id
       and is_reported(product, id, new)
-      and report == Report { good: new.good, misprints: new.misprints }
+      and report == Report { good: new.good, misprints: new.misprints, is_late }
       and last stock.shirts_wanted(_, _, product) returned waiting
       and ahead == max(new.good - waiting, 0)
   }
 
   // A report that there's room for is refused only if it can't be saved.
-  claim succeeds or not was_room(id, new) or stock.receive failed _ or save failed _
+  claim succeeds or not was_room(id, new, is_late) or stock.receive failed _ or save failed _
 
   // And room is always looked for, unless the report is empty, or its run or blank can't be had.
   claim stock.shirts_wanted called
     or new.good + new.misprints == 0
-    or runs.find_open failed _
+    or runs.find failed _
+    or (not is_late and runs.find_open failed _)
     or blanks.find failed _
 
   if new.good + new.misprints == 0 { fail error.bad_request("Report at least one shirt.") }
 
-  worker = operator.worker
-  run = runs.find_open(edit tx, worker, id)
+  run = if is_late { runs.find(edit tx, worker, id) } else { runs.find_open(edit tx, worker, id) }
   blank = blanks.find(edit tx, worker, new.blank_id)
   product = Product { design_id: run.design_id, blank_id: new.blank_id }
   waiting = stock.shirts_wanted(edit tx, worker, product)
-  report = Report { good: new.good, misprints: new.misprints }
+  report = Report { good: new.good, misprints: new.misprints, is_late }
   printed = blank.supply.after(report, waiting) catch refusal { fail explain(refusal) }
 
   blanks.save_count(edit tx, worker, new.blank_id, printed.left.on_hand)
   stock.receive(edit tx, worker, product, Shirts { new: new.good })
-  Created(save(edit tx, worker, id, product, report, printed.ahead))
+  save(edit tx, worker, id, product, report, printed.ahead)
 }
 
-// Whether the product is the open run's design on the reported blank.
+// Whether the product is the run's design on the reported blank.
 spec fn is_reported(product: Product, run_id: Int, new: NewPrint) -> Bool {
-  last runs.find_open(_, _, run_id) returned run
+  last runs.find(_, _, run_id) returned run
     and product.design_id == run.design_id
     and product.blank_id == new.blank_id
 }
 
 // Whether the reported blank and its product's orders were read, and had room for the report.
-spec fn was_room(run_id: Int, new: NewPrint) -> Bool {
+spec fn was_room(run_id: Int, new: NewPrint, is_late: Bool) -> Bool {
   last blanks.find(_, _, new.blank_id) returned blank
     and last stock.shirts_wanted(_, _, product) returned waiting
     and is_reported(product, run_id, new)
-    and has_room(blank.supply, waiting, new)
+    and has_room(blank.supply, waiting, new, is_late)
 }
 
 fn save(
@@ -128,9 +149,9 @@ fn save(
 ) -> Print {
   row.required(tx.execute_one<Print>("""
     insert into {worker.prints_to_change()}
-      (run_id, design_id, blank_id, good, misprints, ahead, recorded_by)
+      (run_id, design_id, blank_id, good, misprints, ahead, late, recorded_by)
     values ({run_id}, {product.design_id}, {product.blank_id}, {report.good}, {report.misprints},
-      {ahead}, {worker.id})
+      {ahead}, {report.is_late}, {worker.id})
     returning *
     """))
 }
@@ -139,7 +160,7 @@ fn explain(refusal: Refusal) -> error.Error {
   match refusal {
     :out_of_blanks => blanks.too_few()
     :not_spare => error.conflict(
-      "That would print ahead on blanks that open orders or the reserve need.",
+      "That would print ahead on blanks that open orders or the reserve need. A manager can record shirts that are already printed, as a late report.",
       code: "not_spare",
     )
   }

@@ -83,3 +83,76 @@ test "a report that's sent again uses its blanks once, even if a reply was lost"
     expect on_hand(medium) == 7
   })
 }
+
+test "a manager records shirts that were printed for a canceled order, and the shortage shows" {
+  with_server(() => {
+    ((fox, owl), medium) = (shop.two_designs(), shop.add_blank("M", 6))
+    (canceled, kept, _) = (order(fox, medium, 2), order(fox, medium, 2), order(owl, medium, 4))
+    run = shop.start_run(fox)
+    _ = shop.cancel(canceled)
+
+    refused = print(run, medium, 4)
+    expect refused.status() == 409 and refused.text_at("code") == "not_spare"
+    expect refused.contains("need. A manager can record shirts that are already printed")
+    _ = shop.finish_run(run)
+
+    late = shop.print_late(run, medium, 4)
+    expect late.status() == 201 and late.int_at("ahead") == 2 and late.json_at("late") == "true"
+    expect shop.status(kept) == "ready" and shelf(fox, medium) == (0, 2)
+    expect shop.supply(medium) == (2, 4, 0) and shop.planned() == ["Owl: 2 M"]
+    expect admin().get("/plan").int_at("shortages.0.missing") == 2
+    expect admin().get("/runs/{run}/prints").json_at("items") == "[{late.body}]"
+  })
+}
+
+test "a manager's late misprint may use the reserve, but not a blank that isn't there" {
+  with_server(() => {
+    (fox, _) = shop.two_designs()
+    (medium, large) = (shop.add_blank("M", 1), shop.add_blank("L", 3, reserve: 3))
+    _ = order(fox, medium, 1)
+    run = shop.start_run(fox)
+
+    expect print(run, large, 0, misprints: 1).text_at("code") == "not_spare"
+    expect shop.report_late(shop.hire("olly", "operator").client, run, large, 0, 1).status() == 403
+    expect shop.report_late(shop.hire("max", "manager").client, run, large, 0, 1).status() == 201
+    expect on_hand(large) == 2 and admin().get("/stock").int_at("items.size") == 0
+
+    refused = shop.print_late(run, large, 2, misprints: 1)
+    expect refused.status() == 409 and refused.text_at("code") == "out_of_blanks"
+    expect on_hand(large) == 2 and on_hand(medium) == 1
+  })
+}
+
+test "a late report has an ordinary one's limits, and only its own route makes one" {
+  with_server(() => {
+    ((fox, _), medium) = (shop.two_designs(), shop.add_blank("M", 9))
+    _ = order(fox, medium, 2)
+    run = shop.start_run(fox)
+
+    for (good, misprints) in [(0, 0), (-1, 2), (10_001, 0), (0, 10_001)] {
+      expect shop.print_late(run, medium, good, misprints).status() == 400
+    }
+
+    expect shop.print_late(99, medium, 1).status() == 404
+    expect shop.print_late(run, 99, 1).status() == 404
+    marked = `{"blank_id":1,"good":1,"late":true}`
+    expect admin().post("/runs/{run}/prints", marked).status() == 400
+
+    expect print(run, medium, 1).json_at("late") == "false"
+    expect shop.print_late(run, medium, 1).json_at("late") == "true" and on_hand(medium) == 7
+  })
+}
+
+test "a late report and an ordinary one can't share the last blank" {
+  with_server(() => {
+    ((fox, owl), medium) = (shop.two_designs(), shop.add_blank("M", 1))
+    for design in [fox, owl] { _ = order(design, medium, 1) }
+    (first, second) = (shop.start_run(fox), shop.start_run(owl))
+
+    statuses = tasks.map_index(2, i => {
+      (if i == 0 { shop.print_late(first, medium, 1) } else { print(second, medium, 1) }).status()
+    })
+
+    expect statuses.sorted() == [201, 409] and shop.supply(medium) == (0, 1, 0)
+  })
+}

@@ -127,13 +127,24 @@ pub fn start_run(design: Int) -> Int { created(try_start(design)) }
 pub fn finish_run(run: Int) -> Reply { admin().post("/runs/{run}/finish", "") }
 pub fn sheet(run: Int) -> Text { describe_lines(admin().get("/runs/{run}"), "to_print") }
 
+fn report_body(blank: Int, good: Int, misprints: Int) -> Text {
+  json.object().put("blank_id", blank).put("good", good).put("misprints", misprints).finish()
+}
+
 pub fn report(client: TestClient, run: Int, blank: Int, good: Int, misprints: Int) -> Reply {
-  body = json.object().put("blank_id", blank).put("good", good).put("misprints", misprints)
-  client.post("/runs/{run}/prints", body.finish())
+  client.post("/runs/{run}/prints", report_body(blank, good, misprints))
 }
 
 pub fn print(run: Int, blank: Int, good: Int, misprints: Int = 0) -> Reply {
   report(admin(), run, blank, good, misprints)
+}
+
+pub fn report_late(client: TestClient, run: Int, blank: Int, good: Int, misprints: Int) -> Reply {
+  client.post("/runs/{run}/late-prints", report_body(blank, good, misprints))
+}
+
+pub fn print_late(run: Int, blank: Int, good: Int, misprints: Int = 0) -> Reply {
+  report_late(admin(), run, blank, good, misprints)
 }
 
 // Returns how many returned and new shirts are on the shelf.

@@ -16,8 +16,9 @@ pub fn Supply.spare(self) -> Size {
   max(@on_hand - @needed - @reserve, 0)
 }
 
-// What came off the press, for one design on one blank.
-pub data Report { good: Count, misprints: Count }
+// What came off the press, for one design on one blank. A late report is a manager's record of
+// shirts that are already printed, so refusing it would save no blanks.
+pub data Report { good: Count, misprints: Count, is_late: Bool = false }
 
 pub type Refusal = out_of_blanks | not_spare
 
@@ -45,8 +46,8 @@ pub fn Supply.after(self, report: Report, waiting: Size) -> Printed {
       and result.left.reserve == @reserve
   }
 
-  // After any printing ahead, the open orders and the reserve all still have their blanks.
-  claim if succeeds and (result.ahead > 0 or waiting == 0) {
+  // After an ordinary report prints ahead, the open orders and the reserve still have their blanks.
+  claim if succeeds and not report.is_late and (result.ahead > 0 or waiting == 0) {
     result.left.on_hand >= result.left.needed + @reserve
   }
 
@@ -60,6 +61,11 @@ pub fn Supply.after(self, report: Report, waiting: Size) -> Printed {
     succeeds
   }
 
+  // A late report is refused only for using blanks that aren't there.
+  claim if report.is_late {
+    if report.good + report.misprints <= @on_hand { succeeds } else { fails Refusal.out_of_blanks }
+  }
+
   used = report.good + report.misprints
   if used > @on_hand { fail Refusal.out_of_blanks }
 
@@ -67,7 +73,9 @@ pub fn Supply.after(self, report: Report, waiting: Size) -> Printed {
   ahead = report.good - for_orders
   is_ahead = ahead > 0 or waiting == 0
   left = Supply { on_hand: @on_hand - used, needed: @needed - for_orders, reserve: @reserve }
-  if is_ahead and left.on_hand < left.needed + left.reserve { fail Refusal.not_spare }
+  if is_ahead and not report.is_late and left.on_hand < left.needed + left.reserve {
+    fail Refusal.not_spare
+  }
 
   Printed { left, ahead }
 }

@@ -17,3 +17,10 @@ test "an order's misprints may use the reserve, but not a blank that isn't there
   expect print(good: 2, misprints: 8, waiting: 2).left.on_hand == 0
   expect print(good: 2, misprints: 9, waiting: 2) fails :out_of_blanks
 }
+
+test "a late report may take any blank that's there" {
+  late = Report { good: 9, misprints: 1, is_late: true }
+  expect supply.after(late, waiting: 2)
+    == Printed { left: Supply { on_hand: 0, needed: 2, reserve: 3 }, ahead: 7 }
+  expect supply.after(Report { ..late, misprints: 2 }, waiting: 2) fails :out_of_blanks
+}
