@@ -2,7 +2,7 @@
 import json { Json }
 import keys
 import server/scenarios { day, kill, move_clock, start }
-import ./model { Model, Order, Return, Run, Shirt }
+import ./model { Model, Order, Return, Run, Shirt, WriteOff }
 import ./shop { admin, created, test_keys, with_server }
 
 with scenarios, Keys, keys.KeyChecks = test_keys()
@@ -14,6 +14,7 @@ type Few = Int where 0 <= it <= 4
 type Days = Int where 1 <= it <= 20
 type Hours = Int where 1 <= it <= 23
 type Some = Int where 1 <= it <= 4
+type Lost = Int where 0 <= it <= 2
 
 // A Few that picks an order or a return counts back from the latest one. A report or a finish is
 // for the design's latest run, which may be over.
@@ -29,6 +30,9 @@ type Step =
   | start_run(Which)
   | finish_run(Which)
   | print(Which, Which, Few, Few)
+  | print_late(Which, Which, Few, Few)
+  | write_off_shelf(Which, Which, Lost, Lost)
+  | write_off_order(Few, Lost, Lost)
   | send_back(Few)
   | inspect(Few, Bool)
   | skip_days(Days)
@@ -44,6 +48,12 @@ const setup_costs = [2500, 4000, 1700, 0, 9000]
 
 fn latest_run(expected: Model, design: Int) -> Int {
   expected.runs.find_last_where(run => run.design == design) else panic("each design has had a run")
+}
+
+// Returns the status that a write-off should get.
+fn write_off(edit expected: Model, lost: WriteOff) -> Int {
+  if lost.returned + lost.new == 0 { return 400 }
+  if expected.write_off(lost) { 201 } else { 409 }
 }
 
 fn take_step(edit expected: Model, step: Step) {
@@ -113,6 +123,26 @@ fn take_step(edit expected: Model, step: Step) {
 
       expect status == if expected.print(design, blank, good, misprints) { 201 } else { 409 }
     }
+    :print_late(design, blank, good, misprints) => {
+      run = expected.runs[latest_run(expected, design)]
+      status = shop.print_late(run.id, blank + 1, good, misprints).status()
+      if good + misprints == 0 {
+        expect status == 400
+        return
+      }
+
+      expect status == if expected.print_late(design, blank, good, misprints) { 201 } else { 409 }
+    }
+    :write_off_shelf(design, blank, returned, new) => {
+      status = write_off(edit expected, WriteOff { design, blank, order: none, returned, new })
+      expect shop.write_off_shelf(design + 1, blank + 1, returned, new).status() == status
+    }
+    :write_off_order(back, returned, new) => {
+      at = expected.orders.size - 1 - back
+      (design, blank) = (expected.orders[at].design, expected.orders[at].blank)
+      status = write_off(edit expected, WriteOff { design, blank, order: at, returned, new })
+      expect shop.write_off_order(at + 1, returned, new).status() == status
+    }
     :send_back(back) => {
       at = expected.orders.size - 1 - back
       is_allowed = expected.orders[at].stage is :shipped
@@ -167,7 +197,19 @@ fn compare(expected: Model) {
     }
   }
 
+  compare_write_offs(expected)
   compare_plan(expected)
+}
+
+fn compare_write_offs(expected: Model) {
+  listed = json.parse(admin().get("/write-offs").body)
+  expect expected.write_offs == listed.at("items").items().map(item => WriteOff {
+    design: item.at("design_id").int() - 1,
+    blank: item.at("blank_id").int() - 1,
+    order: item.at("order_id").opt_int().map(id => id - 1),
+    returned: item.at("returned_shirts").int(),
+    new: item.at("new_shirts").int(),
+  })
 }
 
 data Line is Json { blank_id: Int, size: Text, for_orders: Int, ahead: Int }
@@ -290,6 +332,29 @@ test "the server agrees with a model that follows each shirt" (opening: Opening,
   follow(opening, steps)
 }
 
+// The shop opens with nothing printed, so few of those steps find a shirt to write off. These leave
+// shirts on three shelves, and shirts of both kinds in an order and on the shelf behind it.
+const stocking: List<Step> = [
+  :adjust(0, 4, 0),
+  :adjust(1, 4, 0),
+  :print_late(0, 0, 4, 0),
+  :print_late(0, 1, 4, 0),
+  :print_late(1, 0, 4, 0),
+  :send_back(2),
+  :send_back(2),
+  :inspect(0, true),
+  :order(1, 0, 2),
+  :inspect(1, true),
+]
+
+test "the server agrees with the model in a shop that has shirts to write off" (
+  opening: Opening,
+  steps: Steps,
+) {
+  set_time_limit(5m)
+  follow(opening, stocking + steps)
+}
+
 // A plain `stet test` draws only a few steps, so these are written out. The designs tie for the one
 // spare M, which changes hands as they go on and off the press. Then both blanks run short.
 test "the server agrees with the model as runs overtake each other" {
@@ -320,4 +385,39 @@ test "the server agrees with the model as runs overtake each other" {
     :adjust(1, 2, 0),
     :adjust(0, 1, 0),
   ])
+}
+
+// Fox and Owl are steady sellers on the press, so the sheets replace what's written off the
+// shelves. Then late reports take the reserve, and the blanks of the orders that lost shirts.
+test "the server agrees with the model as the books are put right" {
+  opening = Opening {
+    setup_costs: [4, 4],
+    print_costs: [0, 0],
+    blank_costs: [0, 0],
+    blanks_used_up: [2, 2],
+    first_ordered: 0,
+    blanks_ordered: [0, 1],
+    started: [0, 1],
+  }
+
+  follow(
+    opening,
+    stocking + [
+      :write_off_shelf(0, 1, 0, 2),
+      :write_off_shelf(0, 1, 0, 2),
+      :write_off_shelf(1, 0, 2, 0),
+      :write_off_order(0, 0, 1),
+      :write_off_order(0, 2, 0),
+      :write_off_shelf(1, 0, 0, 1),
+      :order(1, 0, 1),
+      :write_off_order(1, 0, 2),
+      :write_off_order(4, 0, 1),
+      :set_reserve(0, 2),
+      :finish_run(0),
+      :print_late(0, 0, 2, 1),
+      :print_late(0, 0, 1, 1),
+      :print_late(1, 0, 1, 0),
+      :cancel(0),
+    ],
+  )
 }

@@ -12,6 +12,8 @@ pub data Return { order: Int, is_inspected: Bool = false }
 
 pub data Run { id: Int, design: Int, is_open: Bool = true }
 
+pub data WriteOff { design: Int, blank: Int, order: Int?, returned: Int, new: Int }
+
 pub data Model {
   setup_cents: List<Int>,
   print_cents: List<Int>,
@@ -23,6 +25,7 @@ pub data Model {
   shirts: List<Shirt> = [],
   returns: List<Return> = [],
   runs: List<Run> = [],
+  write_offs: List<WriteOff> = [],
 }
 
 const hours_in_week = 168
@@ -94,6 +97,32 @@ pub fn Model.print(edit self, design: Int, blank: Int, good: Int, misprints: Int
   }
 
   self = next
+  true
+}
+
+// The shirts are already printed, so all that can be wrong is that there weren't that many blanks.
+pub fn Model.print_late(edit self, design: Int, blank: Int, good: Int, misprints: Int) -> Bool {
+  if good + misprints > @on_hand[blank] { return false }
+
+  @on_hand[blank] -= good + misprints
+  @shirts.grow_by(good, Shirt { design, blank, was_returned: false })
+  true
+}
+
+// Throws shirts away one by one, from an order or else the shelf. Returns false, and does nothing,
+// if one isn't there.
+pub fn Model.write_off(edit self, lost: WriteOff) -> Bool {
+  WriteOff { design, blank, order, returned, new } = lost
+  if order is some(at) and @orders[at].stage is not :open { return false }
+
+  var shirts = copy @shirts
+  for taken in 0..returned + new {
+    shirt = Shirt { design, blank, was_returned: taken < returned, order }
+    _ = shirts.remove(shirts.find(shirt) else return false)
+  }
+
+  @shirts = shirts
+  @write_offs.push(lost)
   true
 }
 
