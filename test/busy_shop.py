@@ -23,8 +23,15 @@ def work(server, seed):
         design, good, misprints = pick.randint(1, 2), pick.randint(1, 3), pick.randint(0, 1)
         order = attempt("/orders", {"design_id": design, "blank_id": 1, "quantity": 2})
         # Each design's run has the design's id.
-        if attempt(f"/runs/{design}/prints", {"blank_id": 1, "good": good, "misprints": misprints}):
-            done.update(good=good, misprints=misprints)
+        path = f"/runs/{design}/{'late-prints' if pick.random() < 0.15 else 'prints'}"
+        if report := attempt(path, {"blank_id": 1, "good": good, "misprints": misprints}):
+            done.update(good=good, misprints=misprints, late=int(report["late"]))
+        if pick.random() < 0.3:
+            kind = pick.choice(["returned_shirts", "new_shirts"])
+            if attempt("/stock/write-offs", {"design_id": design, "blank_id": 1, kind: 1}):
+                done.update(write_offs=1)
+            if attempt(f"/orders/{order['id']}/write-offs", {kind: 1}):
+                done.update(write_offs=1)
         if not attempt(f"/orders/{order['id']}/ship"):
             attempt(f"/orders/{order['id']}/cancel")
         elif pick.random() < 0.3:
@@ -49,9 +56,11 @@ with ExitStack() as stack:
     with ThreadPoolExecutor(WORKERS) as pool:
         done = sum(pool.map(lambda seed: work(servers[seed % 2], seed), range(WORKERS)), Counter())
 
-    assert done["good"] > 100, done
+    assert done["good"] > 100 and done["late"] > 0 and done["write_offs"] > 0, done
     on_hand = first.must("GET", "/blanks/1")["on_hand"]
     assert on_hand == DELIVERED - done["good"] - done["misprints"], (on_hand, done)
-    holders = first.every("/orders") + first.every("/stock")
+    write_offs = first.every("/write-offs")
+    assert len(write_offs) == done["write_offs"], (len(write_offs), done)
+    holders = first.every("/orders") + first.every("/stock") + write_offs
     assert sum(each["new_shirts"] for each in holders) == done["good"]
     assert sum(each["returned_shirts"] for each in holders) == done["passed"]

@@ -34,9 +34,32 @@ insert into orders (design_id, blank_id, quantity) select 1, 1, 1 from generate_
 analyze;
 """
 
+# Later, 10,000 orders wait for design 1 on blank 3.
+WAITING = """
+insert into orders (design_id, blank_id, quantity) select 1, 3, 1 from generate_series(1, 10000);
+"""
+
+# Once they're filled, they all ship, come back and pass.
+RETURNED = """
+begin;
+with shipped as (
+  update orders set closed_as = 'shipped' where blank_id = 3 and status = 'ready' returning id)
+insert into returns (order_id, design_id, blank_id, recorded_by) select id, 1, 3, 1 from shipped;
+commit;
+begin;
+update returns set status = 'passed', inspected_by = 1 where blank_id = 3;
+update shelf set returned_shirts = 10000 where design_id = 1 and blank_id = 3;
+commit;
+"""
+
+
+def load(statements):
+    psql = ["psql", "-q", "-o", os.devnull, "-v", "ON_ERROR_STOP=1", os.environ["DATABASE_URL"]]
+    subprocess.run(psql, input=statements, text=True, check=True)
+
+
 with serving() as server:
-    load = ["psql", "-q", "-o", os.devnull, "-v", "ON_ERROR_STOP=1", os.environ["DATABASE_URL"]]
-    subprocess.run(load, input=HISTORY, text=True, check=True)
+    load(HISTORY)
 
     def timed(method, path, body=None):
         began = time.monotonic()
@@ -68,3 +91,22 @@ with serving() as server:
     timed("POST", "/blanks/1/adjustments", {"change": 1000000})
     for path in ("/orders?status=ready", "/designs", "/stock", "/runs?open=true", "/returns"):
         assert timed("GET", path)["items"]
+
+    load(WAITING)
+    late = f"/runs/{run}/late-prints"
+    assert timed("POST", late, {**most, "blank_id": 3})["ahead"] == 0
+    assert timed("POST", late, {"blank_id": 3, "good": 10000})["ahead"] == 10000
+
+    load(RETURNED)
+    shelf = {"design_id": 1, "blank_id": 3, "returned_shirts": 10000, "new_shirts": 10000}
+    timed("POST", "/stock/write-offs", shelf)
+
+    # The order loses all of its shirts twice, and the shelf can only refill it once.
+    timed("POST", "/blanks/3/adjustments", {"change": 20000})
+    for _ in range(2):
+        timed("POST", late, {"blank_id": 3, "good": 10000})
+    order = timed("POST", "/orders", {"design_id": 1, "blank_id": 3, "quantity": 10000})
+    for waiting in (0, 10000):
+        timed("POST", f"/orders/{order['id']}/write-offs", {"new_shirts": 10000})
+        assert timed("GET", f"/orders/{order['id']}")["waiting"] == waiting
+    assert len(timed("GET", "/write-offs")["items"]) == 3
