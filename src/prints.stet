@@ -46,10 +46,17 @@ fn record_ordinary(
   id: Int,
   new: NewPrint,
 ) -> Created<Print> {
+  // Whoever sends it, a report is judged as an ordinary one, and by `record` alone.
+  claim record.calls.size == 1 and (succeeds or record failed _)
+  claim before record(_, _, run_id, sent, is_late) { run_id == id and sent == new and not is_late }
+
   Created(record(edit tx, operator.worker, id, new, is_late: false))
 }
 
 fn record_late(manager: Allowed<Managing>, edit tx: Tx, id: Int, new: NewPrint) -> Created<Print> {
+  claim record.calls.size == 1 and (succeeds or record failed _)
+  claim before record(_, _, run_id, sent, is_late) { run_id == id and sent == new and is_late }
+
   Created(record(edit tx, manager.worker, id, new, is_late: true))
 }
 

@@ -45,6 +45,36 @@ data ShelfWriteOff is Json {
 }
 
 fn from_shelf(manager: Allowed<Managing>, edit tx: Tx, new: ShelfWriteOff) -> Created<WriteOff> {
+  claim if succeeds { stock.save_shelf.calls.size == 1 and save.calls.size == 1 }
+
+  // The shelf that was named loses just the shirts that were named, of each kind.
+  claim before stock.save_shelf(_, _, product, stored, left) {
+    was = stored else Shirts {}
+    product == Product { design_id: new.design_id, blank_id: new.blank_id }
+      and last stock.read_shelf(_, _, product) returned found
+      and stored == found
+      and left.returned + new.returned_shirts == was.returned
+      and left.new + new.new_shirts == was.new
+  }
+
+  // The row that's saved says so.
+  claim before save(_, _, product, order_id, lost) {
+    product == Product { design_id: new.design_id, blank_id: new.blank_id }
+      and order_id is none
+      and lost == Shirts { returned: new.returned_shirts, new: new.new_shirts }
+  }
+
+  // It's refused only if it's empty, or is more than the shelf holds, or a statement fails.
+  claim succeeds
+    or new.returned_shirts + new.new_shirts == 0
+    or (last stock.read_shelf(_, _, _) returned found
+      and (new.returned_shirts > (found else Shirts {}).returned
+        or new.new_shirts > (found else Shirts {}).new))
+    or designs.find failed _
+    or blanks.find failed _
+    or stock.read_shelf failed _
+    or save failed _
+
   lost = Shirts { returned: new.returned_shirts, new: new.new_shirts }
   if lost.total() == 0 { fail no_shirts() }
 
@@ -68,6 +98,42 @@ fn from_order(
   id: Id<Orders>,
   new: OrderWriteOff,
 ) -> Created<WriteOff> {
+  claim if succeeds {
+    orders.save_held.calls.size == 1 and stock.receive.calls.size == 1 and save.calls.size == 1
+  }
+
+  // The order is open, and loses just the shirts that were named, of each kind.
+  claim before orders.save_held(_, _, order_id, left) {
+    order_id == id
+      and last orders.find(_, _, id) returned order
+      and order.status is :waiting | :ready
+      and left.returned + new.returned_shirts == order.returned_shirts
+      and left.new + new.new_shirts == order.new_shirts
+  }
+
+  // It's then offered what's on its own shelf, and the shirts that it lost don't go there.
+  claim before stock.receive(_, _, product, arrived) {
+    orders.save_held called and is_ordered(product, id) and arrived == Shirts {}
+  }
+
+  // The row that's saved says what it lost.
+  claim before save(_, _, product, order_id, lost) {
+    is_ordered(product, id)
+      and order_id == some(id)
+      and lost == Shirts { returned: new.returned_shirts, new: new.new_shirts }
+  }
+
+  // It's refused only if it's empty, or the order is closed or holds too few, or a statement fails.
+  claim succeeds
+    or new.returned_shirts + new.new_shirts == 0
+    or (last orders.find(_, _, id) returned order
+      and (order.status is :shipped | :canceled
+        or new.returned_shirts > order.returned_shirts
+        or new.new_shirts > order.new_shirts))
+    or orders.find failed _
+    or stock.receive failed _
+    or save failed _
+
   lost = Shirts { returned: new.returned_shirts, new: new.new_shirts }
   if lost.total() == 0 { fail no_shirts() }
 
@@ -78,6 +144,13 @@ fn from_order(
   orders.save_held(edit tx, worker, id, left)
   stock.receive(edit tx, worker, order.product(), Shirts {})
   Created(save(edit tx, worker, order.product(), id, lost))
+}
+
+// Whether the product is the one that the order was found to be for.
+spec fn is_ordered(product: Product, order_id: Id<Orders>) -> Bool {
+  last orders.find(_, _, order_id) returned order
+    and product.design_id == order.design_id
+    and product.blank_id == order.blank_id
 }
 
 fn save(
