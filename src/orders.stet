@@ -147,6 +147,7 @@ fn cancel(clerk: Allowed<Selling>, edit tx: Tx, id: Id<Orders>) -> Order {
 
   worker = clerk.worker
   order = find_open(edit tx, worker, id)
+  stock.lock_older(edit tx, worker, order.product(), id, order.held())
   save_canceled(edit tx, worker, id)
   stock.receive(edit tx, worker, order.product(), order.held())
   find(edit tx, worker, id)

@@ -6,7 +6,7 @@ import server/http
 import server/row
 import server/row_ids { Id }
 import server/verbs { Verbs }
-import ./access { Allowed, Blanks, Designs, Looking, Worker }
+import ./access { Allowed, Blanks, Designs, Looking, Orders, Worker }
 import ./rules/filling { Shirts }
 import ./units { Paging }
 
@@ -24,7 +24,7 @@ fn list_stock(caller: Allowed<Looking>, filter: Filter, paging: Paging) -> Page<
   db.page<Shelf>(rows, "design_id, blank_id", paging.page())
 }
 
-fn waiting_orders(worker: Worker, product: Product) -> sql.Rows<access.Orders> {
+fn waiting_orders(worker: Worker, product: Product) -> sql.Rows<Orders> {
   worker.orders()
     .where("design_id = {product.design_id} and blank_id = {product.blank_id} and waiting > 0")
 }
@@ -34,6 +34,23 @@ pub fn shirts_wanted(edit tx: Tx, worker: Worker, product: Product) -> Size {
   row.required(
     tx.one<Size>("select coalesce(sum(waiting), 0)::bigint from {waiting_orders(worker, product)}")
   )
+}
+
+// Orders are locked oldest first, or two requests could deadlock. So call this before changing an
+// order whose `freed` shirts may go to an older one, which a write-off can leave waiting.
+pub fn lock_older(
+  edit tx: Tx,
+  worker: Worker,
+  product: Product,
+  order_id: Id<Orders>,
+  freed: Shirts,
+) {
+  _ = tx.all<Int>("""
+    select id from {worker.orders_to_change()}
+    where design_id = {product.design_id} and blank_id = {product.blank_id} and waiting > 0
+      and id < {order_id}
+    order by id limit {freed.total()} for no key update
+    """)
 }
 
 data Unsold is Row { product: Product, shirts: Size }
