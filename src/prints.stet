@@ -91,7 +91,9 @@ fn record(edit tx: Tx, worker: Worker, id: Int, new: NewPrint, is_late: Bool) ->
   }
 
   // Only a late report is taken on a run that's over.
-  claim before blanks.save_count(_, _, _, _) { is_late or runs.find_open(_, _, id) returned _ }
+  claim before blanks.save_count(_, _, _, _) {
+    last runs.find(_, _, id) returned run and (is_late or run.finished_at is none)
+  }
 
   // Only the good prints become stock, as new shirts of the run's design on that blank.
   claim before stock.receive(_, _, product, arrived) {

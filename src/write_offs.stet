@@ -67,7 +67,8 @@ fn from_shelf(manager: Allowed<Managing>, edit tx: Tx, new: ShelfWriteOff) -> Cr
   // It's refused only if it's empty, or is more than the shelf holds, or a statement fails.
   claim succeeds
     or new.returned_shirts + new.new_shirts == 0
-    or (last stock.read_shelf(_, _, _) returned found
+    or (last stock.read_shelf(_, _, product) returned found
+      and product == Product { design_id: new.design_id, blank_id: new.blank_id }
       and (new.returned_shirts > (found else Shirts {}).returned
         or new.new_shirts > (found else Shirts {}).new))
     or designs.find failed _
