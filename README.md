@@ -30,6 +30,19 @@ Once it's up, this takes a shirt from order to return and on to its next buyer:
 
 The last order is `ready` at once, with the returned shirt.
 
+## Putting the books right
+Reports are final, but a manager can write off printed shirts that are lost or spoiled, were passed by mistake, or never existed. An order that loses shirts keeps its place. It's refilled from the shelf at once, and whatever it still lacks is planned again. A write-off is final too, and changes no count of blanks.
+
+Say that 100 good prints were typed for 10, of design 1 on blank 1. Of the 90 that don't exist, order 7 has since taken 3, and 87 are on the shelf. Write off the shelf first, then any orders, and adjust the blanks:
+
+    api /stock/write-offs '{"design_id": 1, "blank_id": 1, "new_shirts": 87}'
+    api /orders/7/write-offs '{"new_shirts": 3}'
+    api /blanks/1/adjustments '{"change": 90}'
+
+The shelf goes first, or it would refill the order with more shirts that don't exist.
+
+If a report was refused as `not_spare`, or its run is finished, and the shirts are already printed, a manager sends it to `POST /runs/:id/late-prints`. That may use the reserve and other orders' blanks, and any shortage then shows in the plan. **A late report only records the past.** The service can't check that the shirts were already printed, so never use one to make room for printing more.
+
 ## Routes
 Callers send a bearer token. `ADMIN_TOKEN` is the admin's, who is account 1 and a manager. To replace it, change the setting and restart every copy. A manager may call every route. "Shop" is a clerk, an operator or a packer.
 
@@ -48,18 +61,22 @@ Callers send a bearer token. `ADMIN_TOKEN` is the admin's, who is account 1 and 
 | `POST /orders` | clerk | `design_id`, `blank_id`, `quantity`, and optionally `reference` |
 | `POST /orders/:id/cancel` | clerk | |
 | `POST /orders/:id/ship` | packer | |
+| `POST /orders/:id/write-offs` | manager | `returned_shirts`, `new_shirts`, from an open order |
 | `GET /plan` | shop | Shows `runs`, whose lines have `for_orders` and `ahead`, and `shortages` of blanks |
 | `GET /runs`, `/runs/:id` | shop | `?open=true`. One run shows its sheet, `to_print`, which is its part of the plan right now |
 | `POST /runs` | operator | `design_id` |
-| `POST /runs/:id/prints` | operator | `blank_id`, `good`, `misprints`. The shop can `GET` these |
+| `POST /runs/:id/prints` | operator | `blank_id`, `good`, `misprints`. The shop can `GET` these, and `late` says which were late |
+| `POST /runs/:id/late-prints` | manager | The same body, on an open or finished run |
 | `POST /runs/:id/finish` | operator | |
 | `GET /stock` | shop | Printed shirts on the shelf. `?design_id=` |
+| `POST /stock/write-offs` | manager | `design_id`, `blank_id`, `returned_shirts`, `new_shirts` |
+| `GET /write-offs` | shop | Oldest first. One that's from an order has its `order_id` |
 | `GET /returns` | shop | `?status=` (uninspected, passed, failed) |
 | `POST /returns` | packer | `order_id`, once for each shirt |
 | `POST /returns/:id/inspection` | packer | `passed` |
-| `GET /healthz` | anyone | |
+| `GET /healthz` | anyone | Says that the server is up. It doesn't check the database |
 
-A list has up to 100 `items`. Pass its `next` as `?after=` for more. Send a write with an `Idempotency-Key` header, and a retry within a day won't repeat it, except that asking for a token always issues another. A 409 has a `code`, such as `not_spare` or `out_of_blanks`.
+A list has up to 100 `items`. Pass its `next` as `?after=` for more. Send a write with an `Idempotency-Key` header, and a retry within a day won't repeat it, except that asking for a token always issues another. A 409 has a `code`, such as `not_spare`, `out_of_blanks` or `too_few_shirts`.
 
 ## When it prints ahead
 Extra copies are only added to a run that orders call for, in any color and size of its design. Each color and size is judged on its last eight weeks of sales, less cancellations and returns.
@@ -73,29 +90,31 @@ A copy is planned if `chance × saving > (1 − chance) × risk`. If spare blank
 
 ## What's proved and what's tested
 **Proved of the decisions** in src/rules, for any counts that they're given:
-- An accepted report uses one blank for each print and misprint. If it prints ahead, enough blanks remain for the open orders and the reserve. A report that only serves orders is accepted whenever there are blanks for it. Its misprints count as the orders', however many there are, so they may use the reserve and other orders' blanks.
+- An accepted report uses one blank for each print and misprint, late or not. If an ordinary one prints ahead, enough blanks remain for the open orders and the reserve. A report that only serves orders is accepted whenever there are blanks for it. Its misprints count as the orders', however many there are, so they may use the reserve and other orders' blanks. A late report is refused only if there are too few blanks on hand.
 - Handing out shirts loses none, gives none twice and overfills no order. No order is left waiting while a shirt stays on the shelf or goes to a newer order. No new shirt goes out while a returned one stays, and the oldest orders get the returned ones.
 - The extra copies planned for a blank fit within its spare. Each meets the rule above, and none that meets it is left out while a blank is spare. If blanks are scarce, no copy is planned ahead of a likelier one, and a tie goes to the design that was passed in first.
 
 **Proved of the routes,** about the values that they save, given the rows that they've just read:
-- Only one route saves a report. It takes one of the reported blank for each print and misprint, once, and adds just the good prints to the stock of the run's design on that blank.
-- It saves a report that prints ahead only if the open orders and the reserve keep their blanks. It refuses none that there's room for, unless the report is empty, or looking up its open run, its blank or its orders fails, or saving it does.
+- Only two routes save a report, and it's late only if it came by `late-prints`. Each takes one of the reported blank for each print and misprint, once, and adds just the good prints to the stock of the run's design on that blank.
+- An ordinary report is saved only on an open run, and if it prints ahead, only if the open orders and the reserve keep their blanks. No report that there's room for is refused, unless it's empty, or looking up its run (an open one, unless it's late), its blank or its orders fails, or saving it does.
+- A write-off takes just the shirts that it names, of each kind, from its shelf or its open order, and is saved once, with those counts. The order is then offered its product's shelf. A write-off is refused only if it's empty, the order is closed, there are too few of a kind, or looking something up or saving it fails.
 - A returned shirt is added to the stock once, when its first verdict is saved as a pass. The only other shirts that are added are good prints, and those held by an open order that's canceled.
 - A product's shelf and its waiting orders together gain exactly the shirts that were added, handed out as above.
 
-src/main.stet lists the functions that may change a blank, a report, an order, a shelf or a return, so a new route that changes one in another way doesn't compile, unless src/access.stet is given a new way to reach those tables.
+src/main.stet lists the functions that may change a blank, a report, an order, a shelf, a return or a write-off, so a new route that changes one in another way doesn't compile, unless src/access.stet is given a new way to reach those tables. The write-offs' routes aren't on the lists for blanks, reports or returns.
 
-**Where the proofs stop.** They don't see inside SQL. That each statement reads or writes the rows that its function names is only tested, and so is that transactions run as if one at a time and are undone when they fail. The routes that add, edit or adjust a blank, ship an order or record a return are on those lists, but have no claims. Nothing is proved of how the plan gathers sales, costs and stock, orders its runs or shows the answer. And only planned copies are proved to be worthwhile: an operator may report others, on any spare blank.
+**Where the proofs stop.** They don't see inside SQL. That each statement reads or writes the rows that its function names is only tested, and so is that transactions run as if one at a time and are undone when they fail. The routes that add, edit or adjust a blank, ship an order or record a return are on those lists, but have no claims. Nothing is proved of how the plan gathers sales, costs and stock, orders its runs or shows the answer. And only planned copies are proved to be worthwhile: an operator may report others, on any spare blank, and a manager may report them late, on any blank.
 
 **Checked by Postgres at each commit,** whoever writes:
-- The blanks on hand equal adjustments less prints and misprints, and a print ahead leaves the orders' blanks and the reserve.
-- The printed shirts held by orders and shelves equal the good prints and the passed returns, and no order waits beside a shirt that fits it.
+- The blanks on hand equal adjustments less prints and misprints, and a print ahead leaves the orders' blanks and the reserve, unless it's a manager's late report.
+- The printed shirts on shelves, held by orders, shipped or written off equal the good prints and the passed returns, and no order waits beside a shirt that fits it.
 - A return starts out uninspected, and is of a shipped order that has a shirt left to return.
-- A report, a closed order and an inspected return never change, and no report, order or return is deleted.
+- A report, a write-off, a closed order and an inspected return never change, and no report, write-off, order or return is deleted.
 
 **Only tested:** the plan as a whole, who may see and do what, the other steps of orders, runs and returns, and retries. The tests:
-- compare the server with an independent model of two designs on two blanks, as costs change, hours pass and runs start and finish, including the order of the runs, their sheets and the shortages
+- compare the server with an independent model of two designs on two blanks, as costs change, hours pass, runs start and finish, shirts are written off and reports come late, including the order of the runs, their sheets and the shortages
 - try sales a second either side of midnight UTC, and of one, two, seven and eight weeks old
 - check that a designer's replies are the same whatever another's designs and orders are, apart from the gaps in ids (NOTES.md)
 - replace tokens and `ADMIN_TOKEN` in any order, and try every earlier one
+- upgrade a database from before write-offs, and check that a cancellation locks orders oldest first
 - race two built copies, and send the largest requests to a shop with 1,000 designs and 61,000 orders. There a plan takes about half a second, and a report that fills 10,000 orders about seven.
