@@ -1,4 +1,4 @@
-// Operators report what came off the press. A manager can report it late, once it's past refusing.
+// Operators report what came off the press. If that's refused, a manager can record it late.
 import error
 import json { Json }
 import sql { Row }

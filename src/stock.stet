@@ -128,7 +128,7 @@ fn give_all(edit tx: Tx, worker: Worker, queue: [Waiting], given: [Shirts]) {
   for at, shirts in given { give(edit tx, worker, queue[at].id, shirts) }
 }
 
-// ## The statements that `receive` sends
+// ## The statements that `receive` sends. A write-off also reads and saves a shelf by these.
 
 pub fn read_shelf(edit tx: Tx, worker: Worker, product: Product) -> Shirts? {
   tx.one<Shirts>("""
