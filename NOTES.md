@@ -1,7 +1,7 @@
 # Notes
 
 ## Open questions about the spec
-- **How is a wrong write-off put right, or a lost shirt that turns up?** A write-off is final, and nothing is meant to undo one. A manager can get the shirt back into stock by a late report and an adjustment for its blank, but the run then lists a print that never happened, and a returned shirt comes back as new. The alternative is a manager's entry for found shirts.
+- **What does a delivery get for a `blank_id` that doesn't exist?** It's both an unknown id (404) and a blank that isn't on the purchase (409 `not_outstanding`). It gets 404, as a report or a write-off does. Nothing is saved either way.
 
 ## Rules that must always hold
 1. Printing ahead never takes a blank that an open order needs, and never dips into the reserve. That goes for every plan and ordinary report. Only a manager's late report, of shirts that are already printed, isn't held to it.
@@ -11,15 +11,19 @@
 5. Every good print and passed return is on a shelf, held by an order, shipped or written off, exactly once.
 6. Extra copies are only planned for steady sellers, and only when the saved setup outweighs the risk. Scarce blanks go to the likeliest copies.
 7. A designer sees only their own designs and orders.
-8. A report, a shipment, a cancellation, an inspection and a write-off are final. Only a shipped order's shirts can come back, each once.
+8. A report, a shipment, a cancellation, an inspection, a write-off and a delivery are final. Only a shipped order's shirts can come back, each once.
 9. Only an account's latest token works. The admin's is always `ADMIN_TOKEN`.
 10. Only a manager writes shirts off, from a shelf or an open order, and never more of either kind than it holds. That changes no count of blanks, sale, report or verdict.
+11. Every blank that's bought is outstanding, delivered good, delivered damaged or canceled, exactly once. Only the good ones go on hand.
+12. Nothing is planned or printed on a blank that hasn't arrived, even by a late report.
+13. Buying just what's advised leaves nothing to buy, with no whole case too many.
 
 ## Other rules
 - An order is taken even when its blanks have run out. It ships whole or not at all.
 - An order that's partly filled keeps its shirts, and one that holds a new shirt doesn't swap it for a later return.
 - A canceled order's shirts go to the next waiting order or to the shelf, with no inspection.
 - An order whose shirts are written off keeps its place by age. It's refilled from the shelf at once, but takes none from another order, even a newer one. What it still lacks is planned as usual.
+- Nothing undoes a write-off. To restore a lost shirt that turns up, or one that was written off by mistake, a manager records a late report and an adjustment for its blank. The run then lists a print that never happened, and a returned shirt comes back as new.
 - A shirt that fails inspection never becomes stock, so it isn't among the write-offs. A return doesn't create a replacement order.
 - A design has one open run at most, and it takes a waiting order to start one. An open run is offered extra copies until it's finished, and takes only late reports after that.
 - An order wins over a sheet. If one arrives, or a reserve is raised, while extra copies are on the press, the sheet shrinks at once, and an ordinary report that no longer fits is refused whole. So is one whose shirts only became extras because their order was canceled or filled by a return. A manager can then record it as a late report.
@@ -32,8 +36,14 @@
 - Weeks are counted back from the present moment, and not by the calendar. If the clock is put back, a sale isn't counted until its time comes again.
 - A new design is judged on all eight weeks, including those before it existed, so it's printed ahead cautiously at first.
 - A color and size is listed once, ignoring case and how an accent was typed. Any other difference, even a doubled space, makes it another blank.
+- A delivery is taken whole or not at all. A damaged blank comes off what's outstanding, so the purchase doesn't wait for its replacement.
+- An adjustment corrects a miscounted delivery's blanks on hand, but not what its purchase shows as delivered or outstanding.
+- Only a purchase's `due_on` can be edited, and only while it's open. A purchase needn't be in whole cases, or follow the advice.
+- What's outstanding counts as incoming however overdue or far off it is. So it holds back the advice until it's delivered or canceled, and `covered_on` may be in the past.
+- The advice goes by sales alone, and not by the printed stock or by whether a seller is steady. It isn't capped, so more than 1,000,000 of a blank takes several purchases.
 - Beside the spec's three roles there are two more. A clerk (a person or the storefront) enters orders, and a manager can do everything.
 - Orders and designs are numbered across the whole shop, so the gaps in a designer's own ids show how many others there were, though not whose or what.
 - Nothing is deleted. To lock someone out, a manager issues them a new token and discards it.
 - A filter that's sent empty, such as `?reference=`, is ignored.
-- An order has up to 10,000 shirts, a report up to 10,000 good prints and 10,000 misprints, and a write-off up to 10,000 returned shirts and 10,000 new. A reserve or an adjustment is up to 1,000,000 blanks, a cost up to 10,000,000 cents, and a name up to 100 characters.
+- An order has up to 10,000 shirts, a report up to 10,000 good prints and 10,000 misprints, and a write-off up to 10,000 returned shirts and 10,000 new. A reserve or an adjustment is up to 1,000,000 blanks, a cost up to 10,000,000 cents, and a name, such as a supplier's, up to 100 characters.
+- A purchase or a delivery has 1 to 100 lines, each for a different blank and at least one of it, with counts up to 1,000,000. `lead_days` is 0 to 365, and `case_size` 1 to 10,000.
