@@ -9,7 +9,7 @@ import server/row_ids { Id }
 import server/verbs { Verbs }
 import ./access { Allowed, Blanks, Looking, Managing, Worker }
 import ./rules/press { Supply }
-import ./units { Cents, Name, Paging, Reserve }
+import ./units { CaseSize, Cents, LeadDays, Name, Paging, Reserve }
 
 pub fn add_routes(edit router: http.Router<Text>) {
   router.read("GET /blanks", list_blanks)
@@ -19,13 +19,23 @@ pub fn add_routes(edit router: http.Router<Text>) {
   router.change("POST /blanks/:id/adjustments", adjust)
 }
 
-pub data Blank is Row { id: Id<Blanks>, color: Text, size: Text, cost_cents: Cents, supply: Supply }
+pub data Blank is Row {
+  id: Id<Blanks>,
+  color: Text,
+  size: Text,
+  cost_cents: Cents,
+  lead_days: LeadDays,  // from a purchase to its delivery
+  case_size: CaseSize,
+  supply: Supply,
+}
 
 data BlankView is Json {
   id: Id<Blanks>,
   color: Text,
   size: Text,
   cost_cents: Cents,
+  lead_days: LeadDays,
+  case_size: CaseSize,
   on_hand: Size,
   needed: Size,
   reserve: Size,
@@ -38,6 +48,8 @@ fn Blank.view(self) -> BlankView {
     color: @color,
     size: @size,
     cost_cents: @cost_cents,
+    lead_days: @lead_days,
+    case_size: @case_size,
     on_hand: @supply.on_hand,
     needed: @supply.needed,
     reserve: @supply.reserve,
@@ -81,7 +93,14 @@ fn show_blank(caller: Allowed<Looking>, edit tx: Tx, id: Id<Blanks>) -> BlankVie
   find(edit tx, caller.worker, id).view()
 }
 
-data NewBlank is Json { color: Name, size: Name, cost_cents: Cents, reserve: Reserve }
+data NewBlank is Json {
+  color: Name,
+  size: Name,
+  cost_cents: Cents,
+  reserve: Reserve,
+  lead_days: LeadDays = 7,
+  case_size: CaseSize = 1,
+}
 
 data Label is Row { color: Text, size: Text }
 
@@ -94,8 +113,10 @@ fn add_blank(manager: Allowed<Managing>, edit tx: Tx, new: NewBlank) -> Created<
   if listed.any(label => label.key() == key) { fail already_listed() }
 
   id = tx.execute_one<Id<Blanks>>("""
-    insert into {manager.worker.blanks_to_change()} (color, size, cost_cents, reserve)
-    values ({new.color}, {new.size}, {new.cost_cents}, {new.reserve})
+    insert into {manager.worker.blanks_to_change()}
+      (color, size, cost_cents, reserve, lead_days, case_size)
+    values ({new.color}, {new.size}, {new.cost_cents}, {new.reserve}, {new.lead_days},
+      {new.case_size})
     on conflict do nothing returning id
     """)
     else fail already_listed()
@@ -106,7 +127,7 @@ fn already_listed() -> error.Error {
   error.conflict("That color and size is already listed.", code: "taken")
 }
 
-data Terms is Json { cost_cents: Cents, reserve: Reserve }
+data Terms is Json { cost_cents: Cents, reserve: Reserve, lead_days: LeadDays, case_size: CaseSize }
 
 fn change_terms(
   manager: Allowed<Managing>,
@@ -116,10 +137,18 @@ fn change_terms(
 ) -> BlankView {
   worker = manager.worker
   blank = find(edit tx, worker, id)
-  terms = patch.applied_to(Terms { cost_cents: blank.cost_cents, reserve: blank.supply.reserve })
+  terms = patch.applied_to(Terms {
+    cost_cents: blank.cost_cents,
+    reserve: blank.supply.reserve,
+    lead_days: blank.lead_days,
+    case_size: blank.case_size,
+  })
+
   tx.must_change("""
     update {worker.blanks_to_change()}
-    set cost_cents = {terms.cost_cents}, reserve = {terms.reserve} where id = {id}
+    set cost_cents = {terms.cost_cents}, reserve = {terms.reserve},
+      lead_days = {terms.lead_days}, case_size = {terms.case_size}
+    where id = {id}
     """)
   find(edit tx, worker, id).view()
 }

@@ -76,3 +76,35 @@ test "a blank's cost and reserve can be changed, and its count can't be set" {
     expect admin().patch(path, `{"on_hand":99}`).status() == 400
   })
 }
+
+fn buying_terms(blank: Reply) -> (Int, Int) {
+  (blank.int_at("lead_days"), blank.int_at("case_size"))
+}
+
+test "a blank's lead time and case size have defaults, and can be set and changed" {
+  with_server(() => {
+    expect buying_terms(list_blank("black", "M")) == (7, 1)
+
+    body = `{"color":"red","size":"M","cost_cents":400,"reserve":0,"lead_days":0,"case_size":12}`
+    added = admin().post("/blanks", body)
+    path = "/blanks/{shop.created(added)}"
+    expect buying_terms(added) == (0, 12)
+    expect buying_terms(admin().patch(path, `{"reserve":1}`)) == (0, 12)
+    expect buying_terms(admin().patch(path, `{"lead_days":365}`)) == (365, 12)
+    expect buying_terms(admin().patch(path, `{"case_size":10000}`)) == (365, 10_000)
+
+    for (field, value) in [
+      ("lead_days", -1),
+      ("lead_days", 366),
+      ("case_size", 0),
+      ("case_size", 10_001),
+    ] {
+      expect admin().patch(path, json.object().put(field, value).finish()).status() == 400
+      blank = json.object().put("color", "blue").put("size", "M").put("cost_cents", 400)
+      expect admin().post("/blanks", blank.put("reserve", 0).put(field, value).finish()).status()
+        == 400
+    }
+
+    expect buying_terms(admin().get(path)) == (365, 10_000)
+  })
+}

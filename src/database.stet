@@ -324,5 +324,13 @@ pub Migrations is db.Schema {
         """,
     ),
     db_rules.drop("only_spare_blanks_go_ahead"),
+    db.step(
+      "add_blank_buying_terms",
+      """
+        alter table blank
+          add column lead_days bigint not null default 7 check (lead_days >= 0),
+          add column case_size bigint not null default 1 check (case_size > 0)
+        """,
+    ),
   ]
 }

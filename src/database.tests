@@ -186,3 +186,19 @@ test "books from before write-offs and late reports can be put right after an up
     expect shop.shelf(1, 1) == (0, 0) and shop.on_hand(1) == 0
   })
 }
+
+test "a blank from before purchases has the default terms after an upgrade" {
+  inserts: List<Sql> = [
+    """
+      do $$ begin
+      insert into blank (color, size, cost_cents, reserve, on_hand) values ('black', 'M', 400, 5, 2);
+      insert into adjustment (blank_id, change, recorded_by) values (1, 2, 1);
+      end $$
+      """,
+  ]
+
+  test_db.run(main.main, database.Migrations.steps[..37], inserts: inserts, () => {
+    blank = admin().get("/blanks/1")
+    expect (blank.int_at("lead_days"), blank.int_at("case_size")) == (7, 1)
+  })
+}
