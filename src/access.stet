@@ -178,3 +178,31 @@ WriteOffs is tables.Shared { name = "write_off" }
 
 pub fn Worker.write_offs(self) -> sql.Rows<WriteOffs> { WriteOffs.rows().read_only() }
 pub fn Worker.write_offs_to_change(self) -> Writable<WriteOffs, Everyone> { WriteOffs.rows() }
+
+pub type Purchases {}
+
+Purchases is tables.Shared {
+  name = "purchase"
+  fixed = ["supplier"]
+}
+
+pub Purchases is row_ids.Table {
+  Key = Int
+  fn column() -> row_ids.Column { Purchases.whole().ids_in("id") }
+}
+
+pub fn Worker.purchases(self) -> sql.Rows<Purchases> { Purchases.rows().read_only() }
+pub fn Worker.purchases_to_change(self) -> Writable<Purchases, Everyone> { Purchases.rows() }
+
+pub type PurchaseLines {}
+
+PurchaseLines is tables.Shared {
+  name = "purchase_line"
+  fixed = ["purchase_id", "blank_id", "quantity"]
+}
+
+pub fn Worker.purchase_lines(self) -> sql.Rows<PurchaseLines> { PurchaseLines.rows().read_only() }
+
+pub fn Worker.purchase_lines_to_change(self) -> Writable<PurchaseLines, Everyone> {
+  PurchaseLines.rows()
+}

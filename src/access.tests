@@ -43,6 +43,9 @@ const routes: List<(Str, Str, Str)> = [
   ("GET", "/write-offs", workers),
   ("POST", "/stock/write-offs", ""),
   ("POST", "/orders/99/write-offs", ""),
+  ("GET", "/purchases", workers),
+  ("GET", "/purchases/99", workers),
+  ("POST", "/purchases", ""),
 ]
 
 test "each role is let into its own routes, and no others" {
@@ -90,6 +93,8 @@ fn set_up_designer(name: Str) -> Customer {
   _ = created(shop.report_late(manager, run, blank, 1, 0))
   _ = shop.order(other, shop.add_blank("{name} 2", 1), 1)
 
+  _ = created(shop.try_buy([(blank, 4)], client: manager))
+
   _ = designer.client.get("/orders/{open}")
   for list in ["/orders", "/designs"] {
     _ = designer.client.get("{list}?after={designer.client.get("{list}?limit=1").text_at("next")}")
@@ -100,7 +105,7 @@ fn set_up_designer(name: Str) -> Customer {
     staff: [manager],
     staff_only: [
       "/accounts/*", "/blanks/*", "/plan", "/stock/*", "/runs/*", "/returns/*", "/write-offs",
-      "POST /designs", "PATCH /designs/:id", "POST /orders/*",
+      "/purchases/*", "POST /designs", "PATCH /designs/:id", "POST /orders/*",
     ],
   }
 }

@@ -37,23 +37,28 @@ data BlankView is Json {
   lead_days: LeadDays,
   case_size: CaseSize,
   on_hand: Size,
+  incoming: Size,
   needed: Size,
   reserve: Size,
   spare: Size,
 }
 
-fn Blank.view(self) -> BlankView {
+// `incoming` isn't part of a Blank, so that nothing can be planned or printed on it.
+pub data WithIncoming is Row { blank: Blank, incoming: Size }
+
+fn WithIncoming.view(self) -> BlankView {
   BlankView {
-    id: @id,
-    color: @color,
-    size: @size,
-    cost_cents: @cost_cents,
-    lead_days: @lead_days,
-    case_size: @case_size,
-    on_hand: @supply.on_hand,
-    needed: @supply.needed,
-    reserve: @supply.reserve,
-    spare: @supply.spare(),
+    id: @blank.id,
+    color: @blank.color,
+    size: @blank.size,
+    cost_cents: @blank.cost_cents,
+    lead_days: @blank.lead_days,
+    case_size: @blank.case_size,
+    on_hand: @blank.supply.on_hand,
+    incoming: @incoming,
+    needed: @blank.supply.needed,
+    reserve: @blank.supply.reserve,
+    spare: @blank.supply.spare(),
   }
 }
 
@@ -67,10 +72,32 @@ fn rows(worker: Worker) -> sql.Rows<Blank> {
     """
 }
 
+fn rows_with_incoming(worker: Worker) -> sql.Rows<WithIncoming> {
+  """
+    select listed.*, (
+      select coalesce(sum(outstanding), 0)::bigint from {worker.purchase_lines()}
+      where purchase_line.blank_id = listed.id and outstanding > 0
+    ) as incoming
+    from {rows(worker)} listed
+    """
+}
+
 // Fails with 404 if there's no such blank.
 pub fn find(edit tx: Tx, worker: Worker, id: Id<Blanks>) -> Blank {
-  tx.find<Blank>(rows(worker), id) else fail error.not_found("There's no such blank.")
+  tx.find<Blank>(rows(worker), id) else fail not_found()
 }
+
+fn view_of(edit tx: Tx, worker: Worker, id: Id<Blanks>) -> BlankView {
+  (tx.find<WithIncoming>(rows_with_incoming(worker), id) else fail not_found()).view()
+}
+
+// Fails with 404 unless there's a blank for each id.
+pub fn check_listed(edit tx: Tx, worker: Worker, ids: [Id<Blanks>]) {
+  listed = tx.all<Id<Blanks>>("select id from {worker.blanks()} where id = any({ids})")
+  if ids.any(id => not listed.has(id)) { fail not_found() }
+}
+
+fn not_found() -> error.Error { error.not_found("There's no such blank.") }
 
 pub fn by_id(edit tx: Tx, worker: Worker) -> Map<Id<Blanks>, Blank> {
   Map.of(
@@ -85,12 +112,12 @@ pub fn save_count(edit tx: Tx, worker: Worker, id: Id<Blanks>, on_hand: Size) {
 }
 
 fn list_blanks(caller: Allowed<Looking>, paging: Paging) -> Page<BlankView> {
-  page = db.page<Blank>(rows(caller.worker), "id", paging.page())
+  page = db.page<WithIncoming>(rows_with_incoming(caller.worker), "id", paging.page())
   Page { items: page.items.map(blank => blank.view()), next: page.next }
 }
 
 fn show_blank(caller: Allowed<Looking>, edit tx: Tx, id: Id<Blanks>) -> BlankView {
-  find(edit tx, caller.worker, id).view()
+  view_of(edit tx, caller.worker, id)
 }
 
 data NewBlank is Json {
@@ -120,7 +147,7 @@ fn add_blank(manager: Allowed<Managing>, edit tx: Tx, new: NewBlank) -> Created<
     on conflict do nothing returning id
     """)
     else fail already_listed()
-  Created(find(edit tx, manager.worker, id).view())
+  Created(view_of(edit tx, manager.worker, id))
 }
 
 fn already_listed() -> error.Error {
@@ -150,7 +177,7 @@ fn change_terms(
       lead_days = {terms.lead_days}, case_size = {terms.case_size}
     where id = {id}
     """)
-  find(edit tx, worker, id).view()
+  view_of(edit tx, worker, id)
 }
 
 type Change = Int where -1_000_000 <= it <= 1_000_000
@@ -174,7 +201,7 @@ fn adjust(
     insert into {worker.adjustments()} (blank_id, change, recorded_by)
     values ({id}, {new.change}, {worker.id})
     """)
-  find(edit tx, worker, id).view()
+  view_of(edit tx, worker, id)
 }
 
 pub fn too_few() -> error.Error {

@@ -332,5 +332,31 @@ pub Migrations is db.Schema {
           add column case_size bigint not null default 1 check (case_size > 0)
         """,
     ),
+    db.step(
+      "create_purchase",
+      """
+        create table purchase (
+          id bigserial primary key,
+          supplier text not null,
+          due_on date not null,
+          status text not null default 'open' check (status in ('open', 'complete', 'canceled')),
+          recorded_by bigint not null references account,
+          recorded_at timestamptz not null default now());
+        create index purchase_by_status on purchase (status, id);
+        create table purchase_line (
+          purchase_id bigint not null references purchase,
+          position bigint not null,
+          blank_id bigint not null references blank,
+          quantity bigint not null check (quantity > 0),
+          good bigint not null default 0 check (good >= 0),
+          damaged bigint not null default 0 check (damaged >= 0),
+          canceled bigint not null default 0 check (canceled >= 0),
+          outstanding bigint not null generated always as (quantity - good - damaged - canceled) stored,
+          constraint no_more_than_was_bought check (outstanding >= 0),
+          primary key (purchase_id, blank_id),
+          unique (purchase_id, position));
+        create index purchase_line_outstanding on purchase_line (blank_id) where outstanding > 0
+        """,
+    ),
   ]
 }

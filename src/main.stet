@@ -21,6 +21,7 @@ import ./designs
 import ./orders
 import ./plan
 import ./prints
+import ./purchases
 import ./returns
 import ./runs
 import ./stock
@@ -73,6 +74,10 @@ claim never uses access.Worker.write_offs_to_change except [write_offs.save]
 claim never uses write_offs.save except [write_offs.from_shelf, write_offs.from_order]
 claim never uses orders.save_held except [write_offs.from_order]
 
+// Only a manager's routes add or change a purchase.
+claim never uses access.Worker.purchases_to_change except [purchases.record]
+claim never uses access.Worker.purchase_lines_to_change except [purchases.record]
+
 fn add_routes(edit router: http.Router<Text>) {
   accounts.add_routes(edit router)
   blanks.add_routes(edit router)
@@ -84,6 +89,7 @@ fn add_routes(edit router: http.Router<Text>) {
   stock.add_routes(edit router)
   returns.add_routes(edit router)
   write_offs.add_routes(edit router)
+  purchases.add_routes(edit router)
   router.health("/healthz", () => true)
 }
 

@@ -1,6 +1,6 @@
 // Helpers for scenes, which run the real server beside an empty database, on a simulated network
 // and clock.
-import json
+import json { Json }
 import keys { FakeKeys }
 import server/db { Schema }
 import server/scenarios { Reply, TestClient, as_user }
@@ -189,3 +189,22 @@ pub fn write_off_order(order_id: Int, returned: Int = 0, new: Int = 0) -> Reply 
   body = json.object().put("returned_shirts", returned).put("new_shirts", new)
   admin().post("/orders/{order_id}/write-offs", body.finish())
 }
+
+data BoughtLine is Json { blank_id: Int, quantity: Int }
+
+// Each line is a blank and a quantity.
+pub fn try_buy(
+  lines: [(Int, Int)],
+  due_on: Str = "2099-01-10",
+  client: TestClient = admin(),
+) -> Reply {
+  sent = lines.map(((blank_id, quantity)) => BoughtLine { blank_id, quantity })
+  body = json.object().put("supplier", "Acme").put("due_on", due_on).put("lines", sent)
+  client.post("/purchases", body.finish())
+}
+
+pub fn buy(lines: [(Int, Int)], due_on: Str = "2099-01-10") -> Int {
+  created(try_buy(lines, due_on))
+}
+
+pub fn incoming(blank: Int) -> Int { admin().get("/blanks/{blank}").int_at("incoming") }

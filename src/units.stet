@@ -9,6 +9,7 @@ pub type Cents = Int where 0 <= it <= 10_000_000
 pub type Quantity = Int where 1 <= it <= 10_000
 pub type Count = Int where 0 <= it <= 10_000
 pub type Reserve = Int where 0 <= it <= 1_000_000
+pub type BlankCount = Int where 0 <= it <= 1_000_000
 pub type LeadDays = Int where 0 <= it <= 365
 pub type CaseSize = Int where 1 <= it <= 10_000
 

@@ -1,0 +1,122 @@
+// Purchases: the blanks that a supplier has been asked for, and how many are still to come.
+import error
+import json { Json }
+import sql { Row }
+import time { Date }
+import server/db { Page, Tx }
+import server/http { Created }
+import server/row
+import server/row_ids { Id }
+import server/verbs { Verbs }
+import ./access { Allowed, Blanks, Looking, Managing, Purchases, Worker }
+import ./blanks
+import ./units { BlankCount, Name, Paging }
+
+pub fn add_routes(edit router: http.Router<Text>) {
+  router.query("GET /purchases", list_purchases)
+  router.query("GET /purchases/:id", show_purchase)
+  router.change("POST /purchases", record)
+}
+
+pub type Status = open | complete | canceled
+pub Status is Json
+pub Status is Row
+
+pub data Line is Json, Row {
+  blank_id: Id<Blanks>,
+  quantity: BlankCount,
+  good: BlankCount,
+  damaged: BlankCount,
+  outstanding: BlankCount,
+}
+
+pub data Purchase {
+  id: Id<Purchases>,
+  supplier: Text,
+  due_on: Date,
+  status: Status,
+  overdue: Bool,
+  lines: List<Line> = [],
+  recorded_by: Int,
+  recorded_at: Moment,
+}
+
+pub Purchase is Json
+pub Purchase is Row { skip lines }
+pub Purchase is row_ids.Searchable
+
+fn rows(worker: Worker) -> sql.Rows<Purchase> {
+  """
+    select purchase.*, status = 'open' and due_on < (now() at time zone 'UTC')::date as overdue
+    from {worker.purchases()}
+    """
+}
+
+data StoredLine is Row { purchase_id: Id<Purchases>, line: Line }
+
+fn with_lines(edit tx: Tx, worker: Worker, purchases: [Purchase]) -> List<Purchase> {
+  stored = tx.all<StoredLine>("""
+    select * from {worker.purchase_lines()}
+    where purchase_id = any({purchases.map(purchase => purchase.id)}) order by position
+    """)
+  by_purchase = stored.group_by(each => each.purchase_id)
+  purchases.map(purchase => {
+    Purchase { ..copy purchase, lines: by_purchase[purchase.id].map(each => each.line) }
+  })
+}
+
+// Fails with 404 if there's no such purchase.
+pub fn find(edit tx: Tx, worker: Worker, id: Id<Purchases>) -> Purchase {
+  found = tx.find<Purchase>(rows(worker), id) else fail error.not_found("There's no such purchase.")
+  with_lines(edit tx, worker, [found])[0]
+}
+
+data Filter is http.Query { status: Status? = none }
+
+fn list_purchases(
+  caller: Allowed<Looking>,
+  edit tx: Tx,
+  filter: Filter,
+  paging: Paging,
+) -> Page<Purchase> {
+  var listed = rows(caller.worker)
+  if filter.status is some(status) { listed = listed.where("status = {status}") }
+  page = tx.page<Purchase>(listed, "id", paging.page())
+  Page { items: with_lines(edit tx, caller.worker, page.items), next: page.next }
+}
+
+fn show_purchase(caller: Allowed<Looking>, edit tx: Tx, id: Id<Purchases>) -> Purchase {
+  find(edit tx, caller.worker, id)
+}
+
+// Whether a purchase or a delivery may have a line for each of these.
+pub fn are_lines(blank_ids: [Id<Blanks>]) -> Bool {
+  1 <= blank_ids.size <= 100 and Set.of(blank_ids).size == blank_ids.size
+}
+
+data NewLine is Json { blank_id: Id<Blanks>, quantity: BlankCount }
+  where quantity > 0, "must be for at least one blank"
+
+type NewLines = List<NewLine>
+  where are_lines(it.map(line => line.blank_id)),
+    "must be 1 to 100 lines, each for a different blank"
+
+data NewPurchase is Json { supplier: Name, due_on: Date, lines: NewLines }
+
+fn record(manager: Allowed<Managing>, edit tx: Tx, new: NewPurchase) -> Created<Purchase> {
+  worker = manager.worker
+  blanks.check_listed(edit tx, worker, new.lines.map(line => line.blank_id))
+
+  id = row.required(tx.execute_one<Id<Purchases>>("""
+    insert into {worker.purchases_to_change()} (supplier, due_on, recorded_by)
+    values ({new.supplier}, {new.due_on}, {worker.id}) returning id
+    """))
+  for position, line in new.lines {
+    tx.execute("""
+      insert into {worker.purchase_lines_to_change()} (purchase_id, position, blank_id, quantity)
+      values ({id}, {position}, {line.blank_id}, {line.quantity})
+      """)
+  }
+
+  Created(find(edit tx, worker, id))
+}
