@@ -206,3 +206,18 @@ pub fn Worker.purchase_lines(self) -> sql.Rows<PurchaseLines> { PurchaseLines.ro
 pub fn Worker.purchase_lines_to_change(self) -> Writable<PurchaseLines, Everyone> {
   PurchaseLines.rows()
 }
+
+pub type Deliveries {}
+Deliveries is tables.Shared { name = "delivery" }
+
+pub fn Worker.deliveries(self) -> sql.Rows<Deliveries> { Deliveries.rows().read_only() }
+pub fn Worker.deliveries_to_change(self) -> Writable<Deliveries, Everyone> { Deliveries.rows() }
+
+pub type DeliveryLines {}
+DeliveryLines is tables.Shared { name = "delivery_line" }
+
+pub fn Worker.delivery_lines(self) -> sql.Rows<DeliveryLines> { DeliveryLines.rows().read_only() }
+
+pub fn Worker.delivery_lines_to_change(self) -> Writable<DeliveryLines, Everyone> {
+  DeliveryLines.rows()
+}

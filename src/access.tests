@@ -46,6 +46,8 @@ const routes: List<(Str, Str, Str)> = [
   ("GET", "/purchases", workers),
   ("GET", "/purchases/99", workers),
   ("POST", "/purchases", ""),
+  ("GET", "/purchases/99/deliveries", workers),
+  ("POST", "/purchases/99/deliveries", "packer"),
 ]
 
 test "each role is let into its own routes, and no others" {
@@ -93,7 +95,11 @@ fn set_up_designer(name: Str) -> Customer {
   _ = created(shop.report_late(manager, run, blank, 1, 0))
   _ = shop.order(other, shop.add_blank("{name} 2", 1), 1)
 
-  _ = created(shop.try_buy([(blank, 4)], client: manager))
+  // One purchase has room for any count that a test makes up, and the other is nearly complete.
+  for quantity in [1_000_000, 3] {
+    purchase = created(shop.try_buy([(blank, quantity)], client: manager))
+    _ = created(shop.deliver(purchase, [(blank, 1, 1)], manager))
+  }
 
   _ = designer.client.get("/orders/{open}")
   for list in ["/orders", "/designs"] {

@@ -9,7 +9,7 @@ import server/row_ids { Id }
 import server/verbs { Verbs }
 import ./access { Allowed, Blanks, Looking, Managing, Worker }
 import ./rules/press { Supply }
-import ./units { CaseSize, Cents, LeadDays, Name, Paging, Reserve }
+import ./units { BlankCount, CaseSize, Cents, LeadDays, Name, Paging, Reserve }
 
 pub fn add_routes(edit router: http.Router<Text>) {
   router.read("GET /blanks", list_blanks)
@@ -111,6 +111,13 @@ pub fn save_count(edit tx: Tx, worker: Worker, id: Id<Blanks>, on_hand: Size) {
   tx.must_change("update {worker.blanks_to_change()} set on_hand = {on_hand} where id = {id}")
 }
 
+// Puts a delivery's good blanks on hand.
+pub fn add_delivered(edit tx: Tx, worker: Worker, id: Id<Blanks>, good: BlankCount) {
+  tx.must_change(
+    "update {worker.blanks_to_change()} set on_hand = on_hand + {good} where id = {id}"
+  )
+}
+
 fn list_blanks(caller: Allowed<Looking>, paging: Paging) -> Page<BlankView> {
   page = db.page<WithIncoming>(rows_with_incoming(caller.worker), "id", paging.page())
   Page { items: page.items.map(blank => blank.view()), next: page.next }
@@ -182,7 +189,7 @@ fn change_terms(
 
 type Change = Int where -1_000_000 <= it <= 1_000_000
 
-// A delivery, or a correction after the shelf was counted.
+// A correction after the shelf was counted, or blanks that came with no purchase.
 data NewAdjustment is Json { change: Change }
 
 fn adjust(

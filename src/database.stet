@@ -358,5 +358,63 @@ pub Migrations is db.Schema {
         create index purchase_line_outstanding on purchase_line (blank_id) where outstanding > 0
         """,
     ),
+    db.step(
+      "create_delivery",
+      """
+        create table delivery (
+          id bigserial primary key,
+          purchase_id bigint not null references purchase,
+          recorded_by bigint not null references account,
+          recorded_at timestamptz not null default now(),
+          unique (purchase_id, id));
+        create table delivery_line (
+          delivery_id bigint not null,
+          position bigint not null,
+          purchase_id bigint not null,
+          blank_id bigint not null,
+          good bigint not null check (good >= 0),
+          damaged bigint not null check (damaged >= 0),
+          check (good + damaged > 0),
+          primary key (delivery_id, position),
+          foreign key (purchase_id, delivery_id) references delivery (purchase_id, id),
+          foreign key (purchase_id, blank_id) references purchase_line);
+        create index delivery_line_by_blank on delivery_line (blank_id, purchase_id)
+          include (good, damaged)
+        """,
+    ),
+    db_rules.on_update("delivery_is_final", "delivery_line", "false"),
+    db_rules.on_delete("delivery_is_kept", "delivery_line", "false"),
+    db_rules.always(
+      "deliveries_add_up",
+      "purchase_line",
+      """
+        good = (select coalesce(sum(delivery_line.good), 0) from delivery_line
+            where blank_id = purchase_line.blank_id and purchase_id = purchase_line.purchase_id)
+          and damaged = (select coalesce(sum(delivery_line.damaged), 0) from delivery_line
+            where blank_id = purchase_line.blank_id and purchase_id = purchase_line.purchase_id)
+        """,
+    ),
+    db_rules.always(
+      "purchase_status_follows_lines",
+      "purchase",
+      """
+        (status = 'open') = exists (select 1 from purchase_line
+            where purchase_id = purchase.id and outstanding > 0)
+          and (status = 'canceled') = exists (select 1 from purchase_line
+            where purchase_id = purchase.id and canceled > 0)
+        """,
+    ),
+
+    // This is blanks_add_up, with the good blanks that were delivered.
+    db_rules.always(
+      "blanks_are_accounted_for",
+      "blank",
+      """
+        on_hand = (select coalesce(sum(change), 0) from adjustment where blank_id = blank.id)
+          + (select coalesce(sum(good), 0) from delivery_line where blank_id = blank.id)
+          - (select coalesce(sum(good + misprints), 0) from print where blank_id = blank.id)
+        """,
+    ),
+    db_rules.drop("blanks_add_up"),
   ]
 }

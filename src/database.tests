@@ -40,7 +40,7 @@ test "the database refuses a write that breaks a rule" {
     shelve_new: Sql = "update shelf set new_shirts = 1 where design_id = 1"
     shelve_return: Sql = "update shelf set returned_shirts = 1 where design_id = 1"
 
-    expect_broken("blanks_add_up", [take_blank])
+    expect_broken("blanks_are_accounted_for", [take_blank])
     expect_broken("only_spare_blanks_go_ahead_unless_late", [
       take_blank,
       print_row(1, 0),
@@ -72,7 +72,7 @@ test "the database refuses a late report that takes no blank, or the reserve wit
     ((fox, _), medium) = (shop.two_designs(), shop.add_blank("M", 2, reserve: 1))
     _ = shop.sell(fox, medium, 1)
 
-    expect_broken("blanks_add_up", [late_misprint_row(1)])
+    expect_broken("blanks_are_accounted_for", [late_misprint_row(1)])
     expect_broken("only_spare_blanks_go_ahead_unless_late", [
       "update blank set on_hand = 0",
       late_misprint_row(shop.hire("olly", "operator").id),
@@ -187,7 +187,7 @@ test "books from before write-offs and late reports can be put right after an up
   })
 }
 
-test "a blank from before purchases has the default terms after an upgrade" {
+test "a blank from before purchases has the default terms, and can be bought, after an upgrade" {
   inserts: List<Sql> = [
     """
       do $$ begin
@@ -200,5 +200,38 @@ test "a blank from before purchases has the default terms after an upgrade" {
   test_db.run(main.main, database.Migrations.steps[..37], inserts: inserts, () => {
     blank = admin().get("/blanks/1")
     expect (blank.int_at("lead_days"), blank.int_at("case_size")) == (7, 1)
+    _ = created(shop.deliver(shop.buy([(1, 9)]), [(1, 4, 1)]))
+    expect shop.on_hand(1) == 6 and shop.incoming(1) == 4
+  })
+}
+
+test "the database refuses to lose a bought blank, or to put any but a good one on hand" {
+  with_server(() => {
+    // Of ten, three came good and two damaged.
+    medium = shop.add_blank("M", 0)
+    _ = created(shop.deliver(shop.buy([(medium, 10)]), [(medium, 3, 2)]))
+
+    expect_broken("blanks_are_accounted_for", ["update blank set on_hand = 5"])
+    expect_broken("blanks_are_accounted_for", [
+      "insert into delivery_line values (1, 1, 1, 1, 1, 0)",
+      "update purchase_line set good = 4",
+    ])
+    expect_broken("deliveries_add_up", ["update purchase_line set good = 4"])
+    expect_broken("deliveries_add_up", ["insert into delivery_line values (1, 1, 1, 1, 0, 1)"])
+    expect_broken("no_more_than_was_bought", [
+      "insert into delivery_line values (1, 1, 1, 1, 0, 6)",
+      "update purchase_line set damaged = 8",
+    ])
+    expect_broken("purchase_status_follows_lines", ["update purchase set status = 'complete'"])
+    expect_broken("purchase_status_follows_lines", ["update purchase_line set canceled = 1"])
+    expect_broken("delivery_is_final", [
+      "update delivery_line set damaged = 0",
+      "update purchase_line set damaged = 0",
+    ])
+    expect_broken("delivery_is_kept", [
+      "delete from delivery_line",
+      "update purchase_line set good = 0, damaged = 0",
+      "update blank set on_hand = 0",
+    ])
   })
 }

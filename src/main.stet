@@ -17,6 +17,7 @@ import ./access
 import ./accounts
 import ./blanks
 import ./database
+import ./deliveries
 import ./designs
 import ./orders
 import ./plan
@@ -28,7 +29,7 @@ import ./stock
 import ./write_offs
 
 // A report is saved, and its blanks are taken, only by the function that's proved to keep the
-// rules. Apart from that, only a manager's routes change a blank.
+// rules. Apart from that, only a delivery and a manager's routes change a blank.
 claim never uses access.Worker.prints_to_change except [prints.save]
 claim never uses prints.save except [prints.record]
 claim never uses prints.record except [prints.record_ordinary, prints.record_late]
@@ -36,6 +37,7 @@ claim never uses blanks.save_count except [prints.record]
 
 claim never uses access.Worker.blanks_to_change except [
   blanks.save_count,
+  blanks.add_delivered,
   blanks.add_blank,
   blanks.change_terms,
   blanks.adjust,
@@ -74,9 +76,21 @@ claim never uses access.Worker.write_offs_to_change except [write_offs.save]
 claim never uses write_offs.save except [write_offs.from_shelf, write_offs.from_order]
 claim never uses orders.save_held except [write_offs.from_order]
 
-// Only a manager's routes add or change a purchase.
-claim never uses access.Worker.purchases_to_change except [purchases.record]
-claim never uses access.Worker.purchase_lines_to_change except [purchases.record]
+// Bought blanks only go on hand by a delivery, which also takes them off their purchase. Apart from
+// that, only a manager's routes add or change a purchase.
+claim never uses blanks.add_delivered except [deliveries.unpack]
+claim never uses purchases.add_delivered except [deliveries.unpack]
+claim never uses deliveries.unpack except [deliveries.record]
+claim never uses deliveries.save except [deliveries.record]
+claim never uses purchases.save_status except [deliveries.record]
+claim never uses access.Worker.deliveries_to_change except [deliveries.save]
+claim never uses access.Worker.delivery_lines_to_change except [deliveries.save]
+claim never uses access.Worker.purchases_to_change except [purchases.record, purchases.save_status]
+
+claim never uses access.Worker.purchase_lines_to_change except [
+  purchases.record,
+  purchases.add_delivered,
+]
 
 fn add_routes(edit router: http.Router<Text>) {
   accounts.add_routes(edit router)
@@ -90,6 +104,7 @@ fn add_routes(edit router: http.Router<Text>) {
   returns.add_routes(edit router)
   write_offs.add_routes(edit router)
   purchases.add_routes(edit router)
+  deliveries.add_routes(edit router)
   router.health("/healthz", () => true)
 }
 

@@ -71,6 +71,16 @@ pub fn find(edit tx: Tx, worker: Worker, id: Id<Purchases>) -> Purchase {
   with_lines(edit tx, worker, [found])[0]
 }
 
+// Fails with 404 if there's no such purchase, and with 409 if it's closed.
+pub fn find_open(edit tx: Tx, worker: Worker, id: Id<Purchases>) -> Purchase {
+  purchase = find(edit tx, worker, id)
+  match purchase.status {
+    :open => purchase
+    :complete => fail error.conflict("That purchase is complete.", code: "purchase_closed")
+    :canceled => fail error.conflict("That purchase was canceled.", code: "purchase_closed")
+  }
+}
+
 data Filter is http.Query { status: Status? = none }
 
 fn list_purchases(
@@ -119,4 +129,23 @@ fn record(manager: Allowed<Managing>, edit tx: Tx, new: NewPurchase) -> Created<
   }
 
   Created(find(edit tx, worker, id))
+}
+
+pub fn save_status(edit tx: Tx, worker: Worker, id: Id<Purchases>, status: Status) {
+  tx.must_change("update {worker.purchases_to_change()} set status = {status} where id = {id}")
+}
+
+// Takes what arrived of one blank off what's outstanding.
+pub fn add_delivered(
+  edit tx: Tx,
+  worker: Worker,
+  id: Id<Purchases>,
+  blank_id: Id<Blanks>,
+  good: BlankCount,
+  damaged: BlankCount,
+) {
+  tx.must_change("""
+    update {worker.purchase_lines_to_change()} set good = good + {good}, damaged = damaged + {damaged}
+    where purchase_id = {id} and blank_id = {blank_id}
+    """)
 }

@@ -29,6 +29,12 @@ pub fn created(reply: Reply) -> Int {
   reply.int_at("id")
 }
 
+// Returns the code of a refusal with 409.
+pub fn conflict(reply: Reply) -> Text {
+  expect reply.status() == 409
+  reply.text_at("code")
+}
+
 pub data Person { id: Int, client: TestClient }
 
 pub fn hire(name: Str, role: Str) -> Person {
@@ -208,3 +214,26 @@ pub fn buy(lines: [(Int, Int)], due_on: Str = "2099-01-10") -> Int {
 }
 
 pub fn incoming(blank: Int) -> Int { admin().get("/blanks/{blank}").int_at("incoming") }
+
+// Returns a purchase's status, and each line's quantity, good, damaged and outstanding.
+pub fn bought(purchase: Int) -> (Text, List<(Int, Int, Int, Int)>) {
+  found = json.parse(admin().get("/purchases/{purchase}").body)
+  lines = found.at("lines").items().map(line => {
+    (
+      line.at("quantity").int(),
+      line.at("good").int(),
+      line.at("damaged").int(),
+      line.at("outstanding").int(),
+    )
+  })
+
+  (found.at("status").text(), lines)
+}
+
+data DeliveredLine is Json { blank_id: Int, good: Int, damaged: Int }
+
+// Each line is a blank, and how many were good and damaged.
+pub fn deliver(purchase: Int, lines: [(Int, Int, Int)], client: TestClient = admin()) -> Reply {
+  sent = lines.map(((blank_id, good, damaged)) => DeliveredLine { blank_id, good, damaged })
+  client.post("/purchases/{purchase}/deliveries", json.object().put("lines", sent).finish())
+}
