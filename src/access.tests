@@ -46,6 +46,8 @@ const routes: List<(Str, Str, Str)> = [
   ("GET", "/purchases", workers),
   ("GET", "/purchases/99", workers),
   ("POST", "/purchases", ""),
+  ("PATCH", "/purchases/99", ""),
+  ("POST", "/purchases/99/cancel", ""),
   ("GET", "/purchases/99/deliveries", workers),
   ("POST", "/purchases/99/deliveries", "packer"),
 ]

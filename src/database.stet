@@ -416,5 +416,17 @@ pub Migrations is db.Schema {
         """,
     ),
     db_rules.drop("blanks_add_up"),
+
+    // A purchase would still add up if it were reopened, or if what was bought shrank.
+    db_rules.on_update("closed_purchase_is_final", "purchase", "old.status = 'open'"),
+    db_rules.on_update(
+      "purchase_line_is_final",
+      "purchase_line",
+      """
+        old.outstanding > 0 and new.quantity = old.quantity
+          and new.purchase_id = old.purchase_id and new.blank_id = old.blank_id
+        """,
+    ),
+    db_rules.on_delete("purchase_line_is_kept", "purchase_line", "false"),
   ]
 }

@@ -235,3 +235,22 @@ test "the database refuses to lose a bought blank, or to put any but a good one 
     ])
   })
 }
+
+test "the database refuses to reopen a purchase, or to change what was bought" {
+  with_server(() => {
+    (medium, large) = (shop.add_blank("M", 0), shop.add_blank("L", 0))
+    _ = shop.cancel_purchase(shop.buy([(medium, 10)]))
+    _ = shop.buy([(medium, 10), (large, 10)])
+
+    expect_broken("closed_purchase_is_final", ["update purchase set due_on = due_on + 1"])
+    expect_broken("purchase_line_is_final", [
+      "insert into delivery (purchase_id, recorded_by) values (1, 1)",
+      "insert into delivery_line select id, 0, 1, 1, 0, 1 from delivery",
+      "update purchase_line set damaged = 1, canceled = 9 where purchase_id = 1",
+    ])
+    expect_broken("purchase_line_is_final", [
+      "update purchase_line set quantity = 9 where purchase_id = 2",
+    ])
+    expect_broken("purchase_line_is_kept", ["delete from purchase_line where blank_id = 2"])
+  })
+}

@@ -25,6 +25,8 @@ test "good blanks go on hand, and both kinds come off what's outstanding" {
     _ = created(deliver(purchase, [(medium, 36, 0)], packer))
     expect bought(purchase) == ("complete", [(100, 96, 4, 0)]) and on_hand(medium) == 106
     expect shop.conflict(deliver(purchase, [(medium, 1, 0)], packer)) == "purchase_closed"
+    expect shop.conflict(shop.cancel_purchase(purchase)) == "purchase_closed"
+    expect shop.conflict(shop.move_due_date(purchase, "2099-02-01")) == "purchase_closed"
   })
 }
 
@@ -73,6 +75,48 @@ test "a delivery that's refused changes nothing" {
     expect shop.conflict(deliver(purchase, [(medium, 9, 0), (large, 1, 0)])) == "not_outstanding"
     expect bought(purchase) == ("open", [(10, 0, 0, 10)])
     expect on_hand(medium) == 0 and delivery_count(purchase) == 0
+  })
+}
+
+test "a cancellation drops what's outstanding, and keeps what arrived" {
+  with_server(() => {
+    (x, y, z) = (shop.add_blank("X", 0), shop.add_blank("Y", 0), shop.add_blank("Z", 0))
+    purchase = buy([(x, 10), (y, 10)])
+    expect shop.conflict(deliver(purchase, [(x, 10, 0), (y, 11, 0)])) == "not_outstanding"
+    expect shop.conflict(deliver(purchase, [(x, 10, 0), (z, 1, 0)])) == "not_outstanding"
+    expect on_hand(x) == 0
+
+    _ = created(deliver(purchase, [(x, 10, 0), (y, 3, 0)]))
+    canceled = shop.cancel_purchase(purchase)
+    expect canceled.status() == 200 and canceled.body == admin().get("/purchases/{purchase}").body
+    expect bought(purchase) == ("canceled", [(10, 10, 0, 0), (10, 3, 0, 0)])
+    expect on_hand(y) == 3 and incoming(y) == 0
+    expect shop.conflict(deliver(purchase, [(y, 1, 0)])) == "purchase_closed"
+    expect delivery_count(purchase) == 1
+  })
+}
+
+test "when a delivery and a cancellation come at once, its blanks arrive or are dropped" {
+  (good, cancels_first) = (each(3, 5), each(true, false))
+  with_server(() => {
+    medium = shop.add_blank("M", 0)
+    purchase = buy([(medium, 5)])
+    statuses = tasks.map([cancels_first, not cancels_first], cancels => {
+      reply = if cancels {
+        shop.cancel_purchase(purchase)
+      } else {
+        deliver(purchase, [(medium, good, 0)])
+      }
+
+      reply.status()
+    })
+
+    arrived = if statuses.has(201) { good } else { 0 }
+    expect statuses.sorted()
+      == if arrived == 5 { [201, 409] } else if arrived == 0 { [200, 409] } else { [200, 201] }
+    expect bought(purchase)
+      == (if arrived == 5 { "complete" } else { "canceled" }, [(5, arrived, 0, 0)])
+    expect on_hand(medium) == arrived
   })
 }
 

@@ -82,14 +82,21 @@ claim never uses blanks.add_delivered except [deliveries.unpack]
 claim never uses purchases.add_delivered except [deliveries.unpack]
 claim never uses deliveries.unpack except [deliveries.record]
 claim never uses deliveries.save except [deliveries.record]
-claim never uses purchases.save_status except [deliveries.record]
+claim never uses purchases.save_status except [deliveries.record, purchases.cancel]
+claim never uses purchases.drop_outstanding except [purchases.cancel]
 claim never uses access.Worker.deliveries_to_change except [deliveries.save]
 claim never uses access.Worker.delivery_lines_to_change except [deliveries.save]
-claim never uses access.Worker.purchases_to_change except [purchases.record, purchases.save_status]
+
+claim never uses access.Worker.purchases_to_change except [
+  purchases.record,
+  purchases.move_due_date,
+  purchases.save_status,
+]
 
 claim never uses access.Worker.purchase_lines_to_change except [
   purchases.record,
   purchases.add_delivered,
+  purchases.drop_outstanding,
 ]
 
 fn add_routes(edit router: http.Router<Text>) {

@@ -16,6 +16,8 @@ pub fn add_routes(edit router: http.Router<Text>) {
   router.query("GET /purchases", list_purchases)
   router.query("GET /purchases/:id", show_purchase)
   router.change("POST /purchases", record)
+  router.change("PATCH /purchases/:id", move_due_date)
+  router.change("POST /purchases/:id/cancel", cancel)
 }
 
 pub type Status = open | complete | canceled
@@ -131,6 +133,39 @@ fn record(manager: Allowed<Managing>, edit tx: Tx, new: NewPurchase) -> Created<
   Created(find(edit tx, worker, id))
 }
 
+data Terms is Json { due_on: Date }
+
+fn move_due_date(
+  manager: Allowed<Managing>,
+  edit tx: Tx,
+  id: Id<Purchases>,
+  patch: http.Patch<Terms>,
+) -> Purchase {
+  worker = manager.worker
+  terms = patch.applied_to(Terms { due_on: find_open(edit tx, worker, id).due_on })
+  tx.must_change(
+    "update {worker.purchases_to_change()} set due_on = {terms.due_on} where id = {id}"
+  )
+  find(edit tx, worker, id)
+}
+
+// What has arrived stays on hand.
+fn cancel(manager: Allowed<Managing>, edit tx: Tx, id: Id<Purchases>) -> Purchase {
+  worker = manager.worker
+  _ = find_open(edit tx, worker, id)
+  save_status(edit tx, worker, id, :canceled)
+  drop_outstanding(edit tx, worker, id)
+  find(edit tx, worker, id)
+}
+
+fn drop_outstanding(edit tx: Tx, worker: Worker, id: Id<Purchases>) {
+  tx.must_change("""
+    update {worker.purchase_lines_to_change()} set canceled = outstanding
+    where purchase_id = {id} and outstanding > 0
+    """)
+}
+
+// Call this before changing the purchase's lines, or two requests could deadlock.
 pub fn save_status(edit tx: Tx, worker: Worker, id: Id<Purchases>, status: Status) {
   tx.must_change("update {worker.purchases_to_change()} set status = {status} where id = {id}")
 }

@@ -83,3 +83,42 @@ test "a purchase is overdue once its day has ended in UTC" {
     expect admin().get(path).json_at("overdue") == "true"
   })
 }
+
+test "an open purchase's due date can be moved, and nothing else of it" {
+  with_server(() => {
+    medium = shop.add_blank("M", 0)
+    (purchase, other) = (buy([(medium, 5)]), buy([(medium, 5)]))
+    moved = shop.move_due_date(purchase, "2020-01-01")
+    expect moved.text_at("due_on") == "2020-01-01" and moved.json_at("overdue") == "true"
+
+    for body in [
+      `{"due_on":"2027-02-30"}`,
+      `{"due_on":"0000-01-01"}`,
+      `{"due_on":null}`,
+      `{"supplier":"Bolt"}`,
+      `{"status":"complete"}`,
+    ] {
+      expect admin().patch("/purchases/{purchase}", body).status() == 400
+    }
+
+    expect admin().patch("/purchases/{purchase}", `{}`).body == moved.body
+    expect admin().get("/purchases/{other}").text_at("due_on") == "2099-01-10"
+    expect shop.move_due_date(99, "2020-01-01").status() == 404
+  })
+}
+
+test "a canceled purchase is closed, isn't overdue, and leaves the others alone" {
+  with_server(() => {
+    medium = shop.add_blank("M", 0)
+    (late, done, open) =
+      (buy([(medium, 1)], due_on: "2020-01-01"), buy([(medium, 2)]), buy([(medium, 4)]))
+    _ = created(shop.deliver(done, [(medium, 2, 0)]))
+    expect shop.cancel_purchase(late).json_at("overdue") == "false" and incoming(medium) == 4
+
+    expect shop.conflict(shop.cancel_purchase(late)) == "purchase_closed"
+    expect shop.conflict(shop.move_due_date(late, "2099-01-10")) == "purchase_closed"
+    expect shop.cancel_purchase(99).status() == 404
+    expect listed_ids("?status=canceled") == [late] and listed_ids("?status=complete") == [done]
+    expect listed_ids("?status=open") == [open] and listed_ids("?status=") == [late, done, open]
+  })
+}

@@ -237,3 +237,9 @@ pub fn deliver(purchase: Int, lines: [(Int, Int, Int)], client: TestClient = adm
   sent = lines.map(((blank_id, good, damaged)) => DeliveredLine { blank_id, good, damaged })
   client.post("/purchases/{purchase}/deliveries", json.object().put("lines", sent).finish())
 }
+
+pub fn move_due_date(purchase: Int, due_on: Str) -> Reply {
+  admin().patch("/purchases/{purchase}", json.object().put("due_on", due_on).finish())
+}
+
+pub fn cancel_purchase(purchase: Int) -> Reply { admin().post("/purchases/{purchase}/cancel", "") }
