@@ -2,13 +2,16 @@
 // each request and never stored, so it can't be out of date with the orders or the stock.
 import json { Json }
 import sql { Row }
+import time { Date }
 import server/db { Tx }
 import server/http
 import server/row_ids { Id }
 import server/verbs { Verbs }
 import ./access { Allowed, Blanks, Designs, Looking, Worker }
 import ./blanks { Blank }
+import ./purchases
 import ./rules/ahead { Candidate }
+import ./rules/buying
 import ./sales
 import ./stock { Product }
 
@@ -32,22 +35,39 @@ data PlannedRun is Json {
 }
 
 // The blanks that would have to be delivered for every open order to have one.
-data Shortage is Json { blank_id: Id<Blanks>, color: Text, size: Text, missing: Size }
+data Shortage is Json {
+  blank_id: Id<Blanks>,
+  color: Text,
+  size: Text,
+  missing: Size,
+  incoming: Size,
+  covered_on: Date?,  // if enough are incoming
+}
 
 data Plan is Json { runs: List<PlannedRun>, shortages: List<Shortage> }
 
-fn show_plan(caller: Allowed<Looking>, edit tx: Tx) -> Plan { current(edit tx, caller.worker) }
+fn show_plan(caller: Allowed<Looking>, edit tx: Tx) -> Plan {
+  worker = caller.worker
+  all_blanks = blanks.by_id(edit tx, worker)
+  Plan {
+    runs: planned_runs(edit tx, worker, all_blanks),
+    shortages: shortages(edit tx, worker, all_blanks),
+  }
+}
 
 // Returns what's left to print of a design that's on the press.
 pub fn lines_for(edit tx: Tx, worker: Worker, design_id: Id<Designs>) -> List<Line> {
-  runs = current(edit tx, worker).runs
+  all_blanks = blanks.by_id(edit tx, worker)
+  runs = planned_runs(edit tx, worker, all_blanks)
   runs.first_where(run => run.design_id == design_id)?.lines else []
 }
 
 // The runs that are on the press come first, and then the others by their oldest order.
-fn current(edit tx: Tx, worker: Worker) -> Plan {
-  all_blanks = blanks.by_id(edit tx, worker)
-
+fn planned_runs(
+  edit tx: Tx,
+  worker: Worker,
+  all_blanks: Map<Id<Blanks>, Blank>,
+) -> List<PlannedRun> {
   var runs = Map<Id<Designs>, PlannedRun>()
   for open in open_runs(edit tx, worker) {
     runs[open.design_id] = PlannedRun {
@@ -71,7 +91,7 @@ fn current(edit tx: Tx, worker: Worker) -> Plan {
     }
   }
 
-  Plan { runs: runs.values(), shortages: all_blanks.filter_map((_, blank) => shortage(blank)) }
+  runs.values()
 }
 
 data Contender { design_id: Id<Designs>, candidate: Candidate }
@@ -117,10 +137,21 @@ fn PlannedRun.line(edit self, blank: Blank) -> edit Line {
   @lines[at]
 }
 
-fn shortage(blank: Blank) -> Shortage? {
-  missing = blank.supply.needed - blank.supply.on_hand
-  if missing <= 0 { return none }
-  Shortage { blank_id: blank.id, color: blank.color, size: blank.size, missing }
+fn shortages(edit tx: Tx, worker: Worker, all_blanks: Map<Id<Blanks>, Blank>) -> List<Shortage> {
+  short = all_blanks.values().filter(blank => blank.supply.needed > blank.supply.on_hand)
+  by_blank = purchases.arrivals(edit tx, worker, short.map(blank => blank.id))
+  short.map(blank => {
+    missing = blank.supply.needed - blank.supply.on_hand
+    arrivals = by_blank.get(blank.id) else []
+    Shortage {
+      blank_id: blank.id,
+      color: blank.color,
+      size: blank.size,
+      missing,
+      incoming: arrivals.sum(arrival => arrival.blanks),
+      covered_on: buying.covered_on(missing, arrivals),
+    }
+  })
 }
 
 data OpenRun is Row { id: Int, design_id: Id<Designs>, name: Text }

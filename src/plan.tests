@@ -173,3 +173,48 @@ test "each copy is weighed by its own blank's and design's costs, as they are no
     expect planned() == ["Fox: 1+1 M", "Owl: 1 M"]
   })
 }
+
+// Returns the first shortage's `missing`, `incoming` and `covered_on`.
+fn first_shortage() -> (Int, Int, Text?) {
+  shortage = json.parse(admin().get("/plan").json_at("shortages.0"))
+  (
+    shortage.at("missing").int(),
+    shortage.at("incoming").int(),
+    shortage.at("covered_on").opt_text(),
+  )
+}
+
+test "a shortage says when it will be covered, and the run only counts blanks that have arrived" {
+  with_server(() => {
+    ((fox, _), medium) = (shop.two_designs(), shop.add_blank("M", 4))
+    _ = order(fox, medium, 10)
+    expect first_shortage() == (6, 0, none)
+
+    first = shop.buy([(medium, 4)], due_on: "2099-03-01")
+    expect first_shortage() == (6, 4, none) and not admin().get("/plan").contains("covered_on")
+
+    second = shop.buy([(medium, 5)], due_on: "2099-02-01")
+    expect first_shortage() == (6, 9, "2099-03-01") and planned() == ["Fox: 4 M"]
+
+    _ = shop.created(shop.deliver(first, [(medium, 1, 0)]))
+    expect first_shortage() == (5, 8, "2099-02-01") and planned() == ["Fox: 5 M"]
+
+    expect shop.move_due_date(second, "2099-04-01").status() == 200
+    expect first_shortage() == (5, 8, "2099-04-01")
+
+    expect shop.cancel_purchase(second).status() == 200
+    expect first_shortage() == (5, 3, none)
+  })
+}
+
+test "a shortage is covered by its own blank's lines, even overdue ones" {
+  with_server(() => {
+    ((fox, _), medium, large) = (shop.two_designs(), shop.add_blank("M", 0), shop.add_blank("L", 0))
+    _ = (order(fox, medium, 3), order(fox, large, 3))
+    _ = shop.buy([(large, 9), (medium, 1)], due_on: "2020-01-01")
+    expect first_shortage() == (3, 1, none)
+
+    _ = shop.buy([(medium, 2)], due_on: "2020-01-01")
+    expect first_shortage() == (3, 3, "2020-01-01") and planned().is_empty()
+  })
+}

@@ -10,6 +10,7 @@ import server/row_ids { Id }
 import server/verbs { Verbs }
 import ./access { Allowed, Blanks, Looking, Managing, Purchases, Worker }
 import ./blanks
+import ./rules/buying { Arrival }
 import ./units { BlankCount, Name, Paging }
 
 pub fn add_routes(edit router: http.Router<Text>) {
@@ -81,6 +82,26 @@ pub fn find_open(edit tx: Tx, worker: Worker, id: Id<Purchases>) -> Purchase {
     :complete => fail error.conflict("That purchase is complete.", code: "purchase_closed")
     :canceled => fail error.conflict("That purchase was canceled.", code: "purchase_closed")
   }
+}
+
+data Due is Row { blank_id: Id<Blanks>, arrival: Arrival }
+
+// Returns what's outstanding in order of date, for each of the blanks that has any.
+pub fn arrivals(
+  edit tx: Tx,
+  worker: Worker,
+  blank_ids: [Id<Blanks>],
+) -> Map<Id<Blanks>, List<Arrival>> {
+  all_due = tx.all<Due>("""
+    select blank_id, due_on, sum(outstanding)::bigint as blanks
+    from {worker.purchase_lines()} join {worker.purchases()} on purchase.id = purchase_id
+    where blank_id = any({blank_ids}) and outstanding > 0
+    group by blank_id, due_on order by due_on
+    """)
+
+  var by_blank = Map<Id<Blanks>, List<Arrival>>()
+  for due in all_due { by_blank.get_or_insert(due.blank_id, []).push(due.arrival) }
+  by_blank
 }
 
 data Filter is http.Query { status: Status? = none }
