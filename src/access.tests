@@ -50,6 +50,7 @@ const routes: List<(Str, Str, Str)> = [
   ("POST", "/purchases/99/cancel", ""),
   ("GET", "/purchases/99/deliveries", workers),
   ("POST", "/purchases/99/deliveries", "packer"),
+  ("GET", "/to-buy", workers),
 ]
 
 test "each role is let into its own routes, and no others" {
@@ -113,7 +114,7 @@ fn set_up_designer(name: Str) -> Customer {
     staff: [manager],
     staff_only: [
       "/accounts/*", "/blanks/*", "/plan", "/stock/*", "/runs/*", "/returns/*", "/write-offs",
-      "/purchases/*", "POST /designs", "PATCH /designs/:id", "POST /orders/*",
+      "/purchases/*", "/to-buy", "POST /designs", "PATCH /designs/:id", "POST /orders/*",
     ],
   }
 }

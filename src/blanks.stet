@@ -72,7 +72,7 @@ fn rows(worker: Worker) -> sql.Rows<Blank> {
     """
 }
 
-fn rows_with_incoming(worker: Worker) -> sql.Rows<WithIncoming> {
+pub fn rows_with_incoming(worker: Worker) -> sql.Rows<WithIncoming> {
   """
     select listed.*, (
       select coalesce(sum(outstanding), 0)::bigint from {worker.purchase_lines()}

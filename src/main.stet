@@ -26,6 +26,7 @@ import ./purchases
 import ./returns
 import ./runs
 import ./stock
+import ./to_buy
 import ./write_offs
 
 // A report is saved, and its blanks are taken, only by the function that's proved to keep the
@@ -112,6 +113,7 @@ fn add_routes(edit router: http.Router<Text>) {
   write_offs.add_routes(edit router)
   purchases.add_routes(edit router)
   deliveries.add_routes(edit router)
+  to_buy.add_routes(edit router)
   router.health("/healthz", () => true)
 }
 

@@ -1,5 +1,5 @@
-// Reads recent sales, for the rules on printing ahead. An order counts from when it's placed, less
-// any shirts that came back, and not at all if it was canceled.
+// Reads recent sales, for the rules on printing ahead and on buying. An order counts from when it's
+// placed, less any shirts that came back, and not at all if it was canceled.
 import sql { Row }
 import server/db { Tx }
 import server/row_ids { Id }
@@ -9,16 +9,17 @@ import ./units { Cents }
 
 const week = 24h * 7
 
-data Sale is Row { design_id: Int, blank_id: Int, placed_at: Moment, shirts: Int }
+data Sale is Row { design_id: Int, blank_id: Int, placed_at: Moment, weeks_ago: Int, shirts: Int }
 
-fn recent(worker: Worker, designs: [Id<Designs>]) -> sql.Rows<Sale> {
+// Weeks are counted back from now.
+fn recent(worker: Worker) -> sql.Rows<Sale> {
   """
     select * from (
       select design_id, blank_id, placed_at,
+        floor(extract(epoch from now() - placed_at) / {week.seconds()})::bigint as weeks_ago,
         quantity - (select count(*) from {worker.returns()} where order_id = orders.id) as shirts
       from {worker.orders()}
-      where design_id = any({designs}) and status <> 'canceled'
-        and placed_at > now() - {week * weeks} and placed_at <= now()
+      where status <> 'canceled' and placed_at > now() - {week * weeks} and placed_at <= now()
     ) sold where shirts > 0
     """
 }
@@ -44,16 +45,17 @@ data WeekOfSales is Row {
   shirts: Size,
 }
 
-// Returns the sales of those of the designs that have any. Weeks are counted back from now.
+// Returns the sales of those of the designs that have any.
 pub fn by_design(
   edit tx: Tx,
   worker: Worker,
   designs: [Id<Designs>],
 ) -> Map<Id<Designs>, DesignSales> {
+  of_designs = recent(worker).where("design_id = any({designs})")
   totals = tx.all<Totals>("""
     select design.id, setup_cents, print_cents, sum(shirts)::bigint as shirts,
       count(distinct (placed_at at time zone 'UTC')::date) as selling_days
-    from {recent(worker, designs)} sale join {worker.designs()} on design.id = design_id
+    from {of_designs} sale join {worker.designs()} on design.id = design_id
     group by design.id, setup_cents, print_cents
     """)
 
@@ -63,14 +65,31 @@ pub fn by_design(
   })
 
   weekly = tx.all<WeekOfSales>("""
-    select design_id, blank_id, sum(shirts)::bigint as shirts,
-      floor(extract(epoch from now() - placed_at) / {week.seconds()})::bigint as weeks_ago
-    from {recent(worker, designs)} sale group by design_id, blank_id, weeks_ago
+    select design_id, blank_id, weeks_ago, sum(shirts)::bigint as shirts
+    from {of_designs} sale group by design_id, blank_id, weeks_ago
     order by blank_id
     """)
 
   for sold in weekly {
     edit by_week = sales[sold.design_id].by_blank.get_or_insert(sold.blank_id, [0; weeks])
+    by_week[sold.weeks_ago] = sold.shirts
+  }
+
+  sales
+}
+
+data WeekOfBlank is Row { blank_id: Id<Blanks>, weeks_ago: Size, shirts: Size }
+
+// Returns the sales of all designs together, for each blank that has any.
+pub fn by_blank(edit tx: Tx, worker: Worker) -> Map<Id<Blanks>, Weekly> {
+  weekly = tx.all<WeekOfBlank>("""
+    select blank_id, weeks_ago, sum(shirts)::bigint as shirts
+    from {recent(worker)} sale group by blank_id, weeks_ago
+    """)
+
+  var sales = Map<Id<Blanks>, Weekly>()
+  for sold in weekly {
+    edit by_week = sales.get_or_insert(sold.blank_id, [0; weeks])
     by_week[sold.weeks_ago] = sold.shirts
   }
 
