@@ -1,8 +1,9 @@
 // Runs generated steps on both the server and the model, and compares them after each.
 import json { Json }
 import keys
+import time { Date }
 import server/scenarios { day, kill, move_clock, start }
-import ./model { Model, Order, Return, Run, Shirt, WriteOff }
+import ./model { Bought, Model, Order, Return, Run, Shirt, WriteOff }
 import ./shop { admin, created, test_keys, with_server }
 
 with scenarios, Keys, keys.KeyChecks = test_keys()
@@ -16,8 +17,8 @@ type Hours = Int where 1 <= it <= 23
 type Some = Int where 1 <= it <= 4
 type Lost = Int where 0 <= it <= 2
 
-// A Few that picks an order or a return counts back from the latest one. A report or a finish is
-// for the design's latest run, which may be over.
+// A Few that picks an order, a return or a purchase counts back from the latest one. A report or a
+// finish is for the design's latest run, which may be over.
 type Step =
   | adjust(Which, Few, Few)
   | set_reserve(Which, Few)
@@ -35,6 +36,12 @@ type Step =
   | write_off_order(Few, Lost, Lost)
   | send_back(Few)
   | inspect(Few, Bool)
+  | set_buying_terms(Which, Few, Some)
+  | buy(Few, Few, Few)
+  | buy_as_advised(Few)
+  | deliver(Few, [Lost; 2], [Which; 2])
+  | move_due_date(Few, Few)
+  | cancel_purchase(Few)
   | skip_days(Days)
   | skip_hours(Hours)
   | crash
@@ -45,6 +52,40 @@ type Steps = List<Step> where it.size <= 24
 const blank_costs = [400, 150, 650, 0, 1100]
 const print_costs = [200, 500, 50, 900, 0]
 const setup_costs = [2500, 4000, 1700, 0, 9000]
+const lead_days = [0, 3, 7, 10, 30]
+const days_until_due = [0, 1, 9, -1, 30]
+
+// A scene begins on the model's day 0.
+fn date_of(day_number: Int) -> Text {
+  "{Date.of(2027, 3, 1)?.plus_days(day_number) else panic("that's a date")}"
+}
+
+fn due_day(expected: Model, due: Few) -> Int { expected.hour / 24 + days_until_due[due] }
+
+fn pick_purchase(expected: Model, back: Few) -> Int {
+  (expected.due_days.size - 1 - back).floor_mod(expected.due_days.size)
+}
+
+fn buy(edit expected: Model, quantities: [Int; 2], due: Few) {
+  lines = [(1, quantities[0]), (2, quantities[1])].filter(line => line.1 > 0)
+  status = shop.try_buy(lines, date_of(due_day(expected, due))).status()
+  expect status == if lines.is_empty() { 400 } else { 201 }
+  if status == 201 { expected.buy(quantities, due_day(expected, due)) }
+}
+
+fn deliver(edit expected: Model, at: Int, good: [Int; 2], damaged: [Int; 2]) {
+  lines = [(2, good[1], damaged[1]), (1, good[0], damaged[0])].filter(line => line.1 + line.2 > 0)
+  reply = shop.deliver(at + 1, lines)
+  if lines.is_empty() {
+    expect reply.status() == 400
+  } else if expected.purchase_status(at) != "open" {
+    expect shop.conflict(reply) == "purchase_closed"
+  } else if expected.deliver(at, good, damaged) {
+    expect reply.status() == 201
+  } else {
+    expect shop.conflict(reply) == "not_outstanding"
+  }
+}
 
 fn latest_run(expected: Model, design: Int) -> Int {
   expected.runs.find_last_where(run => run.design == design) else panic("each design has had a run")
@@ -160,6 +201,35 @@ fn take_step(edit expected: Model, step: Step) {
         expected.shirts.push(Shirt { design: sold.design, blank: sold.blank, was_returned: true })
       }
     }
+    :set_buying_terms(blank, lead, case_size) => {
+      shop.set("/blanks/{blank + 1}", "lead_days", lead_days[lead])
+      shop.set("/blanks/{blank + 1}", "case_size", case_size)
+      expected.lead_days[blank] = lead_days[lead]
+      expected.case_size[blank] = case_size
+    }
+    :buy(medium, large, due) => buy(edit expected, [medium, large], due)
+    :buy_as_advised(due) => {
+      advised = [expected.advice(0).2, expected.advice(1).2]
+      buy(edit expected, advised, due)
+      expect admin().get("/to-buy").int_at("items.size") == 0
+    }
+    :deliver(back, good, damaged) => {
+      at = pick_purchase(expected, back)
+      deliver(edit expected, at, [good[0], good[1]], [damaged[0], damaged[1]])
+    }
+    :move_due_date(back, due) => {
+      (at, moved_to) = (pick_purchase(expected, back), due_day(expected, due))
+      is_open = expected.purchase_status(at) == "open"
+      expect shop.move_due_date(at + 1, date_of(moved_to)).status()
+        == if is_open { 200 } else { 409 }
+      if is_open { expected.due_days[at] = moved_to }
+    }
+    :cancel_purchase(back) => {
+      at = pick_purchase(expected, back)
+      is_open = expected.purchase_status(at) == "open"
+      expect shop.cancel_purchase(at + 1).status() == if is_open { 200 } else { 409 }
+      expected.cancel_purchase(at)
+    }
     :skip_days(days) => {
       move_clock(day * days)
       expected.hour += 24 * days
@@ -190,6 +260,7 @@ fn compare(expected: Model) {
     expect blanks.int_at("items.{blank}.on_hand") == expected.on_hand[blank]
     expect blanks.int_at("items.{blank}.needed") == expected.needed(blank)
     expect blanks.int_at("items.{blank}.spare") == expected.spare(blank)
+    expect blanks.int_at("items.{blank}.incoming") == expected.incoming(blank).size
 
     for design in 0..2 {
       shelf = (expected.on_shelf(design, blank, true), expected.on_shelf(design, blank, false))
@@ -198,7 +269,53 @@ fn compare(expected: Model) {
   }
 
   compare_write_offs(expected)
+  compare_purchases(expected)
+  compare_advice(expected)
   compare_plan(expected)
+}
+
+data PurchaseLine is Json {
+  blank_id: Int,
+  quantity: Int,
+  good: Int,
+  damaged: Int,
+  outstanding: Int,
+}
+
+data Purchase is Json { due_on: Text, status: Text, overdue: Bool, lines: List<PurchaseLine> }
+
+fn compare_purchases(expected: Model) {
+  listed = json.decode<List<Purchase>>(admin().get("/purchases").json_at("items"))
+  expect listed.size == expected.due_days.size
+  for purchase, due in expected.due_days {
+    lines = List.filled_by(2, blank => PurchaseLine {
+      blank_id: blank + 1,
+      quantity: expected.bought.count(each => each.purchase == purchase and each.blank == blank),
+      good: expected.bought.count(each => each == Bought { purchase, blank, fate: :good }),
+      damaged: expected.bought.count(each => each == Bought { purchase, blank, fate: :damaged }),
+      outstanding: expected.bought.count(each => each == Bought { purchase, blank }),
+    })
+
+    status = expected.purchase_status(purchase)
+    expect listed[purchase] == Purchase {
+      due_on: date_of(due),
+      status,
+      overdue: status == "open" and due < expected.hour / 24,
+      lines: lines.filter(line => line.quantity > 0),
+    }
+  }
+}
+
+data Advice is Json { blank_id: Int, weekly: Int, target: Int, buy: Int }
+
+fn compare_advice(expected: Model) {
+  advice = List.filled_by(2, blank => {
+    (weekly, target, to_buy) = expected.advice(blank)
+    Advice { blank_id: blank + 1, weekly, target, buy: to_buy }
+  })
+
+  listed = json.decode<List<Advice>>(admin().get("/to-buy").json_at("items"))
+  expect listed == advice.filter(item => item.buy > 0)
 }
 
 fn compare_write_offs(expected: Model) {
@@ -214,7 +331,7 @@ fn compare_write_offs(expected: Model) {
 
 data Line is Json { blank_id: Int, size: Text, for_orders: Int, ahead: Int }
 data PlannedRun is Json { design_id: Int, run_id: Int?, lines: List<Line> }
-data Shortage is Json { blank_id: Int, size: Text, missing: Int }
+data Shortage is Json { blank_id: Int, size: Text, missing: Int, incoming: Int, covered_on: Text? }
 data Plan is Json { runs: List<PlannedRun>, shortages: List<Shortage> }
 data Sheet is Json { to_print: List<Line> }
 
@@ -243,10 +360,16 @@ fn compare_plan(expected: Model) {
     expect by_blank(run.lines) == lines_of(expected, design)
   }
 
-  shortages = List.filled_by(2, blank => Shortage {
-    blank_id: blank + 1,
-    size: sizes[blank],
-    missing: expected.needed(blank) - expected.on_hand[blank],
+  shortages = List.filled_by(2, blank => {
+    (missing, incoming) =
+      (expected.needed(blank) - expected.on_hand[blank], expected.incoming(blank))
+    Shortage {
+      blank_id: blank + 1,
+      size: sizes[blank],
+      missing,
+      incoming: incoming.size,
+      covered_on: incoming.get(missing - 1).map(due => date_of(due)),
+    }
   })
 
   expect plan.shortages == shortages.filter(shortage => shortage.missing > 0)
@@ -274,8 +397,9 @@ type Started = List<Which> where it.size <= 2
 // The shirts that were sold in each of four weeks, by design and then by blank.
 const history = [[[3, 1], [3, 2]], [[1, 2], [1, 2]], [[2, 2], [2, 2]], [[3, 1], [3, 1]]]
 
-// Leaves both designs as steady sellers on both blanks, with an order each, a return to inspect and
-// up to eight of each blank. Neither, one or both are on the press, in either order.
+// Leaves both designs as steady sellers on both blanks, with an order each, a return to inspect,
+// up to eight of each blank, and a purchase of more. Neither, one or both are on the press, in
+// either order.
 fn open_shop(opening: Opening) -> Model {
   var expected = Model {
     setup_cents: opening.setup_costs.map(cost => setup_costs[cost]),
@@ -307,6 +431,7 @@ fn open_shop(opening: Opening) -> Model {
   }
 
   take_step(edit expected, :send_back(0))
+  take_step(edit expected, :buy(3, 2, 2))
   for design in [opening.first_ordered, 1 - opening.first_ordered] {
     take_step(edit expected, :finish_run(design))
     take_step(edit expected, :order(design, opening.blanks_ordered[design], 1))
@@ -420,4 +545,43 @@ test "the server agrees with the model as the books are put right" {
       :cancel(0),
     ],
   )
+}
+
+// Both blanks run short, with the steady sellers on the press. Purchases cover that, slip, arrive
+// in part and are dropped, and the sheets only grow as blanks arrive.
+test "the server agrees with the model as blanks are bought and delivered" {
+  opening = Opening {
+    setup_costs: [4, 4],
+    print_costs: [0, 0],
+    blank_costs: [0, 0],
+    blanks_used_up: [4, 4],
+    first_ordered: 0,
+    blanks_ordered: [0, 1],
+    started: [0, 1],
+  }
+
+  follow(opening, [
+    :order(1, 0, 3),
+    :set_buying_terms(0, 3, 4),
+    :buy(1, 0, 0),
+    :move_due_date(0, 4),
+    :buy_as_advised(1),
+    :buy_as_advised(1),
+    :print(0, 0, 1, 0),
+    :print_late(0, 0, 1, 0),
+    :skip_days(2),
+    :deliver(1, [1, 1], [0, 0]),
+    :deliver(1, [0, 0], [1, 0]),
+    :deliver(1, [1, 0], [0, 0]),
+    :deliver(2, [2, 2], [1, 0]),
+    :print(0, 0, 1, 0),
+    :deliver(0, [2, 2], [1, 1]),
+    :deliver(0, [2, 0], [0, 0]),
+    :cancel_purchase(0),
+    :move_due_date(0, 0),
+    :cancel_purchase(2),
+    :skip_days(20),
+    :skip_days(20),
+    :buy_as_advised(3),
+  ])
 }

@@ -1,5 +1,5 @@
-// A plain model of the shop, written from SPEC.md and README.md. It follows each shirt by itself,
-// and calls nothing of the server's. Designs and blanks are numbered 0 and 1.
+// A plain model of the shop, written from SPEC.md, README.md and the tickets. It follows each
+// shirt by itself, and calls nothing of the server's. Designs and blanks are numbered 0 and 1.
 
 pub type Stage = open | shipped | canceled
 
@@ -14,6 +14,11 @@ pub data Run { id: Int, design: Int, is_open: Bool = true }
 
 pub data WriteOff { design: Int, blank: Int, order: Int?, returned: Int, new: Int }
 
+pub type Fate = outstanding | good | damaged | canceled
+
+// One blank that was bought.
+pub data Bought { purchase: Int, blank: Int, fate: Fate = :outstanding }
+
 pub data Model {
   setup_cents: List<Int>,
   print_cents: List<Int>,
@@ -26,6 +31,10 @@ pub data Model {
   returns: List<Return> = [],
   runs: List<Run> = [],
   write_offs: List<WriteOff> = [],
+  lead_days: [Int; 2] = [7, 7],
+  case_size: [Int; 2] = [1, 1],
+  due_days: List<Int> = [],  // of each purchase, since the same midnight
+  bought: List<Bought> = [],
 }
 
 const hours_in_week = 168
@@ -195,4 +204,63 @@ pub fn Model.ahead(self, blank: Int) -> [Int; 2] {
   }
 
   copies
+}
+
+pub fn Model.buy(edit self, quantities: [Int; 2], due_day: Int) {
+  for blank, quantity in quantities {
+    @bought.grow_by(quantity, Bought { purchase: @due_days.size, blank })
+  }
+
+  @due_days.push(due_day)
+}
+
+pub fn Model.purchase_status(self, purchase: Int) -> Text {
+  fates = @bought.filter(each => each.purchase == purchase).map(each => each.fate)
+  if fates.has(:canceled) {
+    "canceled"
+  } else if fates.has(:outstanding) {
+    "open"
+  } else {
+    "complete"
+  }
+}
+
+// Unpacks the blanks one by one. Returns false, and does nothing, if one wasn't expected.
+pub fn Model.deliver(edit self, purchase: Int, good: [Int; 2], damaged: [Int; 2]) -> Bool {
+  var next = copy self
+  for blank in 0..2 {
+    for unpacked in 0..good[blank] + damaged[blank] {
+      at = next.bought.find(Bought { purchase, blank }) else return false
+      next.bought[at].fate = if unpacked < good[blank] { :good } else { :damaged }
+      if unpacked < good[blank] { next.on_hand[blank] += 1 }
+    }
+  }
+
+  self = next
+  true
+}
+
+pub fn Model.cancel_purchase(edit self, purchase: Int) {
+  for edit each in @bought {
+    if each.purchase == purchase and each.fate is :outstanding { each.fate = :canceled }
+  }
+}
+
+// Returns the day on which each outstanding blank is due, soonest first.
+pub fn Model.incoming(self, blank: Int) -> List<Int> {
+  outstanding = @bought.filter(each => each.blank == blank and each.fate is :outstanding)
+  outstanding.map(each => @due_days[each.purchase]).sorted()
+}
+
+// Returns a blank's `weekly`, `target` and `buy`, each by counting up to it.
+pub fn Model.advice(self, blank: Int) -> (Int, Int, Int) {
+  ages = (@sales(0, [blank]) + @sales(1, [blank])).map(sold_at => (@hour - sold_at) / hours_in_week)
+  totals = List.filled_by(8, week => ages.count(age => age == week))
+
+  var weekly = 0, to_sell = 0, buy = 0
+  while totals.count(sold => sold > weekly) >= 2 { weekly += 1 }
+  while to_sell * 7 < weekly * (@lead_days[blank] + 7) { to_sell += 1 }
+  target = @needed(blank) + @reserve[blank] + to_sell
+  while @on_hand[blank] + @incoming(blank).size + buy < target { buy += @case_size[blank] }
+  (weekly, target, buy)
 }
