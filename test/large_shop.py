@@ -75,6 +75,8 @@ with serving() as server:
         ahead = sum(line["ahead"] for line in lines if line["blank_id"] == blank["id"])
         assert 0 < ahead <= blank["spare"], (blank, ahead)
 
+    assert timed("GET", "/to-buy")["items"] == []
+
     run = timed("POST", "/runs", {"design_id": 1})["id"]
     timed("GET", f"/runs/{run}")
     most = {"blank_id": 1, "good": 10000, "misprints": 10000}
