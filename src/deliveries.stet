@@ -67,6 +67,35 @@ fn record(
   id: Id<Purchases>,
   new: NewDelivery,
 ) -> Created<Delivery> {
+  claim if succeeds {
+    purchases.save_status.calls.size == 1 and unpack.calls.size == 1 and save.calls.size == 1
+  }
+
+  // Nothing is changed unless the purchase is open and has all of it outstanding. The purchase is
+  // complete if that's all that it had outstanding, and otherwise stays open.
+  claim before purchases.save_status(_, _, purchase_id, status) {
+    purchase_id == id
+      and last purchases.find(_, _, id) returned purchase
+      and is_expected(purchase, new.lines)
+      and status == if is_all_of(purchase, new.lines) { purchases.Status.complete } else { :open }
+  }
+
+  // The lines that were sent are unpacked, and saved as they were sent.
+  claim before unpack(_, _, purchase_id, lines) {
+    purchases.save_status called and purchase_id == id and is_permutation(lines, new.lines)
+  }
+
+  claim before save(_, _, purchase_id, lines) {
+    unpack called and purchase_id == id and lines == new.lines
+  }
+
+  // A delivery that's expected is refused only if looking something up or saving it fails.
+  claim succeeds
+    or (last purchases.find(_, _, id) returned purchase and not is_expected(purchase, new.lines))
+    or purchases.find failed _
+    or blanks.check_listed failed _
+    or save failed _
+
   worker = packer.worker
   purchase = purchases.find_open(edit tx, worker, id)
   blanks.check_listed(edit tx, worker, new.lines.map(line => line.blank_id))
@@ -84,6 +113,18 @@ fn record(
   Created(save(edit tx, worker, id, new.lines))
 }
 
+spec fn is_expected(purchase: Purchase, lines: [Line]) -> Bool {
+  purchase.status is :open and every line in lines {
+    any bought in purchase.lines {
+      bought.blank_id == line.blank_id and bought.outstanding - line.good - line.damaged >= 0
+    }
+  }
+}
+
+spec fn is_all_of(purchase: Purchase, lines: [Line]) -> Bool {
+  lines.sum(line => line.good + line.damaged) == purchase.lines.sum(line => line.outstanding)
+}
+
 fn Line.fits(self, purchase: Purchase) -> Bool {
   purchase.lines.any(
     bought => bought.blank_id == @blank_id and @good + @damaged <= bought.outstanding
@@ -91,7 +132,30 @@ fn Line.fits(self, purchase: Purchase) -> Bool {
 }
 
 fn unpack(edit tx: Tx, worker: Worker, id: Id<Purchases>, lines: [Line]) {
-  for line in lines {
+  claim if succeeds {
+    purchases.add_delivered.calls.size == lines.size
+      and blanks.add_delivered.calls.size == lines.size
+  }
+
+  // Each line's good and damaged blanks come off the purchase, once.
+  claim before purchases.add_delivered(_, _, purchase_id, blank_id, good, damaged) {
+    at = purchases.add_delivered.calls.size
+    purchase_id == id
+      and at < lines.size
+      and blank_id == lines[at].blank_id
+      and good == lines[at].good
+      and damaged == lines[at].damaged
+  }
+
+  // Only its good ones go on hand, once.
+  claim before blanks.add_delivered(_, _, blank_id, good) {
+    at = blanks.add_delivered.calls.size
+    at < lines.size and blank_id == lines[at].blank_id and good == lines[at].good
+  }
+
+  for at, line in lines {
+    invariant purchases.add_delivered.calls.size == at and blanks.add_delivered.calls.size == at
+
     purchases.add_delivered(edit tx, worker, id, line.blank_id, line.good, line.damaged)
     blanks.add_delivered(edit tx, worker, line.blank_id, line.good)
   }

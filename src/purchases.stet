@@ -172,6 +172,20 @@ fn move_due_date(
 
 // What has arrived stays on hand.
 fn cancel(manager: Allowed<Managing>, edit tx: Tx, id: Id<Purchases>) -> Purchase {
+  claim if succeeds {
+    save_status.calls.size == 1 and drop_outstanding.calls.size == 1
+  }
+
+  // Only an open purchase is canceled, and only its own blanks are dropped.
+  claim before save_status(_, _, canceled, status) {
+    canceled == id
+      and status is :canceled
+      and last find(_, _, id) returned purchase
+      and purchase.status is :open
+  }
+
+  claim before drop_outstanding(_, _, canceled) { save_status called and canceled == id }
+
   worker = manager.worker
   _ = find_open(edit tx, worker, id)
   save_status(edit tx, worker, id, :canceled)
