@@ -24,10 +24,8 @@ pub fn advise(outlook: Outlook) -> Advice {
   claim outlook.sold.count(sold => sold > result.weekly) <= 1
 
   // Beyond the orders and the reserve, the target is just enough for the lead time and a week.
-  claim 0
-    <= 7 * (result.target - outlook.supply.needed - outlook.supply.reserve)
-      - result.weekly * (outlook.lead_days + 7)
-    < 7
+  spec committed = outlook.supply.needed + outlook.supply.reserve
+  claim 0 <= 7 * (result.target - committed) - result.weekly * (outlook.lead_days + 7) < 7
 
   // It's whole cases that reach the target, and one case fewer wouldn't.
   claim result.buy % outlook.case_size == 0
@@ -37,7 +35,7 @@ pub fn advise(outlook: Outlook) -> Advice {
   }
 
   // Whatever has sold, a shop that follows it has bought for every open order and the reserve.
-  claim expected(outlook) + result.buy >= outlook.supply.needed + outlook.supply.reserve
+  claim expected(outlook) + result.buy >= committed
 
   supply = outlook.supply
   weekly = outlook.sold.sorted()[weeks - 2]  // so that one bulk order isn't copied
