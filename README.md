@@ -1,6 +1,6 @@
 # Print Now or Keep Blank
 
-An HTTP service for a print-to-order shop, with its data in Postgres. It fills orders from printed stock, returned shirts first, and groups the rest into press runs. To those it adds extra copies of steady sellers, from blanks that no order needs and that aren't in the reserve. NOTES.md has the open questions and the finer rules.
+An HTTP service for a print-to-order shop, with its data in Postgres. It fills orders from printed stock, returned shirts first, and groups the rest into press runs. To those it adds extra copies of steady sellers, from blanks that no order needs and that aren't in the reserve. It also says which blanks to buy, and follows each purchase until it arrives. NOTES.md has the open questions and the finer rules.
 
 ## Running it
 With Postgres 14 or later installed, this builds it and serves it on a development database:
@@ -30,6 +30,31 @@ Once it's up, this takes a shirt from order to return and on to its next buyer:
 
 The last order is `ready` at once, with the returned shirt.
 
+## A week's buying
+Once a week, read the advice and record what you've asked the supplier for. This goes on from above, with a blank that takes ten days to come, in cases of 12:
+
+    api /blanks '{"color": "white", "size": "M", "cost_cents": 400, "reserve": 5, "lead_days": 10, "case_size": 12}'
+    api /orders '{"design_id": 1, "blank_id": 2, "quantity": 10}'
+    api /to-buy
+    api /purchases '{"supplier": "Acme", "due_on": "2027-03-01", "lines": [{"blank_id": 2, "quantity": 24}]}'
+    api /to-buy
+    api /plan
+
+The order and the reserve make a `target` of 15, so the advice is to `buy` 24. Once they're bought there's nothing to buy, and the plan's shortage of 10 is `covered_on` 2027-03-01. Nothing can be printed on them until a packer records the delivery:
+
+    api /purchases/1/deliveries '{"lines": [{"blank_id": 2, "good": 22, "damaged": 2}]}'
+    api /purchases/1
+    api /plan
+
+The purchase is `complete`, 22 blanks are on hand, and the order has a run. A delivery is final, so a miscount takes an adjustment.
+
+The advice for each blank is:
+- `weekly`: the second highest of its last eight weeks' sales, over all designs. They're counted as for printing ahead.
+- `target`: `needed` + `reserve` + `weekly` × (`lead_days` + 7) / 7, rounded up. That lasts through the delivery and until next week's buying.
+- `buy`: `target` − `on_hand` − `incoming`, rounded up to whole cases. The blank is listed only if that's above 0.
+
+**An overdue purchase still counts as incoming,** so look for `overdue` in `/purchases?status=open` before you buy. Move its `due_on` if it's late. Cancel it if the rest won't come, and the advice then makes up for it.
+
 ## Putting the books right
 Reports are final, but a manager can write off printed shirts that are lost or spoiled, were passed by mistake, or never existed. An order that loses shirts keeps its place. It's refilled from the shelf at once, and whatever it still lacks is planned again. A write-off is final too, and changes no count of blanks.
 
@@ -50,10 +75,16 @@ Callers send a bearer token. `ADMIN_TOKEN` is the admin's, who is account 1 and 
 |-|-|-|
 | `GET`, `POST /accounts` | manager | `name`, and `role`: designer, clerk, operator, packer or manager |
 | `POST /accounts/:id/token` | manager | Returns a new token, and ends the last. Not for the admin |
-| `GET /blanks`, `/blanks/:id` | shop | Shows `on_hand`, `needed` by orders, `reserve` and `spare` |
-| `POST /blanks` | manager | `color`, `size`, `cost_cents`, `reserve` |
-| `PATCH /blanks/:id` | manager | `cost_cents`, `reserve` |
-| `POST /blanks/:id/adjustments` | manager | `change`, for a delivery or a corrected count |
+| `GET /blanks`, `/blanks/:id` | shop | Shows `on_hand`, `needed` by orders, `reserve`, `spare`, and `incoming` from purchases |
+| `POST /blanks` | manager | `color`, `size`, `cost_cents`, `reserve`, and optionally `lead_days` (7) and `case_size` (1) |
+| `PATCH /blanks/:id` | manager | `cost_cents`, `reserve`, `lead_days`, `case_size` |
+| `POST /blanks/:id/adjustments` | manager | `change`, for a corrected count, or blanks that came with no purchase |
+| `GET /to-buy` | shop | By blank. Shows `weekly`, `target` and `buy` |
+| `GET /purchases`, `/purchases/:id` | shop | `?status=` (open, complete, canceled). Shows `overdue`, and each line's `good`, `damaged` and `outstanding` |
+| `POST /purchases` | manager | `supplier`, `due_on`, and `lines` of `blank_id` and `quantity` |
+| `PATCH /purchases/:id` | manager | `due_on` |
+| `POST /purchases/:id/cancel` | manager | Drops what's outstanding, and keeps what arrived |
+| `POST /purchases/:id/deliveries` | packer | `lines` of `blank_id`, `good` and `damaged`. The shop can `GET` these |
 | `GET /designs` | shop, or a designer for their own | |
 | `POST /designs` | manager | `name`, `designer_id`, `setup_cents` a run, `print_cents` a shirt |
 | `PATCH /designs/:id` | manager | `setup_cents`, `print_cents` |
@@ -62,7 +93,7 @@ Callers send a bearer token. `ADMIN_TOKEN` is the admin's, who is account 1 and 
 | `POST /orders/:id/cancel` | clerk | |
 | `POST /orders/:id/ship` | packer | |
 | `POST /orders/:id/write-offs` | manager | `returned_shirts`, `new_shirts`, from an open order |
-| `GET /plan` | shop | Shows `runs`, whose lines have `for_orders` and `ahead`, and `shortages` of blanks |
+| `GET /plan` | shop | Shows `runs`, whose lines have `for_orders` and `ahead`, and `shortages` of blanks, with `missing`, `incoming`, and `covered_on` if enough are on the way |
 | `GET /runs`, `/runs/:id` | shop | `?open=true`. One run shows its sheet, `to_print`, which is its part of the plan right now |
 | `POST /runs` | operator | `design_id` |
 | `POST /runs/:id/prints` | operator | `blank_id`, `good`, `misprints`. The shop can `GET` these, and `late` says which were late |
@@ -76,7 +107,7 @@ Callers send a bearer token. `ADMIN_TOKEN` is the admin's, who is account 1 and 
 | `POST /returns/:id/inspection` | packer | `passed` |
 | `GET /healthz` | anyone | Says that the server is up. It doesn't check the database |
 
-A list has up to 100 `items`. Pass its `next` as `?after=` for more. Send a write with an `Idempotency-Key` header, and a retry within a day won't repeat it, except that asking for a token always issues another. A 409 has a `code`, such as `not_spare`, `out_of_blanks` or `too_few_shirts`.
+A list has up to 100 `items`. Pass its `next` as `?after=` for more. Send a write with an `Idempotency-Key` header, and a retry within a day won't repeat it, except that asking for a token always issues another. A 409 has a `code`, such as `not_spare`, `out_of_blanks`, `too_few_shirts`, `not_outstanding` or `purchase_closed`.
 
 ## When it prints ahead
 Extra copies are only added to a run that orders call for, in any color and size of its design. Each color and size is judged on its last eight weeks of sales, less cancellations and returns.
@@ -93,6 +124,8 @@ A copy is planned if `chance × saving > (1 − chance) × risk`. If spare blank
 - An accepted report uses one blank for each print and misprint, late or not. If an ordinary one prints ahead, enough blanks remain for the open orders and the reserve. A report that only serves orders is accepted whenever there are blanks for it. Its misprints count as the orders', however many there are, so they may use the reserve and other orders' blanks. A late report is refused only if there are too few blanks on hand.
 - Handing out shirts loses none, gives none twice and overfills no order. No order is left waiting while a shirt stays on the shelf or goes to a newer order. No new shirt goes out while a returned one stays, and the oldest orders get the returned ones.
 - The extra copies planned for a blank fit within its spare. Each meets the rule above, and none that meets it is left out while a blank is spare. If blanks are scarce, no copy is planned ahead of a likelier one, and a tie goes to the design that was passed in first.
+- The advice for a blank follows the three lines under "A week's buying". Buying just that leaves nothing to buy, and a case fewer wouldn't. With what's on hand and incoming, it covers the open orders and the reserve.
+- A shortage's `covered_on` is the date of the arrival that brings its last missing blank, and there's none only if too few are coming. Putting the arrivals in order of date is only tested.
 
 **Proved of the routes,** about the values that they save, given the rows that they've just read:
 - Only two routes save a report, and it's late only if it came by `late-prints`. Each takes one of the reported blank for each print and misprint, once, and adds just the good prints to the stock of the run's design on that blank.
@@ -100,21 +133,25 @@ A copy is planned if `chance × saving > (1 − chance) × risk`. If spare blank
 - A write-off takes just the shirts that it names, of each kind, from its shelf or its open order, and is saved once, with those counts. The order is then offered its product's shelf. A write-off is refused only if it's empty, the order is closed, there are too few of a kind, or looking something up or saving it fails.
 - A returned shirt is added to the stock once, when its first verdict is saved as a pass. The only other shirts that are added are good prints, and those held by an open order that's canceled.
 - A product's shelf and its waiting orders together gain exactly the shirts that were added, handed out as above.
+- A delivery is saved only if its purchase is open and has each line's blanks outstanding. Each line's good and damaged blanks then come off the purchase, and just the good ones go on hand, once each. The purchase is marked complete if as many arrived as were outstanding, and otherwise stays open. A well-formed delivery is refused for nothing else, unless looking up its purchase or its blanks fails, or saving it does.
+- Only an open purchase is canceled, and the blanks that are dropped are its own.
 
-src/main.stet lists the functions that may change a blank, a report, an order, a shelf, a return or a write-off, so a new route that changes one in another way doesn't compile, unless src/access.stet is given a new way to reach those tables. The write-offs' routes aren't on the lists for blanks, reports or returns.
+src/main.stet lists the functions that may change a blank, a report, an order, a shelf, a return, a write-off, a purchase or a delivery, so a new route that changes one in another way doesn't compile, unless src/access.stet is given a new way to reach those tables. The write-offs' routes aren't on the lists for blanks, reports or returns.
 
-**Where the proofs stop.** They don't see inside SQL. That each statement reads or writes the rows that its function names is only tested, and so is that transactions run as if one at a time and are undone when they fail. The routes that add, edit or adjust a blank, ship an order or record a return are on those lists, but have no claims. Nothing is proved of how the plan gathers sales, costs and stock, orders its runs or shows the answer. And only planned copies are proved to be worthwhile: an operator may report others, on any spare blank, and a manager may report them late, on any blank.
+**Where the proofs stop.** They don't see inside SQL. That each statement reads or writes the rows that its function names is only tested, and so is that transactions run as if one at a time and are undone when they fail. The routes that add, edit or adjust a blank, ship an order, record a return, or add a purchase or move its date are on those lists, but have no claims. That a delivery can't name a blank twice is only tested. Nothing is proved of how the plan or the advice gathers sales, costs, stock and what's incoming, orders its items or shows the answer. And only planned copies are proved to be worthwhile: an operator may report others, on any spare blank, and a manager may report them late, on any blank.
 
 **Checked by Postgres at each commit,** whoever writes:
-- The blanks on hand equal adjustments less prints and misprints, and a print ahead leaves the orders' blanks and the reserve, unless it's a manager's late report.
+- The blanks on hand equal adjustments and good delivered blanks, less prints and misprints, and a print ahead leaves the orders' blanks and the reserve, unless it's a manager's late report.
 - The printed shirts on shelves, held by orders, shipped or written off equal the good prints and the passed returns, and no order waits beside a shirt that fits it.
 - A return starts out uninspected, and is of a shipped order that has a shirt left to return.
-- A report, a write-off, a closed order and an inspected return never change, and no report, write-off, order or return is deleted.
+- Each bought blank is outstanding, good, damaged or canceled. A purchase's good and damaged blanks are those of its deliveries, and it's open just while some are outstanding.
+- A report, a write-off, a closed order, an inspected return, a delivery's line and a closed purchase never change, and nor does a quantity that was bought. No report, write-off, order, return or line of a purchase or a delivery is deleted.
 
-**Only tested:** the plan as a whole, who may see and do what, the other steps of orders, runs and returns, and retries. The tests:
-- compare the server with an independent model of two designs on two blanks, as costs change, hours pass, runs start and finish, shirts are written off and reports come late, including the order of the runs, their sheets and the shortages
+**Only tested:** the plan and the advice as a whole, who may see and do what, the other steps of orders, runs, returns and purchases, and retries. The tests:
+- compare the server with an independent model of two designs on two blanks, as costs change, hours pass, runs start and finish, shirts are written off, reports come late and blanks are bought and delivered, including the order of the runs, their sheets, the shortages and the advice
 - try sales a second either side of midnight UTC, and of one, two, seven and eight weeks old
 - check that a designer's replies are the same whatever another's designs and orders are, apart from the gaps in ids (NOTES.md)
 - replace tokens and `ADMIN_TOKEN` in any order, and try every earlier one
-- upgrade a database from before write-offs, and check that a cancellation locks orders oldest first
+- upgrade databases from before write-offs and before purchases, and check that a cancellation locks orders oldest first
 - race two built copies, and send the largest requests to a shop with 1,000 designs and 61,000 orders. There a plan takes about half a second, and a report that fills 10,000 orders about seven.
+- race purchases, deliveries and reports on two built copies, and send the largest of the first two to a shop with 1,000 blanks and 50,000 orders. There the advice takes about 0.15 s.
