@@ -1,7 +1,7 @@
 # Notes
 
 ## Open questions about the spec
-- **What does a delivery get for a `blank_id` that doesn't exist?** It's both an unknown id (404) and a blank that isn't on the purchase (409 `not_outstanding`). It gets 404, as a report or a write-off does. Nothing is saved either way.
+- **What becomes of the printed shirts that a changed order already holds?** The ticket doesn't say. Rules 4 and 5 settle most of it, and the rest follows a cancellation: it keeps those that still fit, and the others go back into stock. So changing an order and changing it back can cost it its shirts, if another order took them meanwhile.
 
 ## Rules that must always hold
 1. Printing ahead never takes a blank that an open order needs, and never dips into the reserve. That goes for every plan and ordinary report. Only a manager's late report, of shirts that are already printed, isn't held to it.
@@ -17,16 +17,23 @@
 11. Every blank that's bought is outstanding, delivered good, delivered damaged or canceled, exactly once. Only the good ones go on hand.
 12. Nothing is planned or printed on a blank that hasn't arrived, even by a late report.
 13. Buying just what's advised leaves nothing to buy, with no whole case too many.
+14. A changed order is still the same order, and as old as it was: it keeps its `id`, `reference`, design and `placed_at`.
+15. A change to an order that's refused changes nothing.
 
 ## Other rules
 - An order is taken even when its blanks have run out. It ships whole or not at all.
 - An order that's partly filled keeps its shirts, and one that holds a new shirt doesn't swap it for a later return.
 - A canceled order's shirts go to the next waiting order or to the shelf, with no inspection.
+- An order that's changed to another blank gives up all its shirts. One that's cut to fewer than it holds gives up just the surplus, new shirts before returned ones. They go where a canceled order's would.
+- A changed order is filled from its shelf at once, but takes no shirt from another order, even a newer one. So a `ready` order can go back to `waiting`. It does come before newer orders for scarce blanks and for the next shirts.
+- A changed order counts as a sale of its new blank and quantity, from when it was first placed.
+- A change to a closed order gets 409 `order_closed` even if it's empty, or names an unknown blank. A malformed one gets 400 first.
+- A write-off keeps the blank that its shirts were on, even if its order is later changed to another.
 - An order whose shirts are written off keeps its place by age. It's refilled from the shelf at once, but takes none from another order, even a newer one. What it still lacks is planned as usual.
 - Nothing undoes a write-off. To restore a lost shirt that turns up, or one that was written off by mistake, a manager records a late report and an adjustment for its blank. The run then lists a print that never happened, and a returned shirt comes back as new.
 - A shirt that fails inspection never becomes stock, so it isn't among the write-offs. A return doesn't create a replacement order.
 - A design has one open run at most, and it takes a waiting order to start one. An open run is offered extra copies until it's finished, and takes only late reports after that.
-- An order wins over a sheet. If one arrives, or a reserve is raised, while extra copies are on the press, the sheet shrinks at once, and an ordinary report that no longer fits is refused whole. So is one whose shirts only became extras because their order was canceled or filled by a return. A manager can then record it as a late report.
+- An order wins over a sheet. If one arrives, or a reserve is raised, while extra copies are on the press, the sheet shrinks at once, and an ordinary report that no longer fits is refused whole. So is one whose shirts only became extras because their order was canceled, changed or filled by a return. A manager can then record it as a late report.
 - A late report is never refused for the sake of an order or the reserve, but it can't use more blanks than are on hand. Its shirts are handed out like any others, and any shortage shows in the plan.
 - A misprint is an order's if one is waiting for that design and blank and the report has no extra copies. Any number of those may use the reserve and other orders' blanks. Otherwise it counts as printing ahead, even on the wrong size. So misprints should be reported with or before the good prints that replace them.
 - A report needn't follow the sheet. It may print ahead a design that never sells, as long as rule 1 holds, or print for a newer order on a scarce blank that the plan meant for an older one.
@@ -37,6 +44,7 @@
 - A new design is judged on all eight weeks, including those before it existed, so it's printed ahead cautiously at first.
 - A color and size is listed once, ignoring case and how an accent was typed. Any other difference, even a doubled space, makes it another blank.
 - A delivery is taken whole or not at all. A damaged blank comes off what's outstanding, so the purchase doesn't wait for its replacement.
+- A delivery of a `blank_id` that doesn't exist gets 404. A real blank that isn't on the purchase gets 409 `not_outstanding`.
 - An adjustment corrects a miscounted delivery's blanks on hand, but not what its purchase shows as delivered or outstanding.
 - Only a purchase's `due_on` can be edited, and only while it's open. A purchase needn't be in whole cases, or follow the advice.
 - What's outstanding counts as incoming however overdue or far off it is. So it holds back the advice until it's delivered or canceled, and `covered_on` may be in the past.
