@@ -428,5 +428,31 @@ pub Migrations is db.Schema {
         """,
     ),
     db_rules.on_delete("purchase_line_is_kept", "purchase_line", "false"),
+
+    // An open order may change its blank and its quantity. Its id is its place in line.
+    db_rules.on_update(
+      "order_stays_the_same_order",
+      "orders",
+      """
+        new.id = old.id and new.design_id = old.design_id and new.placed_at = old.placed_at
+          and new.reference is not distinct from old.reference
+        """,
+    ),
+
+    // A write-off is final, so it can't follow its order to another blank, as the foreign key
+    // that's dropped here would require. The two only have to agree when it's recorded. No order is
+    // deleted or renumbered, so `order_id` needs no key of its own.
+    db_rules.on_insert(
+      "write_off_matches_its_order",
+      "write_off",
+      """
+        new.order_id is null or exists (select 1 from orders
+          where id = new.order_id and design_id = new.design_id and blank_id = new.blank_id)
+        """,
+    ),
+    db.step(
+      "let_orders_leave_their_write_offs",
+      "alter table write_off drop constraint write_off_order_id_design_id_blank_id_fkey",
+    ),
   ]
 }

@@ -254,3 +254,40 @@ test "the database refuses to reopen a purchase, or to change what was bought" {
     expect_broken("purchase_line_is_kept", ["delete from purchase_line where blank_id = 2"])
   })
 }
+
+test "the database refuses to make an order into another, or to change its age" {
+  with_server(() => {
+    ((fox, owl), medium) = (shop.two_designs(), shop.add_blank("M", 0))
+    _ = (order(fox, medium, 1), order(owl, medium, 1))
+
+    changes: List<Sql> = [
+      "update orders set id = 9 where id = 1",
+      "update orders set design_id = 2 where id = 1",
+      "update orders set reference = 'web-17' where id = 1",
+      "update orders set placed_at = placed_at + interval '1 second' where id = 1",
+    ]
+
+    for change in changes { expect_broken("order_stays_the_same_order", [change]) }
+  })
+}
+
+test "the database refuses a write-off from an order that isn't for those shirts" {
+  with_server(() => {
+    // Order 1 has a Fox on M, and another is on the shelf. Order 4 doesn't exist.
+    ((fox, owl), medium, large) =
+      (shop.two_designs(), shop.add_blank("M", 3), shop.add_blank("L", 0))
+    _ = (order(fox, medium, 1), order(fox, large, 1), order(owl, medium, 1))
+    _ = created(shop.print(shop.start_run(fox), medium, 2))
+
+    for order_id in [2, 3, 4] {
+      expect_broken("write_off_matches_its_order", [
+        """
+          insert into write_off
+            (design_id, blank_id, order_id, returned_shirts, new_shirts, recorded_by)
+          values (1, 1, {order_id}, 0, 1, 1)
+          """,
+        "update shelf set new_shirts = 0",
+      ])
+    }
+  })
+}
