@@ -130,7 +130,7 @@ pub type Orders {}
 
 Orders is tables.Shared {
   name = "orders"
-  fixed = ["design_id", "blank_id", "quantity"]
+  fixed = ["id", "reference", "design_id", "placed_at"]
 }
 
 pub Orders is row_ids.Table {

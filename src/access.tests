@@ -26,6 +26,7 @@ const routes: List<(Str, Str, Str)> = [
   ("GET", "/orders", "designer clerk operator packer"),
   ("GET", "/orders/99", "designer clerk operator packer"),
   ("POST", "/orders", "clerk"),
+  ("PATCH", "/orders/99", "clerk"),
   ("POST", "/orders/99/cancel", "clerk"),
   ("POST", "/orders/99/ship", "packer"),
   ("GET", "/plan", workers),
@@ -84,6 +85,7 @@ fn set_up_designer(name: Str) -> Customer {
   body = json.object().put("design_id", design).put("blank_id", blank).put("quantity", 3)
   open = created(manager.post("/orders", body.put("reference", name).finish()))
   _ = created(shop.report(manager, shop.start_run(design), blank, 1, 1))
+  expect shop.change_order(open, blank, 3, manager).status() == 200
 
   // The other design has shirts to write off.
   ready = shop.order(other, blank, 1)
@@ -92,6 +94,9 @@ fn set_up_designer(name: Str) -> Customer {
   product = json.object().put("design_id", other).put("blank_id", blank)
   _ = created(manager.post("/stock/write-offs", product.put("new_shirts", 1).finish()))
   _ = created(manager.post("/orders/{ready}/write-offs", `{"returned_shirts":0,"new_shirts":1}`))
+
+  // A search may change or cancel the order that's ready, so here's another to ship.
+  _ = shop.order(other, blank, 1)
 
   // It's left with an order that needs a new run.
   _ = shop.finish_run(run)
@@ -115,6 +120,7 @@ fn set_up_designer(name: Str) -> Customer {
     staff_only: [
       "/accounts/*", "/blanks/*", "/plan", "/stock/*", "/runs/*", "/returns/*", "/write-offs",
       "/purchases/*", "/to-buy", "POST /designs", "PATCH /designs/:id", "POST /orders/*",
+      "PATCH /orders/:id",
     ],
   }
 }

@@ -51,6 +51,7 @@ claim never uses stock.receive except [
   returns.inspect,
   orders.cancel,
   orders.place,
+  orders.change,
   write_offs.from_order,
 ]
 
@@ -59,6 +60,7 @@ claim never uses stock.give_all except [stock.receive]
 claim never uses stock.give except [stock.give_all]
 claim never uses orders.insert except [orders.place]
 claim never uses orders.save_canceled except [orders.cancel]
+claim never uses orders.save_changed except [orders.change]
 claim never uses returns.save_verdict except [returns.inspect]
 claim never uses access.Worker.shelves_to_change except [stock.save_shelf]
 claim never uses access.Worker.returns_to_change except [returns.record, returns.save_verdict]
@@ -67,6 +69,7 @@ claim never uses access.Worker.orders_to_change except [
   stock.give,
   stock.lock_older,
   orders.save_canceled,
+  orders.save_changed,
   orders.save_held,
   orders.insert,
   orders.ship,

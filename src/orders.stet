@@ -18,6 +18,7 @@ pub fn add_routes(edit router: http.Router<Text>) {
   router.read("GET /orders", list_orders)
   router.read("GET /orders/:id", show_order)
   router.change("POST /orders", place)
+  router.change("PATCH /orders/:id", change)
   router.change("POST /orders/:id/ship", ship)
   router.change("POST /orders/:id/cancel", cancel)
 }
@@ -115,6 +116,47 @@ pub fn find_open(edit tx: Tx, worker: Worker, id: Id<Orders>) -> Order {
     :shipped => fail error.conflict("That order has shipped.", code: "order_closed")
     :canceled => fail error.conflict("That order was canceled.", code: "order_closed")
   }
+}
+
+// A field that's left out stays as it was.
+data Change { blank_id: Id<Blanks>? = none, quantity: Quantity? = none }
+Change is Json { null_is_none = false }
+
+// The order keeps its id, and so its place among those that wait. The shirts that it can no longer
+// use go back into stock, as a canceled order's do.
+fn change(clerk: Allowed<Selling>, edit tx: Tx, id: Id<Orders>, sent: Change) -> Order {
+  worker = clerk.worker
+  order = find_open(edit tx, worker, id)
+  (blank_id, quantity) = (sent.blank_id else order.blank_id, sent.quantity else order.quantity)
+  _ = blanks.find(edit tx, worker, blank_id)
+
+  is_moved = blank_id != order.blank_id
+  (kept, freed) = order.held().split(most: if is_moved { 0 } else { quantity })
+
+  stock.lock_older(edit tx, worker, order.product(), id, freed)
+  save_changed(edit tx, worker, id, blank_id, quantity, kept)
+  stock.receive(edit tx, worker, order.product(), freed)
+  if is_moved {
+    stock.receive(edit tx, worker, Product { design_id: order.design_id, blank_id }, Shirts {})
+  }
+
+  find(edit tx, worker, id)
+}
+
+fn save_changed(
+  edit tx: Tx,
+  worker: Worker,
+  id: Id<Orders>,
+  blank_id: Id<Blanks>,
+  quantity: Quantity,
+  kept: Shirts,
+) {
+  tx.must_change("""
+    update {worker.orders_to_change()}
+    set blank_id = {blank_id}, quantity = {quantity},
+      returned_shirts = {kept.returned}, new_shirts = {kept.new}
+    where id = {id}
+    """)
 }
 
 fn ship(packer: Allowed<Packing>, edit tx: Tx, id: Id<Orders>) -> Order {

@@ -93,6 +93,18 @@ pub fn order(design: Int, blank: Int, quantity: Int) -> Int {
   created(place(admin(), design, blank, quantity))
 }
 
+data OrderChange is Json { blank_id: Int?, quantity: Int? }
+
+// Sends only the fields that are given.
+pub fn change_order(
+  order_id: Int,
+  blank: Int? = none,
+  quantity: Int? = none,
+  client: TestClient = admin(),
+) -> Reply {
+  client.patch("/orders/{order_id}", json.encode(OrderChange { blank_id: blank, quantity }))
+}
+
 // Returns how many returned and new shirts an order holds, and how many it's waiting for.
 pub fn holds(order_id: Int) -> (Int, Int, Int) {
   found = admin().get("/orders/{order_id}")
@@ -194,6 +206,18 @@ pub fn write_off_shelf(design: Int, blank: Int, returned: Int = 0, new: Int = 0)
 pub fn write_off_order(order_id: Int, returned: Int = 0, new: Int = 0) -> Reply {
   body = json.object().put("returned_shirts", returned).put("new_shirts", new)
   admin().post("/orders/{order_id}/write-offs", body.finish())
+}
+
+// Returns a blank's `weekly`, `target` and `buy`, if it's listed.
+pub fn advice(blank: Int) -> (Int, Int, Int)? {
+  listed = json.parse(admin().get("/to-buy").body)
+  for item in listed.at("items").items() {
+    if item.at("blank_id").int() == blank {
+      return (item.at("weekly").int(), item.at("target").int(), item.at("buy").int())
+    }
+  }
+
+  none
 }
 
 data BoughtLine is Json { blank_id: Int, quantity: Int }

@@ -72,7 +72,7 @@ pub fn unsold(edit tx: Tx, worker: Worker, designs: [Id<Designs>]) -> Map<Produc
 data Waiting is Row { id: Int, waiting: Size }
 
 // Adds `arrived` to a product's shelf, and then fills its waiting orders from there. Pass no shirts
-// to fill an order that has just been placed, or had some written off.
+// to fill an order that has just been placed or changed, or had some written off.
 pub fn receive(edit tx: Tx, worker: Worker, product: Product, arrived: Shirts) {
   claim if succeeds { give_all.calls.size == 1 and save_shelf.calls.size == 1 }
 

@@ -1,21 +1,9 @@
 import json
 import keys
 import server/scenarios { Reply, day, move_clock }
-import ./shop { admin, buy, created, order, sell, test_keys, with_server }
+import ./shop { admin, advice, buy, created, order, sell, test_keys, with_server }
 
 with scenarios, Keys, keys.KeyChecks = test_keys()
-
-// Returns a blank's `weekly`, `target` and `buy`, if it's listed.
-fn advice(blank: Int) -> (Int, Int, Int)? {
-  listed = json.parse(admin().get("/to-buy").body)
-  for item in listed.at("items").items() {
-    if item.at("blank_id").int() == blank {
-      return (item.at("weekly").int(), item.at("target").int(), item.at("buy").int())
-    }
-  }
-
-  none
-}
 
 test "the advice follows all designs' sales, less returns, and comes in whole cases" {
   with_server(() => {

@@ -15,6 +15,14 @@ pub fn Shirts.without(self, lost: Shirts) -> Shirts? {
   Shirts { returned: try Size.of(@returned - lost.returned), new: try Size.of(@new - lost.new) }
 }
 
+// Divides an order's shirts into those that it keeps, now that it can use only `most`, and those
+// that it gives up. Returned shirts go out first, so it keeps those first.
+pub fn Shirts.split(self, most: Size) -> (Shirts, Shirts) {
+  returned = min(@returned, most)
+  new = min(@new, most - returned)
+  (Shirts { returned, new }, Shirts { returned: @returned - returned, new: @new - new })
+}
+
 pub data Filled {
   given: List<Shirts>,  // to each order
   left: Shirts,         // on the shelf

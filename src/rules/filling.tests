@@ -14,3 +14,11 @@ test "one kind of shirt can't be written off in place of the other" {
   expect held.without(Shirts { returned: 2 }) is none
   expect held.without(Shirts { new: 4 }) is none
 }
+
+test "an order that's cut gives up only its surplus, and new shirts first" {
+  held = Shirts { returned: 2, new: 2 }
+  expect held.split(each(4, 5)) == (held, Shirts {})
+  expect held.split(3) == (Shirts { returned: 2, new: 1 }, Shirts { new: 1 })
+  expect held.split(1) == (Shirts { returned: 1 }, Shirts { returned: 1, new: 2 })
+  expect held.split(0) == (Shirts {}, held)
+}
