@@ -26,6 +26,7 @@ type Step =
   | set_print_cost(Which, Few)
   | set_setup_cost(Which, Few)
   | order(Which, Which, Some)
+  | change_order(Few, Which?, Some?)
   | cancel(Few)
   | ship(Few)
   | start_run(Which)
@@ -124,6 +125,13 @@ fn take_step(edit expected: Model, step: Step) {
     :order(design, blank, quantity) => {
       expected.orders.push(Order { design, blank, quantity, hour: expected.hour })
       expect shop.order(design + 1, blank + 1, quantity) == expected.orders.size
+    }
+    :change_order(back, blank, quantity) => {
+      at = expected.orders.size - 1 - back
+      is_allowed = expected.orders[at].stage is :open
+      reply = shop.change_order(at + 1, blank.map(each => each + 1), quantity)
+      expect reply.status() == if is_allowed { 200 } else { 409 }
+      if is_allowed { expected.change_order(at, blank, quantity) }
     }
     :cancel(back) => {
       at = expected.orders.size - 1 - back
@@ -250,6 +258,8 @@ fn take_step(edit expected: Model, step: Step) {
 fn compare(expected: Model) {
   orders = admin().get("/orders")
   for at in 0..expected.orders.size {
+    expect orders.int_at("items.{at}.blank_id") == expected.orders[at].blank + 1
+    expect orders.int_at("items.{at}.quantity") == expected.orders[at].quantity
     expect orders.int_at("items.{at}.returned_shirts") == expected.held(at, true)
     expect orders.int_at("items.{at}.new_shirts") == expected.held(at, false)
     expect orders.int_at("items.{at}.waiting") == expected.waiting(at)
@@ -584,4 +594,43 @@ test "the server agrees with the model as blanks are bought and delivered" {
     :skip_days(20),
     :buy_as_advised(3),
   ])
+}
+
+// Orders that hold both kinds of shirt grow, shrink and change size, before and after a write-off.
+// The steady sellers are on the press, and the last changes come weeks after their orders.
+test "the server agrees with the model as orders are changed" {
+  opening = Opening {
+    setup_costs: [4, 4],
+    print_costs: [0, 0],
+    blank_costs: [0, 0],
+    blanks_used_up: [2, 4],
+    first_ordered: 0,
+    blanks_ordered: [0, 1],
+    started: [0, 1],
+  }
+
+  follow(
+    opening,
+    stocking + [
+      :change_order(0, none, 4),
+      :change_order(0, none, none),
+      :change_order(0, 0, 3),
+      :change_order(1, 0, 4),
+      :write_off_order(0, 0, 1),
+      :change_order(0, none, 1),
+      :change_order(0, 1, 4),
+      :change_order(2, 1, 4),
+      :change_order(4, 0, 1),
+      :skip_days(9),
+      :order(1, 1, 3),
+      :change_order(2, 1, none),
+      :print(1, 1, 3, 0),
+      :skip_days(9),
+      :change_order(3, 0, 2),
+      :ship(3),
+      :change_order(3, 1, none),
+      :cancel(2),
+      :change_order(2, none, 1),
+    ],
+  )
 }

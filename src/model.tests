@@ -135,6 +135,22 @@ pub fn Model.write_off(edit self, lost: WriteOff) -> Bool {
   true
 }
 
+// The order stays where it is in the list, with its hour. It puts back each shirt of the wrong
+// size, and then one at a time while it has too many, new ones first.
+pub fn Model.change_order(edit self, order: Int, blank: Int?, quantity: Int?) {
+  if blank is some(wanted) { @orders[order].blank = wanted }
+  if quantity is some(wanted) { @orders[order].quantity = wanted }
+
+  for edit shirt in @shirts {
+    if shirt.order == some(order) and shirt.blank != @orders[order].blank { shirt.order = none }
+  }
+
+  for was_returned in [false, true] {
+    held = Shirt { design: @orders[order].design, blank: @orders[order].blank, was_returned, order }
+    while @waiting(order) < 0 and @shirts.find(held) is some(found) { @shirts[found].order = none }
+  }
+}
+
 pub fn Model.for_orders(self, design: Int, blank: Int) -> Int {
   @queue(blank).first_items(@on_hand[blank]).count(each => each == design)
 }
