@@ -67,7 +67,7 @@ claim never uses access.Worker.returns_to_change except [returns.record, returns
 
 claim never uses access.Worker.orders_to_change except [
   stock.give,
-  stock.lock_older,
+  stock.lock_queue,
   orders.save_canceled,
   orders.save_changed,
   orders.save_held,

@@ -130,15 +130,15 @@ fn change(clerk: Allowed<Selling>, edit tx: Tx, id: Id<Orders>, sent: Change) ->
   (blank_id, quantity) = (sent.blank_id else order.blank_id, sent.quantity else order.quantity)
   _ = blanks.find(edit tx, worker, blank_id)
 
-  is_moved = blank_id != order.blank_id
-  (kept, freed) = order.held().split(most: if is_moved { 0 } else { quantity })
-
-  stock.lock_older(edit tx, worker, order.product(), id, freed)
+  (kept, freed) = order.held().split(most: if blank_id == order.blank_id { quantity } else { 0 })
+  stock.lock_queue(edit tx, worker, order.product(), id, freed)
   save_changed(edit tx, worker, id, blank_id, quantity, kept)
+
+  // Shelves are changed in order of blank, or two orders that swap sizes could deadlock.
+  wanted = Product { design_id: order.design_id, blank_id }
+  if blank_id < order.blank_id { stock.receive(edit tx, worker, wanted, Shirts {}) }
   stock.receive(edit tx, worker, order.product(), freed)
-  if is_moved {
-    stock.receive(edit tx, worker, Product { design_id: order.design_id, blank_id }, Shirts {})
-  }
+  if blank_id > order.blank_id { stock.receive(edit tx, worker, wanted, Shirts {}) }
 
   find(edit tx, worker, id)
 }
@@ -189,7 +189,7 @@ fn cancel(clerk: Allowed<Selling>, edit tx: Tx, id: Id<Orders>) -> Order {
 
   worker = clerk.worker
   order = find_open(edit tx, worker, id)
-  stock.lock_older(edit tx, worker, order.product(), id, order.held())
+  stock.lock_queue(edit tx, worker, order.product(), id, order.held())
   save_canceled(edit tx, worker, id)
   stock.receive(edit tx, worker, order.product(), order.held())
   find(edit tx, worker, id)

@@ -1,5 +1,6 @@
 import json
 import keys
+import tasks
 import server/scenarios { day, move_clock }
 import ./shop { admin, change_order, created, hire, holds, order, shelf, test_keys, with_server }
 
@@ -285,5 +286,33 @@ test "an order that has a write-off can change size, and the write-off stays as 
     second = shop.write_off_order(id, new: 1)
     expect (first.int_at("blank_id"), second.int_at("blank_id")) == (medium, large)
     expect admin().get("/write-offs").json_at("items") == "[{first.body},{second.body}]"
+  })
+}
+
+test "two clerks who change different fields at once both have their way" {
+  with_server(() => {
+    ((fox, _), medium, large) = (shop.two_designs(), shop.add_blank("M", 9), shop.add_blank("L", 9))
+    id = ready_with_both_kinds(fox, medium)
+
+    statuses = tasks.map_index(2, i => {
+      (if i == 0 { change_order(id, blank: large) } else { change_order(id, quantity: 2) }).status()
+    })
+
+    expect statuses == [200, 200] and holds(id) == (0, 0, 2)
+    expect shop.supply(large) == (9, 2, 7) and shelf(fox, medium) == (1, 2)
+  })
+}
+
+test "an order ships as it was or is changed, and never both" {
+  with_server(() => {
+    ((fox, _), medium, large) = (shop.two_designs(), shop.add_blank("M", 9), shop.add_blank("L", 9))
+    id = ready_with_both_kinds(fox, medium)
+
+    statuses = tasks.map_index(2, i => {
+      (if i == 0 { shop.ship(id) } else { change_order(id, blank: large) }).status()
+    })
+
+    expect (statuses, shop.status(id), shelf(fox, medium)) is ([200, 409], "shipped", (0, 0))
+      | ([409, 200], "waiting", (1, 2))
   })
 }

@@ -36,9 +36,10 @@ pub fn shirts_wanted(edit tx: Tx, worker: Worker, product: Product) -> Size {
   )
 }
 
-// Orders are locked oldest first, or two requests could deadlock. So call this before changing an
-// order whose `freed` shirts may go to an older one, which a write-off can leave waiting.
-pub fn lock_older(
+// Locks an order and those that its `freed` shirts may go to, which can be older or newer than it.
+// Orders are locked oldest first and before any shelf, or two requests could deadlock. So call this
+// before changing an order that gives up shirts.
+pub fn lock_queue(
   edit tx: Tx,
   worker: Worker,
   product: Product,
@@ -47,9 +48,12 @@ pub fn lock_older(
 ) {
   _ = tx.all<Int>("""
     select id from {worker.orders_to_change()}
-    where design_id = {product.design_id} and blank_id = {product.blank_id} and waiting > 0
-      and id < {order_id}
-    order by id limit {freed.total()} for no key update
+    where id = any({order_id}::bigint || array(
+      select id from {worker.orders_to_change()}
+      where design_id = {product.design_id} and blank_id = {product.blank_id} and waiting > 0
+        and id <> {order_id}
+      order by id limit {freed.total()}))
+    order by id for no key update
     """)
 }
 

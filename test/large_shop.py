@@ -112,3 +112,13 @@ with serving() as server:
         timed("POST", f"/orders/{order['id']}/write-offs", {"new_shirts": 10000})
         assert timed("GET", f"/orders/{order['id']}")["waiting"] == waiting
     assert len(timed("GET", "/write-offs")["items"]) == 3
+
+    # It's filled again, and then changes size. It leaves its shirts to 10,000 other orders, and
+    # takes all that the other shelf has.
+    timed("POST", "/blanks/3/adjustments", {"change": 10000})
+    timed("POST", late, {"blank_id": 3, "good": 10000})
+    load(WAITING)
+    changed = timed("PATCH", f"/orders/{order['id']}", {"blank_id": 1})
+    assert (changed["returned_shirts"], changed["new_shirts"], changed["waiting"]) == (1, 9989, 10)
+    assert timed("GET", "/blanks/3")["needed"] == 0
+    assert timed("PATCH", f"/orders/{order['id']}", {"quantity": 1})["status"] == "ready"
