@@ -125,6 +125,63 @@ Change is Json { null_is_none = false }
 // The order keeps its id, and so its place among those that wait. The shirts that it can no longer
 // use go back into stock, as a canceled order's do.
 fn change(clerk: Allowed<Selling>, edit tx: Tx, id: Id<Orders>, sent: Change) -> Order {
+  claim if succeeds {
+    save_changed.calls.size == 1
+      and find.calls.size == 2
+      and last find(_, _, id) returned shown
+      and result == shown
+  }
+
+  // The order is open, and gets the values that were sent. It keeps all the shirts that still fit,
+  // returned ones first, and none of another blank.
+  claim before save_changed(_, _, changed, blank_id, quantity, kept) {
+    changed == id
+      and last find(_, _, id) returned order
+      and order.status is :waiting | :ready
+      and blank_id == (sent.blank_id else order.blank_id)
+      and quantity == (sent.quantity else order.quantity)
+      and if blank_id == order.blank_id {
+        kept.returned == min(order.returned_shirts, quantity)
+          and kept.returned + kept.new == min(order.returned_shirts + order.new_shirts, quantity)
+      } else {
+        kept == Shirts {}
+      }
+  }
+
+  // Just the shirts that it gave up go back into stock, as what they are. None is lost, and none
+  // turns into a shirt of its new blank.
+  claim before stock.receive(_, _, product, arrived) {
+    last find(_, _, id) returned order
+      and last save_changed(_, _, _, blank_id, _, kept) returned _
+      and product.design_id == order.design_id
+      and if product.blank_id == order.blank_id {
+        arrived.returned + kept.returned == order.returned_shirts
+          and arrived.new + kept.new == order.new_shirts
+      } else {
+        product.blank_id == blank_id and arrived == Shirts {}
+      }
+  }
+
+  // That's done once for its old blank, and once for a new one, so the order is offered the shelf
+  // that it's now for. Only then is it read again, for the reply.
+  claim before stock.receive(_, _, offered, _) { stock.receive(product: offered) never called }
+  claim before find(_, _, _) {
+    find never called
+      or (last find(_, _, id) returned order
+        and last save_changed(_, _, _, blank_id, _, _) returned _
+        and stock.receive.calls.size == 1 + Int(blank_id != order.blank_id))
+  }
+
+  // It's refused only if the order is closed, before anything is saved, or if a statement fails.
+  claim succeeds
+    or (last find(_, _, id) returned order
+      and order.status is :shipped | :canceled
+      and save_changed never called)
+    or find failed _
+    or (blanks.find failed _ and save_changed never called)
+    or stock.lock_queue failed _
+    or stock.receive failed _
+
   worker = clerk.worker
   order = find_open(edit tx, worker, id)
   (blank_id, quantity) = (sent.blank_id else order.blank_id, sent.quantity else order.quantity)

@@ -18,6 +18,13 @@ pub fn Shirts.without(self, lost: Shirts) -> Shirts? {
 // Divides an order's shirts into those that it keeps, now that it can use only `most`, and those
 // that it gives up. Returned shirts go out first, so it keeps those first.
 pub fn Shirts.split(self, most: Size) -> (Shirts, Shirts) {
+  // No shirt is lost, or changes its kind.
+  claim result.0.returned + result.1.returned == @returned and result.0.new + result.1.new == @new
+
+  // It keeps all that it can use, and never a new shirt in place of a returned one.
+  claim result.0.returned + result.0.new == min(@returned + @new, most)
+  claim result.0.new == 0 or result.1.returned == 0
+
   returned = min(@returned, most)
   new = min(@new, most - returned)
   (Shirts { returned, new }, Shirts { returned: @returned - returned, new: @new - new })
