@@ -55,6 +55,17 @@ The advice for each blank is:
 
 **An overdue purchase still counts as incoming,** so look for `overdue` in `/purchases?status=open` before you buy. Move its `due_on` if it's late. Cancel it if the rest won't come, and the advice then makes up for it.
 
+## Changing an order
+Until an order is shipped or canceled, a clerk can change its `blank_id`, its `quantity` or both. Say that the buyer of the ten white shirts above meant a large, and wants one more:
+
+    api /blanks '{"color": "white", "size": "L", "cost_cents": 400, "reserve": 5}'
+    curl -s -X PATCH 127.0.0.1:8080/orders/3 -H "Authorization: Bearer $ADMIN_TOKEN" --json '{"blank_id": 3, "quantity": 11}'
+    api /plan
+
+It's still order 3, with the same `reference`, `placed_at` and place in line. The change is taken though there are no large blanks, so the plan shows 11 `missing`. Another design takes a new order.
+
+Any printed shirts that the order can no longer use go to the next waiting order or the shelf. It's then filled from its own shelf, so a `ready` order can go back to `waiting`, or the reverse.
+
 ## Putting the books right
 Reports are final, but a manager can write off printed shirts that are lost or spoiled, were passed by mistake, or never existed. An order that loses shirts keeps its place. It's refilled from the shelf at once, and whatever it still lacks is planned again. A write-off is final too, and changes no count of blanks.
 
@@ -90,6 +101,7 @@ Callers send a bearer token. `ADMIN_TOKEN` is the admin's, who is account 1 and 
 | `PATCH /designs/:id` | manager | `setup_cents`, `print_cents` |
 | `GET /orders`, `/orders/:id` | shop, or a designer for their own | `?status=` (waiting, ready, shipped, canceled), `?design_id=`, `?reference=` |
 | `POST /orders` | clerk | `design_id`, `blank_id`, `quantity`, and optionally `reference` |
+| `PATCH /orders/:id` | clerk | `blank_id`, `quantity`, of an open order. One that's left out stays as it was |
 | `POST /orders/:id/cancel` | clerk | |
 | `POST /orders/:id/ship` | packer | |
 | `POST /orders/:id/write-offs` | manager | `returned_shirts`, `new_shirts`, from an open order |
@@ -107,7 +119,7 @@ Callers send a bearer token. `ADMIN_TOKEN` is the admin's, who is account 1 and 
 | `POST /returns/:id/inspection` | packer | `passed` |
 | `GET /healthz` | anyone | Says that the server is up. It doesn't check the database |
 
-A list has up to 100 `items`. Pass its `next` as `?after=` for more. Send a write with an `Idempotency-Key` header, and a retry within a day won't repeat it, except that asking for a token always issues another. A 409 has a `code`, such as `not_spare`, `out_of_blanks`, `too_few_shirts`, `not_outstanding` or `purchase_closed`.
+A list has up to 100 `items`. Pass its `next` as `?after=` for more. Send a write with an `Idempotency-Key` header, and a retry within a day won't repeat it, except that asking for a token always issues another. A 409 has a `code`, such as `not_spare`, `out_of_blanks`, `too_few_shirts`, `order_closed`, `not_outstanding` or `purchase_closed`.
 
 ## When it prints ahead
 Extra copies are only added to a run that orders call for, in any color and size of its design. Each color and size is judged on its last eight weeks of sales, less cancellations and returns.
@@ -131,7 +143,8 @@ A copy is planned if `chance × saving > (1 − chance) × risk`. If spare blank
 - Only two routes save a report, and it's late only if it came by `late-prints`. Each takes one of the reported blank for each print and misprint, once, and adds just the good prints to the stock of the run's design on that blank.
 - An ordinary report is saved only on an open run, and if it prints ahead, only if the open orders and the reserve keep their blanks. No report that there's room for is refused, unless it's empty, or looking up its run (an open one, unless it's late), its blank or its orders fails, or saving it does.
 - A write-off takes just the shirts that it names, of each kind, from its shelf or its open order, and is saved once, with those counts. The order is then offered its product's shelf. A write-off is refused only if it's empty, the order is closed, there are too few of a kind, or looking something up or saving it fails.
-- A returned shirt is added to the stock once, when its first verdict is saved as a pass. The only other shirts that are added are good prints, and those held by an open order that's canceled.
+- A change is saved only to an open order, once, with the values that were sent and the old ones for any left out. On the same blank it keeps all the shirts that still fit, returned ones first, and on another it keeps none. Just the rest go back to the stock of its old blank, and it's offered the shelf of the blank that it's now for. A well-formed change is refused only if the order is closed, or looking up the order or the blank fails, or saving it does.
+- A returned shirt is added to the stock once, when its first verdict is saved as a pass. The only other shirts that are added are good prints, and those that an open order gives up when it's canceled or changed.
 - A product's shelf and its waiting orders together gain exactly the shirts that were added, handed out as above.
 - A delivery is saved only if its purchase is open and has each line's blanks outstanding. Each line's good and damaged blanks then come off the purchase, and just the good ones go on hand, once each. The purchase is marked complete if as many arrived as were outstanding, and otherwise stays open. A well-formed delivery is refused for nothing else, unless looking up its purchase or its blanks fails, or saving it does.
 - Only an open purchase is canceled, and the blanks that are dropped are its own.
@@ -144,14 +157,16 @@ src/main.stet lists the functions that may change a blank, a report, an order, a
 - The blanks on hand equal adjustments and good delivered blanks, less prints and misprints, and a print ahead leaves the orders' blanks and the reserve, unless it's a manager's late report.
 - The printed shirts on shelves, held by orders, shipped or written off equal the good prints and the passed returns, and no order waits beside a shirt that fits it.
 - A return starts out uninspected, and is of a shipped order that has a shirt left to return.
+- An order's id, reference, design and `placed_at` never change. A write-off from an order is for the design and blank that it had at the time.
 - Each bought blank is outstanding, good, damaged or canceled. A purchase's good and damaged blanks are those of its deliveries, and it's open just while some are outstanding.
 - A report, a write-off, a closed order, an inspected return, a delivery's line and a closed purchase never change, and nor does a quantity that was bought. No report, write-off, order, return or line of a purchase or a delivery is deleted.
 
 **Only tested:** the plan and the advice as a whole, who may see and do what, the other steps of orders, runs, returns and purchases, and retries. The tests:
-- compare the server with an independent model of two designs on two blanks, as costs change, hours pass, runs start and finish, shirts are written off, reports come late and blanks are bought and delivered, including the order of the runs, their sheets, the shortages and the advice
+- compare the server with an independent model of two designs on two blanks, as costs change, hours pass, orders are changed, runs start and finish, shirts are written off, reports come late and blanks are bought and delivered, including the order of the runs, their sheets, the shortages and the advice
 - try sales a second either side of midnight UTC, and of one, two, seven and eight weeks old
 - check that a designer's replies are the same whatever another's designs and orders are, apart from the gaps in ids (NOTES.md)
 - replace tokens and `ADMIN_TOKEN` in any order, and try every earlier one
-- upgrade databases from before write-offs and before purchases, and check that a cancellation locks orders oldest first
-- race two built copies, and send the largest requests to a shop with 1,000 designs and 61,000 orders. There a plan takes about half a second, and a report that fills 10,000 orders about seven.
+- upgrade databases from before write-offs and before purchases, and check that a cancellation or a change locks orders oldest first, and a change its shelves in order of blank
+- race two built copies, and send the largest requests to a shop with 1,000 designs and 61,000 orders. There a plan takes about half a second, and a report that fills 10,000 orders about seven. A change that frees shirts for as many takes about as long as that report.
+- race changes to the same orders with reports, write-offs, shipments and cancellations, on two built copies
 - race purchases, deliveries and reports on two built copies, and send the largest of the first two to a shop with 1,000 blanks and 50,000 orders. There the advice takes about 0.15 s.
