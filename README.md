@@ -133,25 +133,36 @@ A copy is planned if `chance × saving > (1 − chance) × risk`. If spare blank
 
 ## What's proved and what's tested
 **Proved of the decisions** in src/rules, for any counts that they're given:
-- An accepted report uses one blank for each print and misprint, late or not. If an ordinary one prints ahead, enough blanks remain for the open orders and the reserve. A report that only serves orders is accepted whenever there are blanks for it. Its misprints count as the orders', however many there are, so they may use the reserve and other orders' blanks. A late report is refused only if there are too few blanks on hand.
-- Handing out shirts loses none, gives none twice and overfills no order. No order is left waiting while a shirt stays on the shelf or goes to a newer order. No new shirt goes out while a returned one stays, and the oldest orders get the returned ones.
-- The extra copies planned for a blank fit within its spare. Each meets the rule above, and none that meets it is left out while a blank is spare. If blanks are scarce, no copy is planned ahead of a likelier one, and a tie goes to the design that was passed in first.
+- A report uses one blank for each print and misprint, late or not.
+- An ordinary report that prints ahead leaves enough blanks for the open orders and the reserve.
+- A report that only serves orders is accepted whenever there are blanks for it. Its misprints count as the orders', however many there are, so they may use the reserve and other orders' blanks. A late report is refused only if there are too few blanks on hand.
+- Handing out shirts loses none, gives none twice and overfills no order. Returned shirts go first, older orders are served first, and no shirt stays on the shelf while an order waits for it. This is about each handout: a newer order keeps what it already holds, even if an older one is later changed or has shirts written off.
+- The extra copies for a blank fit within its spare, and each meets the rule under "When it prints ahead". None that meets it is left out while a blank is spare. If blanks are scarce, the likeliest copies get them, and a tie goes to the run that's listed first.
 - The advice for a blank follows the three lines under "A week's buying". Buying just that leaves nothing to buy, and a case fewer wouldn't. With what's on hand and incoming, it covers the open orders and the reserve.
-- A shortage's `covered_on` is the date of the arrival that brings its last missing blank, and there's none only if too few are coming. Putting the arrivals in order of date is only tested.
+- A shortage's `covered_on` is the date of the arrival that brings its last missing blank. There's none only if too few are coming.
 
 **Proved of the routes,** about the values that they save, given the rows that they've just read:
-- Only two routes save a report, and it's late only if it came by `late-prints`. Each takes one of the reported blank for each print and misprint, once, and adds just the good prints to the stock of the run's design on that blank.
-- An ordinary report is saved only on an open run, and if it prints ahead, only if the open orders and the reserve keep their blanks. No report that there's room for is refused, unless it's empty, or looking up its run (an open one, unless it's late), its blank or its orders fails, or saving it does.
-- A write-off takes just the shirts that it names, of each kind, from its shelf or its open order, and is saved once, with those counts. The order is then offered its product's shelf. A write-off is refused only if it's empty, the order is closed, there are too few of a kind, or looking something up or saving it fails.
-- A change is saved only to an open order, once, with the values that were sent and the old ones for any left out. On the same blank it keeps all the shirts that still fit, returned ones first, and on another it keeps none. Just the rest go back to the stock of its old blank, and it's offered the shelf of the blank that it's now for. A well-formed change is refused only if the order is closed, or looking up the order or the blank fails, or saving it does.
-- A returned shirt is added to the stock once, when its first verdict is saved as a pass. The only other shirts that are added are good prints, and those that an open order gives up when it's canceled or changed.
-- A product's shelf and its waiting orders together gain exactly the shirts that were added, handed out as above.
-- A delivery is saved only if its purchase is open and has each line's blanks outstanding. Each line's good and damaged blanks then come off the purchase, and just the good ones go on hand, once each. The purchase is marked complete if as many arrived as were outstanding, and otherwise stays open. A well-formed delivery is refused for nothing else, unless looking up its purchase or its blanks fails, or saving it does.
+- A report is saved once, as it was sent. It takes one of the reported blank for each print and misprint, and adds just the good prints to the stock of the run's design on that blank.
+- A report is saved only if the rules above allow it, and an ordinary one only on an open run. One that they allow is refused only if it's empty, or by the check that its run is open. That every open run passes that check is only tested.
+- A write-off takes just the shirts that it names, of each kind, from its shelf or its open order, and is saved once with those counts. The order then gets what it can from its shelf. A write-off is refused only if it's empty, the order is closed, or there are too few of a kind.
+- A change to an order saves the values that were sent, and the old ones for any left out. It's saved only if the order is open, and refused only if it's closed.
+- A changed order keeps all the shirts that still fit, returned ones first, or none if its blank changed. The rest go back to the stock of its old blank, and it then gets what it can from its own shelf.
+- A returned shirt joins the stock once, when its first verdict is a pass. The only other shirts that join it are good prints, and those that an open order gives up when it's canceled or changed.
+- When shirts join the stock, their shelf and the orders that wait for them together gain exactly those shirts, handed out as above.
+- A delivery is saved only if its purchase is open and has each line's blanks outstanding, and is refused for nothing else. Its good and damaged blanks come off the purchase, and just the good ones go on hand, once each. The purchase is complete if all that was outstanding arrived, and otherwise stays open.
 - Only an open purchase is canceled, and the blanks that are dropped are its own.
 
-src/main.stet lists the functions that may change a blank, a report, an order, a shelf, a return, a write-off, a purchase or a delivery, so a new route that changes one in another way doesn't compile, unless src/access.stet is given a new way to reach those tables. The write-offs' routes aren't on the lists for blanks, reports or returns.
+Any request can also be refused if it's malformed, its caller isn't allowed, something that it names isn't found, or the database fails or is too busy.
 
-**Where the proofs stop.** They don't see inside SQL. That each statement reads or writes the rows that its function names is only tested, and so is that transactions run as if one at a time and are undone when they fail. The routes that add, edit or adjust a blank, ship an order, record a return, or add a purchase or move its date are on those lists, but have no claims. That a delivery can't name a blank twice is only tested. Nothing is proved of how the plan or the advice gathers sales, costs, stock and what's incoming, orders its items or shows the answer. And only planned copies are proved to be worthwhile: an operator may report others, on any spare blank, and a manager may report them late, on any blank.
+src/main.stet lists the functions that may change a blank, a report, an order, a shelf, a return, a write-off, a purchase or a delivery. A new route that changes one in another way doesn't compile, unless src/access.stet is given a new way to reach those tables. So a write-off can't change a blank, a report or a return.
+
+**Where the proofs stop.** These are only tested:
+- **The SQL.** That includes counting the blanks that open orders need, and putting orders in order of age and arrivals in order of date. It also includes that requests run as if one at a time, and that one that's refused changes nothing.
+- **The plan and the advice as a whole.** The decisions are proved, but not the sales, costs, stock, spare and incoming blanks that they're given, or how their answers are shown. Nor are the grouping of orders into runs, the order of the runs (which settles ties), which orders get scarce blanks, or how many blanks are missing.
+- **How a request is read, and who may send it.** That includes that only a manager can report late, and only by `late-prints`, and that a delivery can't name a blank twice.
+- **The other routes,** such as those that add, edit or adjust a blank, ship an order, start or finish a run, record a return, or add a purchase or move its date.
+
+Only planned copies are proved to be worthwhile. An operator may report others, on any spare blank, and a manager may report them late, on any blank.
 
 **Checked by Postgres at each commit,** whoever writes:
 - The blanks on hand equal adjustments and good delivered blanks, less prints and misprints, and a print ahead leaves the orders' blanks and the reserve, unless it's a manager's late report.
@@ -161,7 +172,7 @@ src/main.stet lists the functions that may change a blank, a report, an order, a
 - Each bought blank is outstanding, good, damaged or canceled. A purchase's good and damaged blanks are those of its deliveries, and it's open just while some are outstanding.
 - A report, a write-off, a closed order, an inspected return, a delivery's line and a closed purchase never change, and nor does a quantity that was bought. No report, write-off, order, return or line of a purchase or a delivery is deleted.
 
-**Only tested:** the plan and the advice as a whole, who may see and do what, the other steps of orders, runs, returns and purchases, and retries. The tests:
+**The tests** cover what isn't proved, and retries. They:
 - compare the server with an independent model of two designs on two blanks, as costs change, hours pass, orders are changed, runs start and finish, shirts are written off, reports come late and blanks are bought and delivered, including the order of the runs, their sheets, the shortages and the advice
 - try sales a second either side of midnight UTC, and of one, two, seven and eight weeks old
 - check that a designer's replies are the same whatever another's designs and orders are, apart from the gaps in ids (NOTES.md)
