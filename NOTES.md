@@ -1,7 +1,7 @@
 # Notes
 
 ## Open questions about the spec
-- **What becomes of the printed shirts that a changed order already holds?** The ticket doesn't say. Rules 4 and 5 settle most of it, and the rest follows a cancellation: it keeps those that still fit, and the others go back into stock. So changing an order and changing it back can cost it its shirts, if another order took them meanwhile.
+None.
 
 ## Rules that must always hold
 1. Printing ahead never takes a blank that an open order needs, and never dips into the reserve. That goes for every plan and ordinary report. Only a manager's late report, of shirts that are already printed, isn't held to it.
@@ -24,7 +24,7 @@
 - An order is taken even when its blanks have run out. It ships whole or not at all.
 - An order that's partly filled keeps its shirts, and one that holds a new shirt doesn't swap it for a later return.
 - A canceled order's shirts go to the next waiting order or to the shelf, with no inspection.
-- An order that's changed to another blank gives up all its shirts. One that's cut to fewer than it holds gives up just the surplus, new shirts before returned ones. They go where a canceled order's would.
+- An order that's changed to another blank gives up all its shirts. One that's cut to fewer than it holds gives up just the surplus, new shirts before returned ones. They go where a canceled order's would. So changing an order and changing it back can cost it its shirts, if another order took them meanwhile.
 - A changed order is filled from its shelf at once, but takes no shirt from another order, even a newer one. So a `ready` order can go back to `waiting`. It does come before newer orders for scarce blanks and for the next shirts.
 - A changed order counts as a sale of its new blank and quantity, from when it was first placed.
 - A change to a closed order gets 409 `order_closed` even if it's empty, or names an unknown blank. A malformed one gets 400 first.
