@@ -316,3 +316,70 @@ test "an order ships as it was or is changed, and never both" {
       | ([409, 200], "waiting", (1, 2))
   })
 }
+
+// ## Saying what was packed
+
+test "an order that changes size while it's being packed doesn't ship in the old size" {
+  with_server(() => {
+    ((fox, _), medium, large) = (shop.two_designs(), shop.add_blank("M", 5), shop.add_blank("L", 5))
+    (id, packer) = (order(fox, medium, 1), hire("pat", "packer").client)
+    run = shop.start_run(fox)
+    for blank in [medium, large] { _ = created(shop.print(run, blank, 1)) }
+    changed = change_order(id, blank: large, client: hire("cy", "clerk").client)
+
+    expect shop.conflict(shop.ship_packed(id, medium, 1, packer)) == "not_as_packed"
+    expect admin().get("/orders/{id}").body == changed.body
+    expect shop.status(id) == "ready" and shelf(fox, medium) == (0, 1)
+
+    shipped = shop.ship_packed(id, large, 1, packer)
+    expect shipped.status() == 200 and shipped.text_at("status") == "shipped"
+    expect shop.conflict(shop.ship_packed(id, medium, 1, packer)) == "order_closed"
+  })
+}
+
+test "what was packed is checked before whether the order is ready, and needn't be said" {
+  with_server(() => {
+    ((fox, _), medium) = (shop.two_designs(), shop.add_blank("M", 5))
+    id = order(fox, medium, 5)
+    expect shop.conflict(shop.ship_packed(id, quantity: 1)) == "not_as_packed"
+    expect shop.conflict(shop.ship_packed(id, quantity: 5)) == "not_ready"
+
+    _ = created(shop.print(shop.start_run(fox), medium, 5))
+    for unknown in [99, 0, -1] {
+      expect shop.conflict(shop.ship_packed(id, unknown, 5)) == "not_as_packed"
+    }
+
+    expect shop.ship(id).status() == 200
+  })
+}
+
+test "a malformed shipment gets 400, whether its order is waiting, ready or shipped" {
+  malformed = [
+    `{"quantity":0}`,
+    `{"quantity":10001}`,
+    `{"quantity":null}`,
+    `{"blank_id":null}`,
+    `{"design_id":1}`,
+    `{"blank_id":1,"quantity":5,"reference":"web-17"}`,
+    `null`,
+    `one`,
+    ` `,
+  ]
+
+  with_server(() => {
+    ((fox, _), medium) = (shop.two_designs(), shop.add_blank("M", 15))
+    (shipped, ready, waiting) =
+      (shop.sell(fox, medium, 5), order(fox, medium, 5), order(fox, medium, 5))
+    _ = created(shop.print(shop.start_run(fox), medium, 5))
+
+    before = admin().get("/orders").body
+    for id in [waiting, ready, shipped] {
+      for body in malformed {
+        expect admin().post("/orders/{id}/ship", body).status() == 400
+      }
+    }
+
+    expect admin().get("/orders").body == before
+    expect admin().post("/orders/{ready}/ship", `{}`).status() == 200
+  })
+}

@@ -93,7 +93,7 @@ pub fn order(design: Int, blank: Int, quantity: Int) -> Int {
   created(place(admin(), design, blank, quantity))
 }
 
-data OrderChange is Json { blank_id: Int?, quantity: Int? }
+data BlankAndQuantity is Json { blank_id: Int?, quantity: Int? }
 
 // Sends only the fields that are given.
 pub fn change_order(
@@ -102,7 +102,7 @@ pub fn change_order(
   quantity: Int? = none,
   client: TestClient = admin(),
 ) -> Reply {
-  client.patch("/orders/{order_id}", json.encode(OrderChange { blank_id: blank, quantity }))
+  client.patch("/orders/{order_id}", json.encode(BlankAndQuantity { blank_id: blank, quantity }))
 }
 
 // Returns how many returned and new shirts an order holds, and how many it's waiting for.
@@ -178,6 +178,20 @@ pub fn shelf(design: Int, blank: Int) -> (Int, Int) {
 }
 
 pub fn ship(order_id: Int) -> Reply { admin().post("/orders/{order_id}/ship", "") }
+
+// Says what was packed, by only the fields that are given.
+pub fn ship_packed(
+  order_id: Int,
+  blank: Int? = none,
+  quantity: Int? = none,
+  client: TestClient = admin(),
+) -> Reply {
+  client.post("/orders/{order_id}/ship", json.encode(BlankAndQuantity {
+    blank_id: blank,
+    quantity,
+  }))
+}
+
 pub fn cancel(order_id: Int) -> Reply { admin().post("/orders/{order_id}/cancel", "") }
 
 // Takes an order that the shelf can't fill through a run of its own, and ships it.
