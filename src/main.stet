@@ -72,8 +72,12 @@ claim never uses access.Worker.orders_to_change except [
   orders.save_changed,
   orders.save_held,
   orders.insert,
-  orders.ship,
+  orders.save_shipped,
 ]
+
+// An order ships only by the function that's proved to compare it with what was packed.
+claim never uses orders.save_shipped except [orders.ship_packed]
+claim never uses orders.ship_packed except [orders.ship]
 
 // A write-off is saved only by a route that takes its shirts from where they were.
 claim never uses access.Worker.write_offs_to_change except [write_offs.save]

@@ -29,6 +29,7 @@ type Step =
   | change_order(Few, Which?, Some?)
   | cancel(Few)
   | ship(Few)
+  | ship_packed(Few, Which?, Some?)
   | start_run(Which)
   | finish_run(Which)
   | print(Which, Which, Few, Few)
@@ -149,6 +150,15 @@ fn take_step(edit expected: Model, step: Step) {
       expect shop.ship(at + 1).status() == if is_allowed { 200 } else { 409 }
       if is_allowed { expected.orders[at].stage = :shipped }
     }
+    :ship_packed(back, blank, quantity) => {
+      at = expected.orders.size - 1 - back
+      reply = shop.ship_packed(at + 1, blank.map(each => each + 1), quantity)
+      if expected.ship(at, blank, quantity) is some(code) {
+        expect shop.conflict(reply) == code
+      } else {
+        expect reply.status() == 200
+      }
+    }
     :start_run(design) => {
       if expected.can_start(design) {
         expected.runs.push(Run { id: shop.start_run(design + 1), design })
@@ -263,6 +273,8 @@ fn compare(expected: Model) {
     expect orders.int_at("items.{at}.returned_shirts") == expected.held(at, true)
     expect orders.int_at("items.{at}.new_shirts") == expected.held(at, false)
     expect orders.int_at("items.{at}.waiting") == expected.waiting(at)
+    expect (orders.text_at("items.{at}.status") == "shipped")
+      == (expected.orders[at].stage is :shipped)
   }
 
   blanks = admin().get("/blanks")
@@ -627,7 +639,11 @@ test "the server agrees with the model as orders are changed" {
       :print(1, 1, 3, 0),
       :skip_days(9),
       :change_order(3, 0, 2),
+      :ship_packed(3, 1, 2),
+      :ship_packed(3, 0, 1),
       :ship(3),
+      :ship_packed(3, 1, none),
+      :ship_packed(0, 1, 3),
       :change_order(3, 1, none),
       :cancel(2),
       :change_order(2, none, 1),

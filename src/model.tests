@@ -151,6 +151,23 @@ pub fn Model.change_order(edit self, order: Int, blank: Int?, quantity: Int?) {
   }
 }
 
+// Ships an order, or else does nothing and returns the code of the refusal.
+pub fn Model.ship(edit self, order: Int, blank: Int?, quantity: Int?) -> Text? {
+  wanted = copy @orders[order]
+  packed = Order {
+    ..wanted,
+    blank: blank else wanted.blank,
+    quantity: quantity else wanted.quantity,
+  }
+
+  if wanted.stage is not :open { return "order_closed" }
+  if packed != wanted { return "not_as_packed" }
+  if @waiting(order) > 0 { return "not_ready" }
+
+  @orders[order].stage = :shipped
+  none
+}
+
 pub fn Model.for_orders(self, design: Int, blank: Int) -> Int {
   @queue(blank).first_items(@on_hand[blank]).count(each => each == design)
 }

@@ -10,6 +10,7 @@ import server/verbs { Verbs }
 import ./access { Allowed, Blanks, Designs, Orders, Packing, Selling, Worker }
 import ./blanks
 import ./designs
+import ./inputs
 import ./rules/filling { Shirts }
 import ./stock { Product }
 import ./units { Name, Paging, Quantity }
@@ -216,14 +217,53 @@ fn save_changed(
     """)
 }
 
-fn ship(packer: Allowed<Packing>, edit tx: Tx, id: Id<Orders>) -> Order {
-  worker = packer.worker
+// What's in the box. A field that's left out isn't compared with the order.
+data Packed { blank_id: Id<Blanks>? = none, quantity: Quantity? = none }
+Packed is Json { null_is_none = false }
+
+fn ship(
+  packer: Allowed<Packing>,
+  edit tx: Tx,
+  id: Id<Orders>,
+  body: http.Body,
+  sent: http.Later<Packed>,
+) -> Order {
+  ship_packed(edit tx, packer.worker, id, inputs.optional_body(body, sent) else Packed {})
+}
+
+spec fn can_ship(order: Order, packed: Packed) -> Bool {
+  order.status is :waiting | :ready
+    and order.waiting == 0
+    and (packed.blank_id is none or packed.blank_id == some(order.blank_id))
+    and (packed.quantity is none or packed.quantity == some(order.quantity))
+}
+
+// A clerk may have changed the order since the packer read it.
+fn ship_packed(edit tx: Tx, worker: Worker, id: Id<Orders>, packed: Packed) -> Order {
+  claim if succeeds { save_shipped.calls.size == 1 }
+
+  // The order is open and has all its shirts, and whatever was said to be packed is what it's for.
+  claim before save_shipped(_, _, shipped) {
+    shipped == id and last find(_, _, id) returned order and can_ship(order, packed)
+  }
+
+  // It's refused for nothing else, unless a statement fails.
+  claim succeeds
+    or (last find(_, _, id) returned order
+      and not can_ship(order, packed)
+      and save_shipped never called)
+    or find failed _
+
   if find_open(edit tx, worker, id).waiting > 0 {
     fail error.conflict("That order is still waiting for shirts.", code: "not_ready")
   }
 
-  tx.must_change("update {worker.orders_to_change()} set closed_as = 'shipped' where id = {id}")
+  save_shipped(edit tx, worker, id)
   find(edit tx, worker, id)
+}
+
+fn save_shipped(edit tx: Tx, worker: Worker, id: Id<Orders>) {
+  tx.must_change("update {worker.orders_to_change()} set closed_as = 'shipped' where id = {id}")
 }
 
 // Its shirts never left the shop, so they go to the next order with no inspection.

@@ -383,3 +383,21 @@ test "a malformed shipment gets 400, whether its order is waiting, ready or ship
     expect admin().post("/orders/{ready}/ship", `{}`).status() == 200
   })
 }
+
+test "an order that's changed as it's shipped only ships as what was packed" {
+  (blank, quantity): (Int?, Int?) = each((some(2), none), (none, some(1)))
+  head_start = each(0ms, 2ms, 5ms, 10ms, 50ms)
+  with_server(() => {
+    ((fox, _), medium, large) = (shop.two_designs(), shop.add_blank("M", 9), shop.add_blank("L", 9))
+    id = ready_with_both_kinds(fox, medium)
+    _ = created(shop.print(2, large, 3))  // So it's still ready after either change.
+
+    statuses = tasks.map_index(2, i => {
+      if i == 0 { return change_order(id, blank, quantity).status() }
+      _ = tasks.sleep(head_start)
+      shop.ship_packed(id, medium, 3).status()
+    })
+
+    expect (statuses, shop.status(id)) is ([409, 200], "shipped") | ([200, 409], "ready")
+  })
+}

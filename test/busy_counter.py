@@ -40,6 +40,14 @@ def work(server, seed, placed):
             attempt(f"{recent_order()}/write-offs", {"new_shirts": 1})
         if pick.random() < 0.1:
             attempt(f"{recent_order()}/{pick.choice(['ship', 'cancel'])}")
+
+        # A packer packs what an order was for when they read it.
+        if pick.random() < 0.1:
+            path = recent_order()
+            read = server.must("GET", path)
+            packed = {field: read[field] for field in ("blank_id", "quantity")}
+            if attempt(f"{path}/ship", packed):
+                assert packed.items() <= server.must("GET", path).items(), packed
     return done
 
 
