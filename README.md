@@ -23,12 +23,14 @@ Once it's up, this takes a shirt from order to return and on to its next buyer:
     api /runs '{"design_id": 1}'
     api /runs/1/prints '{"blank_id": 1, "good": 2, "misprints": 1}'
     api /runs/1/finish '{}'
-    api /orders/1/ship '{}'
+    api /orders/1/ship '{"blank_id": 1, "quantity": 2}'
     api /returns '{"order_id": 1}'
     api /returns/1/inspection '{"passed": true}'
     api /orders '{"design_id": 1, "blank_id": 1, "quantity": 1}'
 
 The last order is `ready` at once, with the returned shirt.
+
+**Say what was packed when you ship,** by both `blank_id` and `quantity`, because a clerk may change an order while it's being packed, and a shipment is final. If either differs from the order as it now stands, you get 409 `not_as_packed` and nothing ships. Read the order again, and repack it. What you leave out isn't checked.
 
 ## A week's buying
 Once a week, read the advice and record what you've asked the supplier for. This goes on from above, with a blank that takes ten days to come, in cases of 12:
@@ -103,7 +105,7 @@ Callers send a bearer token. `ADMIN_TOKEN` is the admin's, who is account 1 and 
 | `POST /orders` | clerk | `design_id`, `blank_id`, `quantity`, and optionally `reference` |
 | `PATCH /orders/:id` | clerk | `blank_id`, `quantity`, of an open order. One that's left out stays as it was |
 | `POST /orders/:id/cancel` | clerk | |
-| `POST /orders/:id/ship` | packer | |
+| `POST /orders/:id/ship` | packer | Optionally the `blank_id` and `quantity` that were packed |
 | `POST /orders/:id/write-offs` | manager | `returned_shirts`, `new_shirts`, from an open order |
 | `GET /plan` | shop | Shows `runs`, whose lines have `for_orders` and `ahead`, and `shortages` of blanks, with `missing`, `incoming`, and `covered_on` if enough are on the way |
 | `GET /runs`, `/runs/:id` | shop | `?open=true`. One run shows its sheet, `to_print`, which is its part of the plan right now |
@@ -119,7 +121,7 @@ Callers send a bearer token. `ADMIN_TOKEN` is the admin's, who is account 1 and 
 | `POST /returns/:id/inspection` | packer | `passed` |
 | `GET /healthz` | anyone | Says that the server is up. It doesn't check the database |
 
-A list has up to 100 `items`. Pass its `next` as `?after=` for more. Send a write with an `Idempotency-Key` header, and a retry within a day won't repeat it, except that asking for a token always issues another. A 409 has a `code`, such as `not_spare`, `out_of_blanks`, `too_few_shirts`, `order_closed`, `not_outstanding` or `purchase_closed`.
+A list has up to 100 `items`. Pass its `next` as `?after=` for more. Send a write with an `Idempotency-Key` header, and a retry within a day won't repeat it, except that asking for a token always issues another. A 409 has a `code`, such as `not_spare`, `out_of_blanks`, `too_few_shirts`, `order_closed`, `not_as_packed`, `not_outstanding` or `purchase_closed`.
 
 ## When it prints ahead
 Extra copies are only added to a run that orders call for, in any color and size of its design. Each color and size is judged on its last eight weeks of sales, less cancellations and returns.
@@ -147,6 +149,7 @@ A copy is planned if `chance × saving > (1 − chance) × risk`. If spare blank
 - A write-off takes just the shirts that it names, of each kind, from its shelf or its open order, and is saved once with those counts. The order then gets what it can from its shelf. A write-off is refused only if it's empty, the order is closed, or there are too few of a kind.
 - A change to an order saves the values that were sent, and the old ones for any left out. It's saved only if the order is open, and refused only if it's closed.
 - A changed order keeps all the shirts that still fit, returned ones first, or none if its blank changed. The rest go back to the stock of its old blank, and it then gets what it can from its own shelf.
+- An order ships only if it's open, waits for no shirts, and is for just the blank and the quantity that were said to be packed, if they were. A shipment is refused for nothing else.
 - A returned shirt joins the stock once, when its first verdict is a pass. The only other shirts that join it are good prints, and those that an open order gives up when it's canceled or changed.
 - When shirts join the stock, their shelf and the orders that wait for them together gain exactly those shirts, handed out as above.
 - A delivery is saved only if its purchase is open and has each line's blanks outstanding, and is refused for nothing else. Its good and damaged blanks come off the purchase, and just the good ones go on hand, once each. The purchase is complete if all that was outstanding arrived, and otherwise stays open.
@@ -160,7 +163,7 @@ src/main.stet lists the functions that may change a blank, a report, an order, a
 - **The SQL.** That includes counting the blanks that open orders need, and putting orders in order of age and arrivals in order of date. It also includes that requests run as if one at a time, and that one that's refused changes nothing.
 - **The plan and the advice as a whole.** The decisions are proved, but not the sales, costs, stock, spare and incoming blanks that they're given, or how their answers are shown. Nor are the grouping of orders into runs, the order of the runs (which settles ties), which orders get scarce blanks, or how many blanks are missing.
 - **How a request is read, and who may send it.** That includes that only a manager can report late, and only by `late-prints`, and that a delivery can't name a blank twice.
-- **The other routes,** such as those that add, edit or adjust a blank, ship an order, start or finish a run, record a return, or add a purchase or move its date.
+- **The other routes,** such as those that add, edit or adjust a blank, start or finish a run, record a return, or add a purchase or move its date.
 
 Only planned copies are proved to be worthwhile. An operator may report others, on any spare blank, and a manager may report them late, on any blank.
 

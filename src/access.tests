@@ -95,6 +95,8 @@ fn set_up_designer(name: Str) -> Customer {
   _ = created(manager.post("/stock/write-offs", product.put("new_shirts", 1).finish()))
   _ = created(manager.post("/orders/{ready}/write-offs", `{"returned_shirts":0,"new_shirts":1}`))
 
+  expect shop.ship_packed(shop.order(other, blank, 1), blank, 1, manager).status() == 200
+
   // A search may change or cancel the order that's ready, so here's another to ship.
   _ = shop.order(other, blank, 1)
 

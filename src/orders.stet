@@ -254,7 +254,13 @@ fn ship_packed(edit tx: Tx, worker: Worker, id: Id<Orders>, packed: Packed) -> O
       and save_shipped never called)
     or find failed _
 
-  if find_open(edit tx, worker, id).waiting > 0 {
+  order = find_open(edit tx, worker, id)
+  if (packed.blank_id is some(blank_id) and blank_id != order.blank_id)
+      or (packed.quantity is some(quantity) and quantity != order.quantity) {
+    fail error.conflict("That order isn't for what was packed.", code: "not_as_packed")
+  }
+
+  if order.waiting > 0 {
     fail error.conflict("That order is still waiting for shirts.", code: "not_ready")
   }
 
