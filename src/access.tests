@@ -73,6 +73,45 @@ test "each role is let into its own routes, and no others" {
   })
 }
 
+// Leaves an account, a blank, a design, and an open order, run and purchase, each with the id 2.
+fn set_up_twos() -> shop.Person {
+  designer = hire("ann", "designer")
+  for name in ["Fox", "Owl"] {
+    (design, blank) = (shop.add_design(name, designer), shop.add_blank(name, 5))
+    _ = (shop.order(design, blank, 2), shop.buy([(blank, 5)]))
+    _ = created(shop.print(shop.start_run(design), blank, 1))
+  }
+
+  designer
+}
+
+// Returns the paths of the routes that only read, or else the others, with those ids.
+fn routes_on_twos(reads: Bool) -> List<(Text, Text)> {
+  routes
+    .filter(route => (route.0 == "GET") == reads)
+    .map(((method, path, _)) => (method, path.replace("99", "2")))
+}
+
+fn read_everything() -> List<Text> {
+  routes_on_twos(reads: true).map(((_, path)) => shop.admin().get(path).body)
+}
+
+test "every write refuses a body that it doesn't understand, and changes nothing" {
+  with_server(() => {
+    designer = set_up_twos()
+    before = read_everything()
+    var ignored = List<Text>()
+    for (method, path) in routes_on_twos(reads: false) {
+      for body in [`{"only":1}`, `{"only":null}`, `{}{}`, `[]`, `null`, `1`, `one`, ` `] {
+        if shop.admin().call(method, path, body).status() != 400 { ignored.push_unique(path) }
+      }
+    }
+
+    expect ignored == []
+    expect read_everything() == before and designer.client.get("/orders").status() == 200
+  })
+}
+
 // A designer with two designs, whose orders are at each stage.
 fn set_up_designer(name: Str) -> Customer {
   (designer, manager) = (hire(name, "designer"), hire("manager", "manager").client)
