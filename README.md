@@ -87,7 +87,7 @@ Callers send a bearer token. `ADMIN_TOKEN` is the admin's, who is account 1 and 
 | Route | Who | Body or filters |
 |-|-|-|
 | `GET`, `POST /accounts` | manager | `name`, and `role`: designer, clerk, operator, packer or manager |
-| `POST /accounts/:id/token` | manager | Returns a new token, and ends the last. Not for the admin |
+| `POST /accounts/:id/token` | manager | No body. Returns a new token, and ends the last. Not for the admin |
 | `GET /blanks`, `/blanks/:id` | shop | Shows `on_hand`, `needed` by orders, `reserve`, `spare`, and `incoming` from purchases |
 | `POST /blanks` | manager | `color`, `size`, `cost_cents`, `reserve`, and optionally `lead_days` (7) and `case_size` (1) |
 | `PATCH /blanks/:id` | manager | `cost_cents`, `reserve`, `lead_days`, `case_size` |
@@ -96,7 +96,7 @@ Callers send a bearer token. `ADMIN_TOKEN` is the admin's, who is account 1 and 
 | `GET /purchases`, `/purchases/:id` | shop | `?status=` (open, complete, canceled). Shows `overdue`, and each line's `good`, `damaged` and `outstanding` |
 | `POST /purchases` | manager | `supplier`, `due_on`, and `lines` of `blank_id` and `quantity` |
 | `PATCH /purchases/:id` | manager | `due_on` |
-| `POST /purchases/:id/cancel` | manager | Drops what's outstanding, and keeps what arrived |
+| `POST /purchases/:id/cancel` | manager | No body. Drops all that's outstanding, and keeps what arrived |
 | `POST /purchases/:id/deliveries` | packer | `lines` of `blank_id`, `good` and `damaged`. The shop can `GET` these |
 | `GET /designs` | shop, or a designer for their own | |
 | `POST /designs` | manager | `name`, `designer_id`, `setup_cents` a run, `print_cents` a shirt |
@@ -104,7 +104,7 @@ Callers send a bearer token. `ADMIN_TOKEN` is the admin's, who is account 1 and 
 | `GET /orders`, `/orders/:id` | shop, or a designer for their own | `?status=` (waiting, ready, shipped, canceled), `?design_id=`, `?reference=` |
 | `POST /orders` | clerk | `design_id`, `blank_id`, `quantity`, and optionally `reference` |
 | `PATCH /orders/:id` | clerk | `blank_id`, `quantity`, of an open order. One that's left out stays as it was |
-| `POST /orders/:id/cancel` | clerk | |
+| `POST /orders/:id/cancel` | clerk | No body. Cancels all of it, so use `PATCH` for fewer shirts |
 | `POST /orders/:id/ship` | packer | Optionally the `blank_id` and `quantity` that were packed |
 | `POST /orders/:id/write-offs` | manager | `returned_shirts`, `new_shirts`, from an open order |
 | `GET /plan` | shop | Shows `runs`, whose lines have `for_orders` and `ahead`, and `shortages` of blanks, with `missing`, `incoming`, and `covered_on` if enough are on the way |
@@ -112,7 +112,7 @@ Callers send a bearer token. `ADMIN_TOKEN` is the admin's, who is account 1 and 
 | `POST /runs` | operator | `design_id` |
 | `POST /runs/:id/prints` | operator | `blank_id`, `good`, `misprints`. The shop can `GET` these, and `late` says which were late |
 | `POST /runs/:id/late-prints` | manager | The same body, on an open or finished run |
-| `POST /runs/:id/finish` | operator | |
+| `POST /runs/:id/finish` | operator | No body. Report the prints first |
 | `GET /stock` | shop | Printed shirts on the shelf. `?design_id=` |
 | `POST /stock/write-offs` | manager | `design_id`, `blank_id`, `returned_shirts`, `new_shirts` |
 | `GET /write-offs` | shop | Oldest first. One that's from an order has its `order_id` |
@@ -121,7 +121,9 @@ Callers send a bearer token. `ADMIN_TOKEN` is the admin's, who is account 1 and 
 | `POST /returns/:id/inspection` | packer | `passed` |
 | `GET /healthz` | anyone | Says that the server is up. It doesn't check the database |
 
-A list has up to 100 `items`. Pass its `next` as `?after=` for more. Send a write with an `Idempotency-Key` header, and a retry within a day won't repeat it, except that asking for a token always issues another. A 409 has a `code`, such as `not_spare`, `out_of_blanks`, `too_few_shirts`, `order_closed`, `not_as_packed`, `not_outstanding` or `purchase_closed`.
+A list has up to 100 `items`. Pass its `next` as `?after=` for more.
+
+A body with a field that its route doesn't take gets 400. Where the table says "No body", you may send `{}` but nothing else. Send a write with an `Idempotency-Key` header, and a retry within a day won't repeat it, except that asking for a token always issues another. A 409 has a `code`, such as `not_spare`, `out_of_blanks`, `too_few_shirts`, `order_closed`, `not_as_packed`, `not_outstanding` or `purchase_closed`.
 
 ## When it prints ahead
 Extra copies are only added to a run that orders call for, in any color and size of its design. Each color and size is judged on its last eight weeks of sales, less cancellations and returns.

@@ -8,6 +8,7 @@ import server/http { Created }
 import server/row
 import server/verbs { Verbs }
 import ./access { Allowed, Managing, Role }
+import ./inputs { Empty }
 import ./units { Name, Paging }
 
 pub fn add_routes(edit router: http.Router<Text>) {
@@ -35,7 +36,14 @@ fn add_account(manager: Allowed<Managing>, edit tx: Tx, new: NewAccount) -> Crea
 }
 
 // The account's last token stops working. `must_change` fails with 404 if no row matches.
-fn replace_token(manager: Allowed<Managing>, edit tx: Tx, id: Int) -> http.Response {
+fn replace_token(
+  manager: Allowed<Managing>,
+  edit tx: Tx,
+  id: Int,
+  body: http.Body,
+  sent: http.Later<Empty>,
+) -> http.Response {
+  inputs.check_empty(body, sent)
   if id == access.admin_id {
     fail error.conflict(
       "The admin's token is the ADMIN_TOKEN setting. To replace it, change that and restart.",

@@ -10,7 +10,7 @@ import server/verbs { Verbs }
 import ./access { Allowed, Blanks, Designs, Orders, Packing, Selling, Worker }
 import ./blanks
 import ./designs
-import ./inputs
+import ./inputs { Empty }
 import ./rules/filling { Shirts }
 import ./stock { Product }
 import ./units { Name, Paging, Quantity }
@@ -273,7 +273,13 @@ fn save_shipped(edit tx: Tx, worker: Worker, id: Id<Orders>) {
 }
 
 // Its shirts never left the shop, so they go to the next order with no inspection.
-fn cancel(clerk: Allowed<Selling>, edit tx: Tx, id: Id<Orders>) -> Order {
+fn cancel(
+  clerk: Allowed<Selling>,
+  edit tx: Tx,
+  id: Id<Orders>,
+  body: http.Body,
+  sent: http.Later<Empty>,
+) -> Order {
   claim if succeeds {
     save_canceled.calls.size == 1 and stock.receive.calls.size == 1
   }
@@ -290,6 +296,7 @@ fn cancel(clerk: Allowed<Selling>, edit tx: Tx, id: Id<Orders>) -> Order {
       and freed == Shirts { returned: order.returned_shirts, new: order.new_shirts }
   }
 
+  inputs.check_empty(body, sent)
   worker = clerk.worker
   order = find_open(edit tx, worker, id)
   stock.lock_queue(edit tx, worker, order.product(), id, order.held())

@@ -10,6 +10,7 @@ import server/row_ids { Id }
 import server/verbs { Verbs }
 import ./access { Allowed, Blanks, Looking, Managing, Purchases, Worker }
 import ./blanks
+import ./inputs { Empty }
 import ./rules/buying { Arrival }
 import ./units { BlankCount, Name, Paging }
 
@@ -171,7 +172,13 @@ fn move_due_date(
 }
 
 // What has arrived stays on hand.
-fn cancel(manager: Allowed<Managing>, edit tx: Tx, id: Id<Purchases>) -> Purchase {
+fn cancel(
+  manager: Allowed<Managing>,
+  edit tx: Tx,
+  id: Id<Purchases>,
+  body: http.Body,
+  sent: http.Later<Empty>,
+) -> Purchase {
   claim if succeeds {
     save_status.calls.size == 1 and drop_outstanding.calls.size == 1
   }
@@ -186,6 +193,7 @@ fn cancel(manager: Allowed<Managing>, edit tx: Tx, id: Id<Purchases>) -> Purchas
 
   claim before drop_outstanding(_, _, canceled) { save_status called and canceled == id }
 
+  inputs.check_empty(body, sent)
   worker = manager.worker
   _ = find_open(edit tx, worker, id)
   save_status(edit tx, worker, id, :canceled)

@@ -9,6 +9,7 @@ import server/row_ids { Id }
 import server/verbs { Verbs }
 import ./access { Allowed, Designs, Looking, Printing, Worker }
 import ./designs
+import ./inputs { Empty }
 import ./plan
 import ./units { Paging }
 
@@ -85,7 +86,14 @@ fn start(operator: Allowed<Printing>, edit tx: Tx, new: NewRun) -> Created<Run> 
 }
 
 // Whatever wasn't printed stays in the plan, for the next run.
-fn finish(operator: Allowed<Printing>, edit tx: Tx, id: Int) -> Run {
+fn finish(
+  operator: Allowed<Printing>,
+  edit tx: Tx,
+  id: Int,
+  body: http.Body,
+  sent: http.Later<Empty>,
+) -> Run {
+  inputs.check_empty(body, sent)
   worker = operator.worker
   _ = find_open(edit tx, worker, id)
   tx.must_change("update {worker.runs()} set finished_at = now() where id = {id}")
