@@ -35,6 +35,12 @@ pub fn conflict(reply: Reply) -> Text {
   reply.text_at("code")
 }
 
+// Returns the field that's named by a refusal with 400.
+pub fn bad_field(reply: Reply) -> Text {
+  expect reply.status() == 400
+  reply.text_at("field")
+}
+
 pub data Person { id: Int, client: TestClient }
 
 pub fn hire(name: Str, role: Str) -> Person {
