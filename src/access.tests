@@ -112,6 +112,46 @@ test "every write refuses a body that it doesn't understand, and changes nothing
   })
 }
 
+// Each filter in README.md, with a value that it takes.
+const filters: List<(Str, Str, Str)> = [
+  ("/orders", "status", "waiting"),
+  ("/orders", "design_id", "2"),
+  ("/orders", "reference", "web-17"),
+  ("/purchases", "status", "open"),
+  ("/returns", "status", "passed"),
+  ("/runs", "open", "true"),
+  ("/stock", "design_id", "2"),
+]
+
+test "every list, and the plan, takes its own names in a query and refuses any other" {
+  names: List<Str> = filters.map(filter => filter.1) + ["after", "limit", "Limit", "ref", "id"]
+  with_server(() => {
+    _ = set_up_twos()
+    var ignored = List<Text>()
+    for (_, path) in routes_on_twos(reads: true) {
+      is_list = shop.admin().get(path).body.starts_with(`{"items":`)
+      if not is_list and path != "/plan" { continue }
+
+      var own = filters.filter(filter => filter.0 == path).map(filter => (filter.1, filter.2))
+      if is_list { own += [("after", ""), ("limit", "1")] }
+      valid = own.map(((name, value)) => "{name}={value}").join("&")
+      expect shop.admin().get("{path}?{valid}").status() == 200
+
+      for name in Set.of(names) {
+        if is_list and name == "after" { continue }  // An empty one asks for the first page.
+        var queries: List<Text> = ["{name}=", "{name}"]
+        if own.all(each => each.0 != name) { queries += ["{name}=1", "{valid}&{name}=1"] }
+        for query in queries {
+          reply = shop.admin().get("{path}?{query}")
+          if reply.status() != 400 or reply.text_at("field") != name { ignored.push_unique(path) }
+        }
+      }
+    }
+
+    expect ignored == []
+  })
+}
+
 // A designer with two designs, whose orders are at each stage.
 fn set_up_designer(name: Str) -> Customer {
   (designer, manager) = (hire(name, "designer"), hire("manager", "manager").client)
