@@ -1,7 +1,7 @@
 # Notes
 
 ## Open questions about the spec
-None.
+- **Should the other routes refuse a query too?** Only the lists and the plan do, as the ticket asks. So `POST /orders/1/cancel?quantity=1` still cancels the whole order, and a shipment's `?blank_id=` isn't checked.
 
 ## Rules that must always hold
 1. Printing ahead never takes a blank that an open order needs, and never dips into the reserve. That goes for every plan and ordinary report. Only a manager's late report, of shirts that are already printed, isn't held to it.
@@ -55,6 +55,6 @@ None.
 - Beside the spec's three roles there are two more. A clerk (a person or the storefront) enters orders, and a manager can do everything.
 - Orders and designs are numbered across the whole shop, so the gaps in a designer's own ids show how many others there were, though not whose or what.
 - Nothing is deleted. To lock someone out, a manager issues them a new token and discards it.
-- A filter that's sent empty, such as `?reference=`, is ignored.
+- A filter with no `=`, such as `?reference`, counts as empty. An empty `after` asks for the first page, and an empty `limit` gets 400.
 - An order has up to 10,000 shirts, a report up to 10,000 good prints and 10,000 misprints, and a write-off up to 10,000 returned shirts and 10,000 new. A reserve or an adjustment is up to 1,000,000 blanks, a cost up to 10,000,000 cents, and a name, such as a supplier's, up to 100 characters.
 - A purchase or a delivery has 1 to 100 lines, each for a different blank and at least one of it, with counts up to 1,000,000. `lead_days` is 0 to 365, and `case_size` 1 to 10,000.

@@ -8,7 +8,7 @@ import server/http { Created }
 import server/row
 import server/verbs { Verbs }
 import ./access { Allowed, Managing, Role }
-import ./inputs { Empty }
+import ./inputs { Empty, OnlyPaging }
 import ./units { Name, Paging }
 
 pub fn add_routes(edit router: http.Router<Text>) {
@@ -21,7 +21,7 @@ pub fn add_routes(edit router: http.Router<Text>) {
 
 data Account is Json, Row { id: Int, name: Text, role: Role }
 
-fn list_accounts(manager: Allowed<Managing>, paging: Paging) -> Page<Account> {
+fn list_accounts(manager: Allowed<Managing>, paging: Paging, _: OnlyPaging) -> Page<Account> {
   db.page<Account>(access.accounts(manager), "id", paging.page())
 }
 

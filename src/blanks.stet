@@ -8,6 +8,7 @@ import server/http { Created }
 import server/row_ids { Id }
 import server/verbs { Verbs }
 import ./access { Allowed, Blanks, Looking, Managing, Worker }
+import ./inputs { OnlyPaging }
 import ./rules/press { Supply }
 import ./units { BlankCount, CaseSize, Cents, LeadDays, Name, Paging, Reserve }
 
@@ -118,7 +119,7 @@ pub fn add_delivered(edit tx: Tx, worker: Worker, id: Id<Blanks>, good: BlankCou
   )
 }
 
-fn list_blanks(caller: Allowed<Looking>, paging: Paging) -> Page<BlankView> {
+fn list_blanks(caller: Allowed<Looking>, paging: Paging, _: OnlyPaging) -> Page<BlankView> {
   page = db.page<WithIncoming>(rows_with_incoming(caller.worker), "id", paging.page())
   Page { items: page.items.map(blank => blank.view()), next: page.next }
 }

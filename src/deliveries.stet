@@ -9,6 +9,7 @@ import server/row_ids { Id }
 import server/verbs { Verbs }
 import ./access { Allowed, Blanks, Looking, Packing, Purchases, Worker }
 import ./blanks
+import ./inputs { OnlyPaging }
 import ./purchases { Purchase }
 import ./units { BlankCount, Paging }
 
@@ -39,6 +40,7 @@ fn list_deliveries(
   edit tx: Tx,
   id: Id<Purchases>,
   paging: Paging,
+  _: OnlyPaging,
 ) -> Page<Delivery> {
   worker = caller.worker
   _ = purchases.find(edit tx, worker, id)

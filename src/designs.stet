@@ -8,6 +8,7 @@ import server/row
 import server/row_ids { Id }
 import server/verbs { Verbs }
 import ./access { Allowed, Designs, Managing, Role, Worker }
+import ./inputs { OnlyPaging }
 import ./units { Cents, Name, Paging }
 
 pub fn add_routes(edit router: http.Router<Text>) {
@@ -29,7 +30,7 @@ pub fn find(edit tx: Tx, worker: Worker, id: Id<Designs>) -> Design {
   tx.find<Design>(worker.designs(), id) else fail error.not_found("There's no such design.")
 }
 
-fn list_designs(caller: SignedIn<Text>, paging: Paging) -> Page<Design> {
+fn list_designs(caller: SignedIn<Text>, paging: Paging, _: OnlyPaging) -> Page<Design> {
   db.page<Design>(access.visible_designs(caller), "id", paging.page())
 }
 

@@ -1,6 +1,12 @@
 // Ways to read a request, so that nothing that its caller meant is silently ignored.
+import error
+import format
 import json { Json }
+import url
 import server/http
+import ./units { Paging }
+
+// ## Bodies
 
 // Returns none if the request has no body. Any other has to fit T, or this fails with 400.
 pub fn optional_body<T: http.Input>(body: http.Body, sent: http.Later<T>) -> T? {
@@ -11,3 +17,53 @@ pub data Empty is Json {}
 
 // Fails with 400 unless the request has no body, or `{}`.
 pub fn check_empty(body: http.Body, sent: http.Later<Empty>) { _ = optional_body(body, sent) }
+
+// ## Queries
+//
+// The library skips a name that it doesn't know, and reads an empty filter as none, so a lookup
+// that's mistyped would find every row. A handler that takes one of these gets neither.
+
+// The query may have paging, and the fields of the filter F.
+pub type OnlyFilter<F> {}
+
+pub OnlyFilter<F: http.Query> is http.Input {
+  source = :request
+
+  fn read(request: http.Request, _name: Str) -> OnlyFilter<F> {
+    check_query(request, filters: names_in<F>, paging: names_in<Paging>)
+    OnlyFilter {}
+  }
+}
+
+pub data NoFilter is http.Query {}
+pub type OnlyPaging = OnlyFilter<NoFilter>
+
+pub type NoQuery {}
+
+pub NoQuery is http.Input {
+  source = :request
+
+  fn read(request: http.Request, _name: Str) -> NoQuery {
+    check_query(request, filters: [], paging: [])
+    NoQuery {}
+  }
+}
+
+const names_in<T: http.Query>: List<Str> = format.names_of<T, http.InQuery>()
+
+fn check_query(request: http.Request, filters: [Str], paging: [Str]) {
+  (_, query) = request.target().cut('?')
+  for param in url.parse_query(query else "") {
+    if paging.has(param.name) { continue }
+    if not filters.has(param.name) {
+      fail error.with_field(
+        error.bad_request("isn't a known field", code: "unknown_name"),
+        param.name,
+      )
+    }
+
+    if param.value.is_empty() {
+      fail error.with_field(error.bad_request("can't be empty"), param.name)
+    }
+  }
+}

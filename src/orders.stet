@@ -10,7 +10,7 @@ import server/verbs { Verbs }
 import ./access { Allowed, Blanks, Designs, Orders, Packing, Selling, Worker }
 import ./blanks
 import ./designs
-import ./inputs { Empty }
+import ./inputs { Empty, OnlyFilter }
 import ./rules/filling { Shirts }
 import ./stock { Product }
 import ./units { Name, Paging, Quantity }
@@ -56,7 +56,12 @@ data Filter is http.Query {
   reference: Text? = none,
 }
 
-fn list_orders(caller: SignedIn<Text>, filter: Filter, paging: Paging) -> Page<Order> {
+fn list_orders(
+  caller: SignedIn<Text>,
+  filter: Filter,
+  paging: Paging,
+  _: OnlyFilter<Filter>,
+) -> Page<Order> {
   var rows = access.visible_orders(caller)
   if filter.status is some(status) { rows = rows.where("status = {status}") }
   if filter.design_id is some(design_id) { rows = rows.where("design_id = {design_id}") }

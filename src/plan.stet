@@ -9,6 +9,7 @@ import server/row_ids { Id }
 import server/verbs { Verbs }
 import ./access { Allowed, Blanks, Designs, Looking, Worker }
 import ./blanks { Blank }
+import ./inputs { NoQuery }
 import ./purchases
 import ./rules/ahead { Candidate }
 import ./rules/buying
@@ -46,7 +47,7 @@ data Shortage is Json {
 
 data Plan is Json { runs: List<PlannedRun>, shortages: List<Shortage> }
 
-fn show_plan(caller: Allowed<Looking>, edit tx: Tx) -> Plan {
+fn show_plan(caller: Allowed<Looking>, edit tx: Tx, _: NoQuery) -> Plan {
   worker = caller.worker
   all_blanks = blanks.by_id(edit tx, worker)
   Plan {

@@ -9,6 +9,7 @@ import server/row_ids { Id }
 import server/verbs { Verbs }
 import ./access { Allowed, Blanks, Looking, Managing, Printing, Worker }
 import ./blanks
+import ./inputs { OnlyPaging }
 import ./rules/filling { Shirts }
 import ./rules/press { Refusal, Report, Supply }
 import ./runs
@@ -33,7 +34,13 @@ data Print is Json, Row {
   recorded_at: Moment,
 }
 
-fn list_prints(caller: Allowed<Looking>, edit tx: Tx, id: Int, paging: Paging) -> Page<Print> {
+fn list_prints(
+  caller: Allowed<Looking>,
+  edit tx: Tx,
+  id: Int,
+  paging: Paging,
+  _: OnlyPaging,
+) -> Page<Print> {
   run = runs.find(edit tx, caller.worker, id)
   tx.page<Print>(caller.worker.prints().where("run_id = {run.id}"), "id", paging.page())
 }

@@ -10,7 +10,7 @@ import server/row_ids { Id }
 import server/verbs { Verbs }
 import ./access { Allowed, Blanks, Looking, Managing, Purchases, Worker }
 import ./blanks
-import ./inputs { Empty }
+import ./inputs { Empty, OnlyFilter }
 import ./rules/buying { Arrival }
 import ./units { BlankCount, Name, Paging }
 
@@ -112,6 +112,7 @@ fn list_purchases(
   edit tx: Tx,
   filter: Filter,
   paging: Paging,
+  _: OnlyFilter<Filter>,
 ) -> Page<Purchase> {
   var listed = rows(caller.worker)
   if filter.status is some(status) { listed = listed.where("status = {status}") }

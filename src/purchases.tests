@@ -119,6 +119,7 @@ test "a canceled purchase is closed, isn't overdue, and leaves the others alone"
     expect shop.conflict(shop.move_due_date(late, "2099-01-10")) == "purchase_closed"
     expect shop.cancel_purchase(99).status() == 404
     expect listed_ids("?status=canceled") == [late] and listed_ids("?status=complete") == [done]
-    expect listed_ids("?status=open") == [open] and listed_ids("?status=") == [late, done, open]
+    expect listed_ids("?status=open") == [open] and listed_ids("") == [late, done, open]
+    expect shop.bad_field(admin().get("/purchases?status=")) == "status"
   })
 }

@@ -8,6 +8,7 @@ import server/row
 import server/row_ids { Id }
 import server/verbs { Verbs }
 import ./access { Allowed, Blanks, Designs, Looking, Orders, Packing, Worker }
+import ./inputs { OnlyFilter }
 import ./orders
 import ./rules/filling { Shirts }
 import ./stock { Product }
@@ -37,7 +38,12 @@ data Return is Json, Row {
 
 data Filter is http.Query { status: Status? = none }
 
-fn list_returns(caller: Allowed<Looking>, filter: Filter, paging: Paging) -> Page<Return> {
+fn list_returns(
+  caller: Allowed<Looking>,
+  filter: Filter,
+  paging: Paging,
+  _: OnlyFilter<Filter>,
+) -> Page<Return> {
   var rows = caller.worker.returns()
   if filter.status is some(status) { rows = rows.where("status = {status}") }
   db.page<Return>(rows, "id", paging.page())

@@ -9,7 +9,7 @@ import server/row_ids { Id }
 import server/verbs { Verbs }
 import ./access { Allowed, Designs, Looking, Printing, Worker }
 import ./designs
-import ./inputs { Empty }
+import ./inputs { Empty, OnlyFilter }
 import ./plan
 import ./units { Paging }
 
@@ -44,7 +44,12 @@ pub fn find_open(edit tx: Tx, worker: Worker, id: Int) -> Run {
 
 data Filter is http.Query { open: Bool? = none }
 
-fn list_runs(caller: Allowed<Looking>, filter: Filter, paging: Paging) -> Page<Run> {
+fn list_runs(
+  caller: Allowed<Looking>,
+  filter: Filter,
+  paging: Paging,
+  _: OnlyFilter<Filter>,
+) -> Page<Run> {
   var rows = caller.worker.runs().read_only()
   if filter.open is some(is_open) { rows = rows.where("(finished_at is null) = {is_open}") }
   db.page<Run>(rows, "id", paging.page())

@@ -7,6 +7,7 @@ import server/row
 import server/row_ids { Id }
 import server/verbs { Verbs }
 import ./access { Allowed, Blanks, Designs, Looking, Orders, Worker }
+import ./inputs { OnlyFilter }
 import ./rules/filling { Shirts }
 import ./units { Paging }
 
@@ -18,7 +19,12 @@ pub data Product is Row { design_id: Id<Designs>, blank_id: Id<Blanks> }
 data Shelf is Json, Row { design_id: Int, blank_id: Int, returned_shirts: Size, new_shirts: Size }
 data Filter is http.Query { design_id: Int? = none }
 
-fn list_stock(caller: Allowed<Looking>, filter: Filter, paging: Paging) -> Page<Shelf> {
+fn list_stock(
+  caller: Allowed<Looking>,
+  filter: Filter,
+  paging: Paging,
+  _: OnlyFilter<Filter>,
+) -> Page<Shelf> {
   var rows = caller.worker.shelves().where("returned_shirts + new_shirts > 0")
   if filter.design_id is some(design_id) { rows = rows.where("design_id = {design_id}") }
   db.page<Shelf>(rows, "design_id, blank_id", paging.page())

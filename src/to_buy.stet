@@ -7,6 +7,7 @@ import server/row_ids { Id }
 import server/verbs { Verbs }
 import ./access { Allowed, Blanks, Looking }
 import ./blanks { WithIncoming }
+import ./inputs { OnlyPaging }
 import ./rules/ahead { Weekly, weeks }
 import ./rules/buying { Advice, Outlook }
 import ./sales
@@ -17,7 +18,7 @@ pub fn add_routes(edit router: http.Router<Text>) { router.query("GET /to-buy", 
 data Item is Json { blank_id: Id<Blanks>, color: Text, size: Text, advice: format.Flat<Advice> }
 
 // Every blank is judged before any is paged, so that only the last page can be short.
-fn list_to_buy(caller: Allowed<Looking>, edit tx: Tx, paging: Paging) -> Page<Item> {
+fn list_to_buy(caller: Allowed<Looking>, edit tx: Tx, paging: Paging, _: OnlyPaging) -> Page<Item> {
   rows = blanks.rows_with_incoming(caller.worker)
   sold = sales.by_blank(edit tx, caller.worker)
   wanted = tx.all<WithIncoming>("select * from {rows} listed")

@@ -11,6 +11,7 @@ import server/verbs { Verbs }
 import ./access { Allowed, Blanks, Designs, Looking, Managing, Orders, Worker }
 import ./blanks
 import ./designs
+import ./inputs { OnlyPaging }
 import ./orders
 import ./rules/filling { Shirts }
 import ./stock { Product }
@@ -33,7 +34,7 @@ data WriteOff is Json, Row {
   recorded_at: Moment,
 }
 
-fn list_write_offs(caller: Allowed<Looking>, paging: Paging) -> Page<WriteOff> {
+fn list_write_offs(caller: Allowed<Looking>, paging: Paging, _: OnlyPaging) -> Page<WriteOff> {
   db.page<WriteOff>(caller.worker.write_offs(), "id", paging.page())
 }
 
