@@ -68,6 +68,42 @@ test "a blank's sales are totaled by week, until they're eight weeks old" {
   })
 }
 
+test "one job that was entered over two days isn't bought again, at any age" {
+  with_server(() => {
+    ((fox, _), medium) = (shop.two_designs(), shop.add_blank("M", 1000))
+    _ = sell(fox, medium, 500)
+    move_clock(day)
+    _ = sell(fox, medium, 500)
+    expect shop.on_hand(medium) == 0
+
+    // Once a week they fall in different weeks, first when they're 6½ and 7½ days old.
+    move_clock(12h)
+    for _ in 0..57 {
+      expect advice(medium) is none
+      move_clock(day)
+    }
+  })
+}
+
+test "beside a job that falls in two weeks, the advice follows the ordinary sales" {
+  with_server(() => {
+    ((fox, _), medium) = (shop.two_designs(), shop.add_blank("M", 1041, reserve: 5))
+    expect admin().patch("/blanks/{medium}", `{"lead_days":10,"case_size":12}`).status() == 200
+    _ = sell(fox, medium, 9)
+    move_clock(day * 7)
+    dozen = sell(fox, medium, 12)
+    move_clock(day * 9)
+    _ = sell(fox, medium, 500)
+    move_clock(day * 2)
+    _ = sell(fox, medium, 500)
+    move_clock(day * 6)
+    expect shop.on_hand(medium) == 20 and advice(medium) == (12, 35, 24)
+
+    _ = created(shop.send_back(dozen))
+    expect advice(medium) == (11, 32, 12)
+  })
+}
+
 fn blank_ids(page: Reply) -> List<Int> {
   json.parse(page.body).at("items").items().map(item => item.at("blank_id").int())
 }
