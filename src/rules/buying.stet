@@ -23,6 +23,12 @@ pub fn advise(outlook: Outlook) -> Advice {
   claim outlook.sold.count(sold => sold >= result.weekly) >= 2
   claim outlook.sold.count(sold => sold > result.weekly) <= 1
 
+  // One job is never bought again. If it's entered within a week, it can fall in two weeks that are
+  // side by side, and wherever those are, some other week sold as much as is expected.
+  claim every first in 0..weeks - 1 {
+    (outlook.sold[..first] + outlook.sold[first + 2..]).any(sold => sold >= result.weekly)
+  }
+
   // Beyond the orders and the reserve, the target is just enough for the lead time and a week.
   spec committed = outlook.supply.needed + outlook.supply.reserve
   claim 0 <= 7 * (result.target - committed) - result.weekly * (outlook.lead_days + 7) < 7
