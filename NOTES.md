@@ -20,6 +20,7 @@
 14. A changed order is still the same order, and as old as it was: it keeps its `id`, `reference`, design and `placed_at`.
 15. A request that's refused changes nothing.
 16. A shipment that says what was packed is saved only if that's just what the order is for.
+17. One job that's entered within a week never raises `weekly` above the best of the weeks that it isn't in.
 
 ## Other rules
 - An order is taken even when its blanks have run out. It ships whole or not at all.

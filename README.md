@@ -51,9 +51,11 @@ The order and the reserve make a `target` of 15, so the advice is to `buy` 24. O
 The purchase is `complete`, 22 blanks are on hand, and the order has a run. A delivery is final, so a miscount takes an adjustment.
 
 The advice for each blank is:
-- `weekly`: the second highest of its last eight weeks' sales, over all designs. They're counted as for printing ahead.
+- `weekly`: the third highest of its last eight weeks' sales, over all designs. They're counted as for printing ahead.
 - `target`: `needed` + `reserve` + `weekly` × (`lead_days` + 7) / 7, rounded up. That lasts through the delivery and until next week's buying.
 - `buy`: `target` − `on_hand` − `incoming`, rounded up to whole cases. The blank is listed only if that's above 0.
+
+`weekly` passes over the two best weeks, so that one bulk job isn't bought again even if it falls in both. That has two limits: a blank needs sales in three weeks before its `weekly` is above 0, and a job that's spread over more than a week may still be copied.
 
 **An overdue purchase still counts as incoming,** so look for `overdue` in `/purchases?status=open` before you buy. Move its `due_on` if it's late. Cancel it if the rest won't come, and the advice then makes up for it.
 
@@ -143,6 +145,7 @@ A copy is planned if `chance × saving > (1 − chance) × risk`. If spare blank
 - Handing out shirts loses none, gives none twice and overfills no order. Returned shirts go first, older orders are served first, and no shirt stays on the shelf while an order waits for it. This is about each handout: a newer order keeps what it already holds, even if an older one is later changed or has shirts written off.
 - The extra copies for a blank fit within its spare, and each meets the rule under "When it prints ahead". None that meets it is left out while a blank is spare. If blanks are scarce, the likeliest copies get them, and a tie goes to the run that's listed first.
 - The advice for a blank follows the three lines under "A week's buying". Buying just that leaves nothing to buy, and a case fewer wouldn't. With what's on hand and incoming, it covers the open orders and the reserve.
+- However much two weeks in a row sold, `weekly` is no more than one of the other six did.
 - A shortage's `covered_on` is the date of the arrival that brings its last missing blank. There's none only if too few are coming.
 
 **Proved of the routes,** about the values that they save, given the rows that they've just read:

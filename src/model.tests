@@ -291,7 +291,7 @@ pub fn Model.advice(self, blank: Int) -> (Int, Int, Int) {
   totals = List.filled_by(8, week => ages.count(age => age == week))
 
   var weekly = 0, to_sell = 0, buy = 0
-  while totals.count(sold => sold > weekly) >= 2 { weekly += 1 }
+  while totals.count(sold => sold > weekly) >= 3 { weekly += 1 }
   while to_sell * 7 < weekly * (@lead_days[blank] + 7) { to_sell += 1 }
   target = @needed(blank) + @reserve[blank] + to_sell
   while @on_hand[blank] + @incoming(blank).size + buy < target { buy += @case_size[blank] }

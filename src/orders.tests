@@ -167,10 +167,12 @@ test "a changed order is a sale of its new blank, from when it was first placed"
     first = order(fox, medium, 4)
     move_clock(day * 10)
     _ = order(fox, large, 7)
-    expect shop.advice(medium) == (0, 4, 4) and shop.advice(large) == (0, 7, 7)
+    move_clock(day * 10)
+    _ = order(fox, large, 5)
+    expect shop.advice(medium) == (0, 4, 4) and shop.advice(large) == (0, 12, 12)
 
     expect change_order(first, blank: large).status() == 200
-    expect shop.advice(medium) is none and shop.advice(large) == (4, 19, 19)
+    expect shop.advice(medium) is none and shop.advice(large) == (4, 24, 24)
   })
 }
 

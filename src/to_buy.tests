@@ -18,12 +18,14 @@ test "the advice follows all designs' sales, less returns, and comes in whole ca
     _ = sell(fox, medium, 40)
     move_clock(day)
     _ = order(fox, medium, 3)
-    expect shop.on_hand(medium) == 20 and advice(medium) == (10, 33, 24)
+    expect shop.on_hand(medium) == 20 and advice(medium) == (9, 30, 12)
 
     _ = created(shop.send_back(owls))
     expect advice(medium) == (9, 30, 12)
-    _ = buy([(medium, 9)])
-    expect advice(medium) == (9, 30, 12)
+    _ = created(shop.send_back(owls))
+    expect advice(medium) == (8, 28, 12)
+    _ = buy([(medium, 7)])
+    expect advice(medium) == (8, 28, 12)
     _ = buy([(medium, 1)])
     expect advice(medium) is none
   })
@@ -56,15 +58,17 @@ test "a blank's sales are totaled by week, until they're eight weeks old" {
     _ = order(fox, medium, 2)
     move_clock(day * 7 - 1m)
     _ = (order(owl, medium, 3), order(owl, large, 4))
-    expect advice(medium) == (0, 5, 5)
+    move_clock(day * 7)
+    _ = order(fox, medium, 5)
+    expect advice(medium) == (0, 10, 10)
     move_clock(2m)
-    expect advice(medium) == (2, 9, 9) and advice(large) == (0, 4, 4)
+    expect advice(medium) == (2, 14, 14) and advice(large) == (0, 4, 4)
 
-    // The first order is then 55 days old, and the second 48.
-    move_clock(day * 48)
-    expect advice(medium) == (2, 9, 9)
+    // The orders are then 55, 48 and 41 days old.
+    move_clock(day * 41)
+    expect advice(medium) == (2, 14, 14)
     move_clock(day)
-    expect advice(medium) == (0, 5, 5)
+    expect advice(medium) == (0, 10, 10)
   })
 }
 

@@ -19,9 +19,9 @@ pub data Advice is Json { weekly: Size, target: Size, buy: Size }
 
 // The target lasts through the delivery, and until next week's buying.
 pub fn advise(outlook: Outlook) -> Advice {
-  // `weekly` is the second highest week.
-  claim outlook.sold.count(sold => sold >= result.weekly) >= 2
-  claim outlook.sold.count(sold => sold > result.weekly) <= 1
+  // `weekly` is the third highest week.
+  claim outlook.sold.count(sold => sold >= result.weekly) >= 3
+  claim outlook.sold.count(sold => sold > result.weekly) <= 2
 
   // One job is never bought again. If it's entered within a week, it can fall in two weeks that are
   // side by side, and wherever those are, some other week sold as much as is expected.
@@ -44,7 +44,7 @@ pub fn advise(outlook: Outlook) -> Advice {
   claim expected(outlook) + result.buy >= committed
 
   supply = outlook.supply
-  weekly = outlook.sold.sorted()[weeks - 2]  // so that one bulk order isn't copied
+  weekly = outlook.sold.sorted()[weeks - 3]
   target = supply.needed + supply.reserve + (weekly * (outlook.lead_days + 7)).ceil_div(7)
   lacking = max(target - supply.on_hand - outlook.incoming, 0)
   Advice { weekly, target, buy: lacking.round_up(outlook.case_size) }

@@ -15,10 +15,11 @@ fn selling(sold: Weekly, lead_days: LeadDays = 7, case_size: CaseSize = 1) -> Ou
   Outlook { sold, supply, incoming: 0, lead_days, case_size }
 }
 
-test "one bulk week isn't copied, but two alike are" {
+test "two bulk weeks aren't copied, but three alike are" {
   expect advise(selling([0, 0, 500, 0, 0, 0, 0, 0])).buy == 0
-  expect advise(selling([1, 3, 500, 2, 0, 0, 0, 0])).weekly == 3
-  expect advise(selling([500, 0, 0, 0, 0, 0, 1, 500])).weekly == 500
+  expect advise(selling([1, 3, 500, 2, 0, 0, 0, 0])).weekly == 2
+  expect advise(selling([500, 0, 0, 0, 0, 0, 1, 500])).weekly == 1
+  expect advise(selling([500, 0, 0, 500, 0, 0, 1, 500])).weekly == 500
 }
 
 test "the target and the cases are rounded up, and no further" {
