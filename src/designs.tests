@@ -1,6 +1,6 @@
 import json
 import keys
-import server/scenarios
+import server/scenarios { Reply, TestClient }
 import ./shop { admin, hire, test_keys, with_server }
 
 with scenarios, Keys, keys.KeyChecks = test_keys()
@@ -29,5 +29,53 @@ test "a design belongs to a designer, and only a manager sets its costs" {
     listed = admin().get("/designs")
     expect listed.int_at("items.0.setup_cents") == 900
     expect listed.int_at("items.0.print_cents") == 200
+  })
+}
+
+fn give(design: Int, designer: Int, client: TestClient = admin()) -> Reply {
+  client.patch("/designs/{design}", json.object().put("designer_id", designer).finish())
+}
+
+fn listed_ids(client: TestClient, path: Str) -> List<Int> {
+  json.parse(client.get(path).body).at("items").items().map(item => item.at("id").int())
+}
+
+fn read_books() -> List<Text> {
+  ["/orders", "/stock", "/runs", "/blanks", "/plan", "/to-buy"].map(path => admin().get(path).body)
+}
+
+test "a design that was given to the wrong designer can be moved, with all its orders" {
+  with_server(() => {
+    (ann, bea, clerk) = (hire("ann", "designer"), hire("bea", "designer"), hire("cy", "clerk"))
+    (medium, large) = (shop.add_blank("M", 5), shop.add_blank("L", 5))
+    (fox, owl) = (shop.add_design("Fox", ann, setup_cents: 2500), shop.add_design("Owl", ann))
+    (shipped, waiting, owls) =
+      (shop.sell(fox, medium, 1), shop.order(fox, medium, 1), shop.order(owl, medium, 1))
+    _ = shop.created(shop.print(shop.start_run(fox), large, 1))
+    (designs, books) = (admin().get("/designs").body, read_books())
+
+    for id in [clerk.id, 1, 99] {
+      body = json.object().put("designer_id", id).put("setup_cents", 900).finish()
+      expect admin().patch("/designs/{fox}", body).status() == 404
+    }
+
+    expect admin().patch("/designs/{fox}", `{"designer_id":null}`).status() == 400
+    expect give(99, bea.id).status() == 404
+    for person in [ann, bea, clerk] { expect give(fox, bea.id, person.client).status() == 403 }
+    expect admin().get("/designs").body == designs
+
+    moved = give(fox, bea.id)
+    expect moved.status() == 200 and moved.int_at("designer_id") == bea.id
+    expect moved.int_at("setup_cents") == 2500
+    expect listed_ids(bea.client, "/designs") == [fox]
+      and listed_ids(bea.client, "/orders") == [shipped, waiting]
+    expect listed_ids(ann.client, "/designs") == [owl]
+      and listed_ids(ann.client, "/orders") == [owls]
+    for id in [shipped, waiting] { expect ann.client.get("/orders/{id}").status() == 404 }
+    expect read_books() == books
+
+    both = json.object().put("designer_id", ann.id).put("setup_cents", 900).finish()
+    expect admin().patch("/designs/{fox}", both).status() == 200
+    expect ann.client.get("/designs").int_at("items.0.setup_cents") == 900
   })
 }
