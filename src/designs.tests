@@ -1,5 +1,6 @@
 import json
 import keys
+import tasks
 import server/scenarios { Reply, TestClient }
 import ./shop { admin, hire, test_keys, with_server }
 
@@ -77,5 +78,66 @@ test "a design that was given to the wrong designer can be moved, with all its o
     both = json.object().put("designer_id", ann.id).put("setup_cents", 900).finish()
     expect admin().patch("/designs/{fox}", both).status() == 200
     expect ann.client.get("/designs").int_at("items.0.setup_cents") == 900
+  })
+}
+
+// There are three designers and two designs, which are counted from 0.
+type Designer = Int where 0 <= it <= 2
+type Which = Int where 0 <= it <= 1
+type Step = give(Which, Designer) | set_cost(Which) | order(Which) | sell(Which) | cancel(Which)
+type Steps = List<Step> where it.size <= 8
+
+test "each designer sees just the designs that are theirs now, and their orders" (steps: Steps) {
+  set_time_limit(2m)
+  with_server(() => {
+    designers = ["ann", "bea", "cy"].map(name => hire(name, "designer"))
+    designs = ["Fox", "Owl"].map(name => shop.add_design(name, designers[0]))
+    (printed, unprinted) = (shop.add_blank("M", 99), shop.add_blank("L", 0))
+    var owners = [0, 0], orders = List<(Int, Which)>()
+
+    opening: List<Step> = [:sell(0), :order(1), :give(0, 1)]
+    for step in opening + steps {
+      match step {
+        :give(which, to) => {
+          expect give(designs[which], designers[to].id).status() == 200
+          owners[which] = to
+        }
+        :set_cost(which) => shop.set("/designs/{designs[which]}", "print_cents", 300)
+        :order(which) => orders.push((shop.order(designs[which], unprinted, 1), which))
+        :sell(which) => orders.push((shop.sell(designs[which], printed, 1), which))
+        :cancel(which) => {
+          id = shop.order(designs[which], unprinted, 1)
+          expect shop.cancel(id).status() == 200
+          orders.push((id, which))
+        }
+      }
+
+      for at, designer in designers {
+        own = [0, 1].filter(which => owners[which] == at)
+        expect listed_ids(designer.client, "/designs") == own.map(which => designs[which])
+        expect listed_ids(designer.client, "/orders")
+          == orders.filter(order => own.has(order.1)).map(order => order.0)
+        for (id, which) in orders {
+          expect designer.client.get("/orders/{id}").status()
+            == if own.has(which) { 200 } else { 404 }
+        }
+      }
+    }
+  })
+}
+
+test "a change of costs doesn't undo a move that's made at the same time" {
+  with_server(() => {
+    (fox, bea) = (shop.two_designs().0, hire("bea", "designer"))
+    statuses = tasks.map_index(2, i => {
+      (if i == 0 {
+        give(fox, bea.id)
+      } else {
+        admin().patch("/designs/{fox}", `{"setup_cents":900}`)
+      }).status()
+    })
+
+    expect statuses == [200, 200]
+      and bea.client.get("/designs").int_at("items.0.setup_cents") == 900
   })
 }
