@@ -10,7 +10,7 @@
 4. No order waits while a shirt that would fill it sits on the shelf. Returned shirts go first, and the oldest order is served first, so it gets the returned ones.
 5. Every good print and passed return is on a shelf, held by an order, shipped or written off, exactly once.
 6. Extra copies are only planned for steady sellers, and only when the saved setup outweighs the risk. Scarce blanks go to the likeliest copies.
-7. A designer sees only their own designs and orders.
+7. A designer sees only the designs that are theirs now, and those designs' orders.
 8. A report, a shipment, a cancellation, an inspection, a write-off and a delivery are final. Only a shipped order's shirts can come back, each once.
 9. Only an account's latest token works. The admin's is always `ADMIN_TOKEN`.
 10. Only a manager writes shirts off, from a shelf or an open order, and never more of either kind than it holds. That changes no count of blanks, sale, report or verdict.
@@ -54,6 +54,7 @@
 - What's outstanding counts as incoming however overdue or far off it is. So it holds back the advice until it's delivered or canceled, and `covered_on` may be in the past.
 - The advice goes by sales alone, and not by the printed stock or by whether a seller is steady. It isn't capped, so more than 1,000,000 of a blank takes several purchases.
 - Beside the spec's three roles there are two more. A clerk (a person or the storefront) enters orders, and a manager can do everything.
+- A `designer_id` that isn't a designer's gets 404, even a manager's, and no cost that's sent with it is saved. Nothing records who had a design before.
 - Orders and designs are numbered across the whole shop, so the gaps in a designer's own ids show how many others there were, though not whose or what.
 - Nothing is deleted. To lock someone out, a manager issues them a new token and discards it.
 - A filter with no `=`, such as `?reference`, counts as empty. An empty `after` asks for the first page, and an empty `limit` gets 400.

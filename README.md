@@ -81,6 +81,8 @@ Say that 100 good prints were typed for 10, of design 1 on blank 1. Of the 90 th
 
 The shelf goes first, or it would refill the order with more shirts that don't exist.
 
+If a design was given to the wrong designer, a manager sends the right `designer_id` to `PATCH /designs/:id`. The new designer then sees the design and all its orders, past ones too, and the old one sees none of them. Its orders, stock, runs and sales stay as they were.
+
 If a report was refused as `not_spare`, or its run is finished, and the shirts are already printed, a manager sends it to `POST /runs/:id/late-prints`. That may use the reserve and other orders' blanks, and any shortage then shows in the plan. **A late report only records the past.** The service can't check that the shirts were already printed, so never use one to make room for printing more.
 
 ## Routes
@@ -102,7 +104,7 @@ Callers send a bearer token. `ADMIN_TOKEN` is the admin's, who is account 1 and 
 | `POST /purchases/:id/deliveries` | packer | `lines` of `blank_id`, `good` and `damaged`. The shop can `GET` these |
 | `GET /designs` | shop, or a designer for their own | |
 | `POST /designs` | manager | `name`, `designer_id`, `setup_cents` a run, `print_cents` a shirt |
-| `PATCH /designs/:id` | manager | `setup_cents`, `print_cents` |
+| `PATCH /designs/:id` | manager | `designer_id`, `setup_cents`, `print_cents` |
 | `GET /orders`, `/orders/:id` | shop, or a designer for their own | `?status=` (waiting, ready, shipped, canceled), `?design_id=`, `?reference=` |
 | `POST /orders` | clerk | `design_id`, `blank_id`, `quantity`, and optionally `reference` |
 | `PATCH /orders/:id` | clerk | `blank_id`, `quantity`, of an open order. One that's left out stays as it was |

@@ -108,11 +108,7 @@ Adjustments is tables.Shared { name = "adjustment" }
 pub fn Worker.adjustments(self) -> Writable<Adjustments, Everyone> { Adjustments.rows() }
 
 pub type Designs {}
-
-Designs is tables.Shared {
-  name = "design"
-  fixed = ["designer_id"]
-}
+Designs is tables.Shared { name = "design" }
 
 pub Designs is row_ids.Table {
   Key = Int

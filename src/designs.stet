@@ -14,7 +14,7 @@ import ./units { Cents, Name, Paging }
 pub fn add_routes(edit router: http.Router<Text>) {
   router.read("GET /designs", list_designs)
   router.change("POST /designs", add_design)
-  router.change("PATCH /designs/:id", change_costs)
+  router.change("PATCH /designs/:id", change_terms)
 }
 
 pub data Design is Json, Row {
@@ -34,11 +34,16 @@ fn list_designs(caller: SignedIn<Text>, paging: Paging, _: OnlyPaging) -> Page<D
   db.page<Design>(access.visible_designs(caller), "id", paging.page())
 }
 
+// Fails with 404 unless the account is a designer's.
+fn check_designer(edit tx: Tx, manager: Allowed<Managing>, id: Int) {
+  role = tx.one<Role>("select role from {access.accounts(manager)} where id = {id}")
+  if role is not some(:designer) { fail error.not_found("There's no such designer.") }
+}
+
 data NewDesign is Json { name: Name, designer_id: Int, setup_cents: Cents, print_cents: Cents }
 
 fn add_design(manager: Allowed<Managing>, edit tx: Tx, new: NewDesign) -> Created<Design> {
-  role = tx.one<Role>("select role from {access.accounts(manager)} where id = {new.designer_id}")
-  if role is not some(:designer) { fail error.not_found("There's no such designer.") }
+  check_designer(edit tx, manager, new.designer_id)
 
   Created(row.required(tx.execute_one<Design>("""
     insert into {manager.worker.designs()} (name, designer_id, setup_cents, print_cents)
@@ -47,18 +52,24 @@ fn add_design(manager: Allowed<Managing>, edit tx: Tx, new: NewDesign) -> Create
     """)))
 }
 
-data Costs is Json { setup_cents: Cents, print_cents: Cents }
+data Terms is Json { designer_id: Int, setup_cents: Cents, print_cents: Cents }
 
-fn change_costs(
+// Who sees an order follows from its design, so a new designer gets all of them, past ones too.
+fn change_terms(
   manager: Allowed<Managing>,
   edit tx: Tx,
   id: Id<Designs>,
-  patch: http.Patch<Costs>,
+  patch: http.Patch<Terms>,
 ) -> Design {
   design = find(edit tx, manager.worker, id)
-  Costs { setup_cents, print_cents } =
-    patch.applied_to(Costs { setup_cents: design.setup_cents, print_cents: design.print_cents })
-  changed = Design { ..copy design, setup_cents, print_cents }
+  Terms { designer_id, setup_cents, print_cents } = patch.applied_to(Terms {
+    designer_id: design.designer_id,
+    setup_cents: design.setup_cents,
+    print_cents: design.print_cents,
+  })
+
+  check_designer(edit tx, manager, designer_id)
+  changed = Design { ..copy design, designer_id, setup_cents, print_cents }
   tx.save(manager.worker.designs(), design, changed)
   changed
 }
