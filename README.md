@@ -170,7 +170,7 @@ src/main.stet lists the functions that may change a blank, a report, an order, a
 - **The SQL.** That includes counting the blanks that open orders need, and putting orders in order of age and arrivals in order of date. It also includes that requests run as if one at a time, and that one that's refused changes nothing.
 - **The plan and the advice as a whole.** The decisions are proved, but not the sales, costs, stock, spare and incoming blanks that they're given, or how their answers are shown. Nor are the grouping of orders into runs, the order of the runs (which settles ties), which orders get scarce blanks, or how many blanks are missing.
 - **How a request is read, and who may send it.** That includes that only a manager can report late, and only by `late-prints`, and that a delivery can't name a blank twice.
-- **The other routes,** such as those that add, edit or adjust a blank, start or finish a run, record a return, or add a purchase or move its date.
+- **The other routes,** such as those that add, edit or adjust a blank, move a design, start or finish a run, record a return, or add a purchase or move its date.
 
 Only planned copies are proved to be worthwhile. An operator may report others, on any spare blank, and a manager may report them late, on any blank.
 
@@ -183,9 +183,11 @@ Only planned copies are proved to be worthwhile. An operator may report others, 
 - A report, a write-off, a closed order, an inspected return, a delivery's line and a closed purchase never change, and nor does a quantity that was bought. No report, write-off, order, return or line of a purchase or a delivery is deleted.
 
 **The tests** cover what isn't proved, and retries. They:
-- compare the server with an independent model of two designs on two blanks, as costs change, hours pass, orders are changed, runs start and finish, shirts are written off, reports come late and blanks are bought and delivered, including the order of the runs, their sheets, the shortages and the advice
+- compare the server with an independent model of two designs on two blanks, as costs change, hours pass, orders are changed and shipped, runs start and finish, shirts are written off, reports come late and blanks are bought and delivered, including the order of the runs, their sheets, the shortages and the advice
 - try sales a second either side of midnight UTC, and of one, two, seven and eight weeks old
 - check that a designer's replies are the same whatever another's designs and orders are, apart from the gaps in ids (NOTES.md)
+- move designs between designers in any order, and check what each then sees
+- send every write a body that it doesn't take, and every list and the plan unknown names and empty filters
 - replace tokens and `ADMIN_TOKEN` in any order, and try every earlier one
 - upgrade databases from before write-offs and before purchases, and check that a cancellation or a change locks orders oldest first, and a change its shelves in order of blank
 - race two built copies, and send the largest requests to a shop with 1,000 designs and 61,000 orders. There a plan takes about half a second, and a report that fills 10,000 orders about seven. A change that frees shirts for as many takes about as long as that report.

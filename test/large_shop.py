@@ -122,3 +122,13 @@ with serving() as server:
     assert (changed["returned_shirts"], changed["new_shirts"], changed["waiting"]) == (1, 9989, 10)
     assert timed("GET", "/blanks/3")["needed"] == 0
     assert timed("PATCH", f"/orders/{order['id']}", {"quantity": 1})["status"] == "ready"
+
+    # The largest order ships as it was packed, and the design with the most orders changes hands.
+    packed = {"blank_id": 1, "quantity": 10000}
+    timed("POST", late, {"blank_id": 1, "good": 10})
+    timed("PATCH", f"/orders/{order['id']}", packed)
+    assert timed("POST", f"/orders/{order['id']}/ship", packed)["status"] == "shipped"
+    timed("POST", f"/runs/{run}/finish", {})
+    bea = timed("POST", "/accounts", {"name": "bea", "role": "designer"})["id"]
+    timed("POST", f"/accounts/{bea}/token", {})
+    assert timed("PATCH", "/designs/1", {"designer_id": bea})["designer_id"] == bea
