@@ -31,7 +31,7 @@
 - A changed order counts as a sale of its new blank and quantity, from when it was first placed.
 - A change to a closed order gets 409 `order_closed` even if it's empty, or names an unknown blank. A malformed one gets 400 first.
 - A shipment's refusals come in this order: 400 if it's malformed, 404, `order_closed`, `not_as_packed` and `not_ready`. An unknown `blank_id` is `not_as_packed`.
-- A body that's sent to a route that takes none gets 400 ahead of any 404 or 409. A body of only spaces counts as one.
+- On a write that takes no body, anything but `{}` gets 400 ahead of any 404 or 409, even a body of only spaces.
 - A write-off keeps the blank that its shirts were on, even if its order is later changed to another.
 - An order whose shirts are written off keeps its place by age. It's refilled from the shelf at once, but takes none from another order, even a newer one. What it still lacks is planned as usual.
 - Nothing undoes a write-off. To restore a lost shirt that turns up, or one that was written off by mistake, a manager records a late report and an adjustment for its blank. The run then lists a print that never happened, and a returned shirt comes back as new.

@@ -127,7 +127,7 @@ Callers send a bearer token. `ADMIN_TOKEN` is the admin's, who is account 1 and 
 
 A list has up to 100 `items`, or fewer if you set `?limit=`. Pass its `next` as `?after=` for more. Besides those two, a list takes only the filters in the table, and the plan takes no query at all. Any other name in the query gets 400, with that name as `field`, and so does a filter that's sent empty.
 
-A body with a field that its route doesn't take gets 400. Where the table says "No body", you may send `{}` but nothing else. Send a write with an `Idempotency-Key` header, and a retry within a day won't repeat it, except that asking for a token always issues another. A 409 has a `code`, such as `not_spare`, `out_of_blanks`, `too_few_shirts`, `order_closed`, `not_as_packed`, `not_outstanding` or `purchase_closed`.
+A write gets 400 if its body has a field that it doesn't take. Where the table says "No body", you may send `{}` but nothing else. Send a write with an `Idempotency-Key` header, and a retry within a day won't repeat it, except that asking for a token always issues another. A 409 has a `code`, such as `not_spare`, `out_of_blanks`, `too_few_shirts`, `order_closed`, `not_as_packed`, `not_outstanding` or `purchase_closed`.
 
 ## When it prints ahead
 Extra copies are only added to a run that orders call for, in any color and size of its design. Each color and size is judged on its last eight weeks of sales, less cancellations and returns.
