@@ -1,8 +1,5 @@
 # Notes
 
-## Open questions about the spec
-- **Should the other routes refuse a query too?** Only the lists and the plan do, as the ticket asks. So `POST /orders/1/cancel?quantity=1` still cancels the whole order, and a shipment's `?blank_id=` isn't checked.
-
 ## Rules that must always hold
 1. Printing ahead never takes a blank that an open order needs, and never dips into the reserve. That goes for every plan and ordinary report. Only a manager's late report, of shirts that are already printed, isn't held to it.
 2. Every print or misprint, late or not, uses exactly one blank, of its own color and size.

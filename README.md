@@ -1,6 +1,6 @@
 # Print Now or Keep Blank
 
-An HTTP service for a print-to-order shop, with its data in Postgres. It fills orders from printed stock, returned shirts first, and groups the rest into press runs. To those it adds extra copies of steady sellers, from blanks that no order needs and that aren't in the reserve. It also says which blanks to buy, and follows each purchase until it arrives. NOTES.md has the open questions and the finer rules.
+An HTTP service for a print-to-order shop, with its data in Postgres. It fills orders from printed stock, returned shirts first, and groups the rest into press runs. To those it adds extra copies of steady sellers, from blanks that no order needs and that aren't in the reserve. It also says which blanks to buy, and follows each purchase until it arrives. NOTES.md has the finer rules.
 
 ## Running it
 With Postgres 14 or later installed, this builds it and serves it on a development database:
@@ -125,7 +125,7 @@ Callers send a bearer token. `ADMIN_TOKEN` is the admin's, who is account 1 and 
 | `POST /returns/:id/inspection` | packer | `passed` |
 | `GET /healthz` | anyone | Says that the server is up. It doesn't check the database |
 
-A list has up to 100 `items`, or fewer if you set `?limit=`. Pass its `next` as `?after=` for more. Besides those two, a list takes only the filters in the table, and the plan takes no query at all. Any other name in the query gets 400, with that name as `field`, and so does a filter that's sent empty.
+A list has up to 100 `items`, or fewer if you set `?limit=`. Pass its `next` as `?after=` for more. Besides those two, a list takes only the filters in the table, and the plan takes no query at all. Any other name in the query gets 400, with that name as `field`, and so does a filter that's sent empty. Every other route ignores a query, so `POST /orders/1/cancel?quantity=1` cancels the whole order.
 
 A write gets 400 if its body has a field that it doesn't take. Where the table says "No body", you may send `{}` but nothing else. Send a write with an `Idempotency-Key` header, and a retry within a day won't repeat it, except that asking for a token always issues another. A 409 has a `code`, such as `not_spare`, `out_of_blanks`, `too_few_shirts`, `order_closed`, `not_as_packed`, `not_outstanding` or `purchase_closed`.
 
@@ -138,6 +138,12 @@ Extra copies are only added to a run that orders call for, in any color and size
 - The **risk** if it doesn't is the cost of the blank and the print.
 
 A copy is planned if `chance × saving > (1 − chance) × risk`. If spare blanks are scarce, the likeliest copies get them. A tie goes to the run that's listed first: those on the press, and then by oldest order.
+
+## Limits to know about
+- Replacing a manager's token doesn't end the tokens that they issued. To lock a manager out, also replace any token that they may have kept.
+- A return can't be taken back. One that's recorded on the wrong order counts as one of that order's shirts for good.
+- The plan prints for an order even if a return that would fill it awaits inspection, so inspect returns before you start a run.
+- A report that fills 10,000 orders can get 503 while more orders for the same shirt come in. Send it again under the same `Idempotency-Key`.
 
 ## What's proved and what's tested
 **Proved of the decisions** in src/rules, for any counts that they're given:
