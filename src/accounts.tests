@@ -18,6 +18,19 @@ test "only managers hand out tokens, and a new token ends the last one" {
   })
 }
 
+test "a retry gets a new token, which outlasts the token of the manager who asked for it" {
+  with_server(() => {
+    boss = hire("max", "manager")
+    clerk = shop.created(boss.client.post("/accounts", `{"name":"cy","role":"clerk"}`))
+    keyed = boss.client.with_header("idempotency-key", "k")
+    tokens = List.filled_by(2, _ => keyed.post("/accounts/{clerk}/token", "").text_at("token"))
+    expect admin().post("/accounts/{boss.id}/token", "").status() == 201
+
+    expect boss.client.get("/orders").status() == 401
+    expect tokens.map(token => with_token("cy", token).get("/orders").status()) == [401, 200]
+  })
+}
+
 test "the admin is issued no token, since that wouldn't end ADMIN_TOKEN" {
   with_server(() => {
     for manager in [admin(), hire("max", "manager").client] {

@@ -78,6 +78,18 @@ test "a delivery that's refused changes nothing" {
   })
 }
 
+test "an adjustment corrects a miscounted delivery's blanks, and leaves its purchase as it was" {
+  with_server(() => {
+    medium = shop.add_blank("M", 0)
+    purchase = buy([(medium, 5)])
+    _ = created(deliver(purchase, [(medium, 5, 0)]))
+
+    expect shop.adjust(medium, -4).status() == 200
+    expect on_hand(medium) == 1 and incoming(medium) == 0
+    expect bought(purchase) == ("complete", [(5, 5, 0, 0)])
+  })
+}
+
 test "a cancellation drops what's outstanding, and keeps what arrived" {
   with_server(() => {
     (x, y, z) = (shop.add_blank("X", 0), shop.add_blank("Y", 0), shop.add_blank("Z", 0))

@@ -1,6 +1,6 @@
 import json
 import keys
-import server/scenarios
+import server/scenarios { anonymous }
 import ./shop { admin, hire, order, test_keys, with_server }
 
 with scenarios, Keys, keys.KeyChecks = test_keys()
@@ -34,6 +34,40 @@ test "a cancellation, a finish and a request for a token take no body but an emp
   })
 }
 
+test "a write's caller is checked first, then its body, and then what its path names" {
+  with_server(() => {
+    designer = hire("ann", "designer").client
+    for path in [
+      "/orders/99/cancel",
+      "/orders/99/ship",
+      "/runs/99/finish",
+      "/purchases/99/cancel",
+      "/accounts/99/token",
+    ] {
+      statuses =
+        [anonymous(), designer, admin()].map(client => client.post(path, `{"x":1}`).status())
+      expect statuses == [401, 403, 400] and admin().post(path, `{}`).status() == 404
+    }
+
+    expect admin().post("/accounts/1/token", `{"x":1}`).status() == 400
+    expect shop.conflict(admin().post("/accounts/1/token", `{}`)) == "admin_token"
+  })
+}
+
+test "a route that isn't a list or the plan ignores a query" {
+  with_server(() => {
+    ((fox, _), medium) = (shop.two_designs(), shop.add_blank("M", 5))
+    path = "/orders/{order(fox, medium, 5)}"
+    queried = admin().get("{path}?x=1")
+    expect queried.status() == 200 and queried.body == admin().get(path).body
+    expect anonymous().get("/healthz?x=1").status() == 200
+
+    canceled = admin().post("{path}/cancel?quantity=1", "")
+    expect canceled.status() == 200 and canceled.text_at("status") == "canceled"
+    expect shop.supply(medium) == (5, 0, 5)
+  })
+}
+
 test "a lookup by an unknown or empty filter is refused, and doesn't find every order" {
   with_server(() => {
     (ann, medium) = (hire("ann", "designer"), shop.add_blank("M", 5))
@@ -63,5 +97,34 @@ test "a lookup by an unknown or empty filter is refused, and doesn't find every 
 
     expect shop.bad_field(ann.client.get("/orders?ref=web-17")) == "ref"
     expect ann.client.get("/stock?blank_id=1").status() == 403
+  })
+}
+
+fn listed_ids(path: Str) -> List<Int> {
+  json.parse(admin().get(path).body).at("items").items().map(item => item.at("id").int())
+}
+
+test "a list has just the rows that match all of its filters" {
+  with_server(() => {
+    ((fox, owl), medium) = (shop.two_designs(), shop.add_blank("M", 5))
+    for (design, reference) in [
+      (fox, "web-17"),
+      (fox, "web-17"),
+      (owl, "web-17"),
+      (fox, "web-178"),
+    ] {
+      body = json.object().put("design_id", design).put("blank_id", medium).put("quantity", 1)
+      _ = shop.created(admin().post("/orders", body.put("reference", reference).finish()))
+    }
+
+    expect shop.cancel(1).status() == 200
+    expect listed_ids("/orders?reference=web-17") == [1, 2, 3]
+    expect listed_ids("/orders?reference=web-17&design_id={fox}") == [1, 2]
+    expect listed_ids("/orders?reference=web-17&design_id={fox}&status=waiting") == [2]
+
+    finished = shop.start_run(fox)
+    expect shop.finish_run(finished).status() == 200
+    open = shop.start_run(owl)
+    expect listed_ids("/runs?open=false") == [finished] and listed_ids("/runs?open=true") == [open]
   })
 }

@@ -355,6 +355,22 @@ test "what was packed is checked before whether the order is ready, and needn't 
   })
 }
 
+test "a refused shipment doesn't use up its key, and one that's saved is only repeated as it was" {
+  with_server(() => {
+    ((fox, _), medium) = (shop.two_designs(), shop.add_blank("M", 5))
+    (id, packer) = (order(fox, medium, 5), hire("pat", "packer").client)
+    _ = created(shop.print(shop.start_run(fox), medium, 5))
+    keyed = packer.with_header("idempotency-key", "k")
+
+    expect shop.conflict(shop.ship_packed(id, quantity: 4, client: keyed)) == "not_as_packed"
+    shipped = shop.ship_packed(id, quantity: 5, client: keyed)
+    repeated = shop.ship_packed(id, quantity: 5, client: keyed)
+    expect shipped.status() == 200 and repeated.status() == 200 and repeated.body == shipped.body
+    expect shop.conflict(shop.ship_packed(id, quantity: 4, client: keyed)) == "key_reused"
+    expect shop.conflict(shop.ship_packed(id, quantity: 5, client: packer)) == "order_closed"
+  })
+}
+
 test "a malformed shipment gets 400, whether its order is waiting, ready or shipped" {
   malformed = [
     `{"quantity":0}`,

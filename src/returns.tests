@@ -25,6 +25,22 @@ test "a returned shirt fills a waiting order, but only once it has passed inspec
   })
 }
 
+test "a shirt that fails inspection has still come back, and is neither stock nor written off" {
+  with_server(() => {
+    ((fox, _), medium) = (shop.two_designs(), shop.add_blank("M", 1))
+    sold = shop.sell(fox, medium, 1)
+    stained = created(send_back(sold))
+    expect shop.inspect(stained, false).status() == 200
+
+    failed = admin().get("/returns?status=failed")
+    expect failed.int_at("items.size") == 1 and failed.int_at("items.0.id") == stained
+    expect shop.conflict(send_back(sold)) == "all_returned"
+    for path in ["/returns?status=passed", "/stock", "/write-offs"] {
+      expect admin().get(path).int_at("items.size") == 0
+    }
+  })
+}
+
 test "returned shirts are used before new ones, even after a cancellation" {
   with_server(() => {
     ((fox, _), medium) = (shop.two_designs(), shop.add_blank("M", 9))
