@@ -16,7 +16,7 @@ pub fn add_routes(edit router: http.Router<Text>) { router.read("GET /stock", li
 // A design on a blank. A printed shirt can only fill an order for the same product.
 pub data Product is Row { design_id: Id<Designs>, blank_id: Id<Blanks> }
 
-data Shelf is Json, Row { design_id: Int, blank_id: Int, returned_shirts: Size, new_shirts: Size }
+data Stocked is Json, Row { design_id: Int, blank_id: Int, returned_shirts: Size, new_shirts: Size }
 data Filter is http.Query { design_id: Int? = none }
 
 fn list_stock(
@@ -24,10 +24,10 @@ fn list_stock(
   filter: Filter,
   paging: Paging,
   _: OnlyFilter<Filter>,
-) -> Page<Shelf> {
+) -> Page<Stocked> {
   var rows = caller.worker.shelves().where("returned_shirts + new_shirts > 0")
   if filter.design_id is some(design_id) { rows = rows.where("design_id = {design_id}") }
-  db.page<Shelf>(rows, "design_id, blank_id", paging.page())
+  db.page<Stocked>(rows, "design_id, blank_id", paging.page())
 }
 
 fn waiting_orders(worker: Worker, product: Product) -> sql.Rows<Orders> {
@@ -79,6 +79,13 @@ pub fn unsold(edit tx: Tx, worker: Worker, designs: [Id<Designs>]) -> Map<Produc
   Map.of(rows, found => (found.product, found.shirts))
 }
 
+// A product's printed shirts that no order holds. If it has never had any, its shelf is just empty.
+pub type Shelf {
+  pub readonly product: Product,
+  pub readonly shirts: Shirts,
+  has_row: Bool,  // which only matters to `save_shelf`
+}
+
 data Waiting is Row { id: Int, waiting: Size }
 
 // Adds `arrived` to a product's shelf, and then fills its waiting orders from there. Pass no shirts
@@ -91,38 +98,40 @@ pub fn receive(edit tx: Tx, worker: Worker, product: Product, arrived: Shirts) {
 
   // The product's own waiting orders get what `fill` gives them, of its shelf and the arrivals.
   claim before give_all(_, _, queue, given) {
-    last read_shelf(_, _, product) returned stored
+    last read_shelf(_, _, product) returned shelf
       and last read_queue(_, _, product, most) returned waiting
       and queue == waiting
-      and last filling.fill(shelf, lacking) returned filled
+      and last filling.fill(available, lacking) returned filled
       and given == filled.given
       and lacking == queue.map(order => order.waiting)
-      and shelf.returned == (stored else Shirts {}).returned + arrived.returned
-      and shelf.new == (stored else Shirts {}).new + arrived.new
-      and most == shelf.returned + shelf.new
+      and available.returned == shelf.shirts.returned + arrived.returned
+      and available.new == shelf.shirts.new + arrived.new
+      and most == available.returned + available.new
   }
 
   // The shelf and the orders together gain just the shirts that arrived, of each kind.
-  claim before save_shelf(_, _, saved, stored, left) {
-    was = stored else Shirts {}
-    saved == product
+  claim before save_shelf(_, _, shelf, left) {
+    was = shelf.shirts
+    shelf.product == product
       and last read_shelf(_, _, product) returned found
-      and stored == found
+      and shelf == found
       and last give_all(_, _, _, given) returned _
       and left.returned + given.sum(shirts => shirts.returned) == was.returned + arrived.returned
       and left.new + given.sum(shirts => shirts.new) == was.new + arrived.new
   }
 
-  stored = read_shelf(edit tx, worker, product)
-  before = stored else Shirts {}
-  shelf = Shirts { returned: before.returned + arrived.returned, new: before.new + arrived.new }
+  shelf = read_shelf(edit tx, worker, product)
+  available = Shirts {
+    returned: shelf.shirts.returned + arrived.returned,
+    new: shelf.shirts.new + arrived.new,
+  }
 
   // Each of these lacks at least one shirt, so the shelf can't reach any past the limit.
-  queue = read_queue(edit tx, worker, product, most: shelf.total())
-  filled = filling.fill(shelf, queue.map(order => order.waiting))
+  queue = read_queue(edit tx, worker, product, most: available.total())
+  filled = filling.fill(available, queue.map(order => order.waiting))
 
   give_all(edit tx, worker, queue, filled.given)
-  save_shelf(edit tx, worker, product, stored, filled.left)
+  save_shelf(edit tx, worker, shelf, filled.left)
 }
 
 fn give_all(edit tx: Tx, worker: Worker, queue: [Waiting], given: [Shirts]) {
@@ -140,11 +149,12 @@ fn give_all(edit tx: Tx, worker: Worker, queue: [Waiting], given: [Shirts]) {
 
 // ## The statements that `receive` sends. A write-off also reads and saves a shelf by these.
 
-pub fn read_shelf(edit tx: Tx, worker: Worker, product: Product) -> Shirts? {
-  tx.one<Shirts>("""
+pub fn read_shelf(edit tx: Tx, worker: Worker, product: Product) -> Shelf {
+  stored = tx.one<Shirts>("""
     select returned_shirts as returned, new_shirts as new from {worker.shelves()}
     where design_id = {product.design_id} and blank_id = {product.blank_id}
     """)
+  Shelf { product, shirts: stored else Shirts {}, has_row: stored is not none }
 }
 
 // Returns the oldest of the product's waiting orders, in order.
@@ -165,10 +175,14 @@ fn give(edit tx: Tx, worker: Worker, order_id: Int, shirts: Shirts) {
     """)
 }
 
-pub fn save_shelf(edit tx: Tx, worker: Worker, product: Product, stored: Shirts?, left: Shirts) {
-  claim Tx.execute called or stored == some(left)
+// A shelf gets its row even if it's empty. Orders and reports have a foreign key to that row, and
+// the database checks a product's totals on it, so a product's first order couldn't commit without
+// one. Once it has a row it's only written if it has changed, since a write would lock it.
+pub fn save_shelf(edit tx: Tx, worker: Worker, shelf: Shelf, left: Shirts) {
+  claim Tx.execute called or (shelf.has_row and shelf.shirts == left)
 
-  if stored == some(left) { return }
+  if shelf.has_row and shelf.shirts == left { return }
+  product = shelf.product
   tx.execute("""
     insert into {worker.shelves_to_change()} (design_id, blank_id, returned_shirts, new_shirts)
     values ({product.design_id}, {product.blank_id}, {left.returned}, {left.new})

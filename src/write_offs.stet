@@ -49,13 +49,12 @@ fn from_shelf(manager: Allowed<Managing>, edit tx: Tx, new: ShelfWriteOff) -> Cr
   claim if succeeds { stock.save_shelf.calls.size == 1 and save.calls.size == 1 }
 
   // The shelf that was named loses just the shirts that were named, of each kind.
-  claim before stock.save_shelf(_, _, product, stored, left) {
-    was = stored else Shirts {}
-    product == Product { design_id: new.design_id, blank_id: new.blank_id }
-      and last stock.read_shelf(_, _, product) returned found
-      and stored == found
-      and left.returned + new.returned_shirts == was.returned
-      and left.new + new.new_shirts == was.new
+  claim before stock.save_shelf(_, _, shelf, left) {
+    shelf.product == Product { design_id: new.design_id, blank_id: new.blank_id }
+      and last stock.read_shelf(_, _, shelf.product) returned found
+      and shelf == found
+      and left.returned + new.returned_shirts == shelf.shirts.returned
+      and left.new + new.new_shirts == shelf.shirts.new
   }
 
   // The row that's saved says so.
@@ -68,10 +67,9 @@ fn from_shelf(manager: Allowed<Managing>, edit tx: Tx, new: ShelfWriteOff) -> Cr
   // It's refused only if it's empty, or is more than the shelf holds, or a statement fails.
   claim succeeds
     or new.returned_shirts + new.new_shirts == 0
-    or (last stock.read_shelf(_, _, product) returned found
+    or (last stock.read_shelf(_, _, product) returned shelf
       and product == Product { design_id: new.design_id, blank_id: new.blank_id }
-      and (new.returned_shirts > (found else Shirts {}).returned
-        or new.new_shirts > (found else Shirts {}).new))
+      and (new.returned_shirts > shelf.shirts.returned or new.new_shirts > shelf.shirts.new))
     or designs.find failed _
     or blanks.find failed _
     or stock.read_shelf failed _
@@ -84,10 +82,10 @@ fn from_shelf(manager: Allowed<Managing>, edit tx: Tx, new: ShelfWriteOff) -> Cr
   _ = designs.find(edit tx, worker, new.design_id)
   _ = blanks.find(edit tx, worker, new.blank_id)
   product = Product { design_id: new.design_id, blank_id: new.blank_id }
-  stored = stock.read_shelf(edit tx, worker, product)
-  left = (stored else Shirts {}).without(lost) else fail too_few()
+  shelf = stock.read_shelf(edit tx, worker, product)
+  left = shelf.shirts.without(lost) else fail too_few()
 
-  stock.save_shelf(edit tx, worker, product, stored, left)
+  stock.save_shelf(edit tx, worker, shelf, left)
   Created(save(edit tx, worker, product, none, lost))
 }
 
