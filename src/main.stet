@@ -44,19 +44,14 @@ claim never uses access.Worker.blanks_to_change except [
   blanks.adjust,
 ]
 
-// Printed shirts only reach a shelf or an order through `receive`, and each of its callers is
-// proved to pass it the right ones. So a returned shirt gets there only by passing inspection.
-claim never uses stock.receive except [
-  prints.record,
-  returns.inspect,
-  orders.cancel,
-  orders.place,
-  orders.change,
-  write_offs.from_order,
-]
-
-claim never uses stock.save_shelf except [stock.receive, write_offs.from_shelf]
-claim never uses stock.give_all except [stock.receive]
+// Printed shirts only come into stock through `receive`, and each of its callers is proved to pass
+// it the right ones. So a returned shirt gets there only by passing inspection. `fill_orders` only
+// moves those that are already on a shelf.
+claim never uses stock.receive except [prints.record, returns.inspect, orders.cancel, orders.change]
+claim never uses stock.fill_orders except [orders.place, orders.change, write_offs.from_order]
+claim never uses stock.hand_out except [stock.receive, stock.fill_orders]
+claim never uses stock.save_shelf except [stock.hand_out, write_offs.from_shelf]
+claim never uses stock.give_all except [stock.hand_out]
 claim never uses stock.give except [stock.give_all]
 claim never uses orders.insert except [orders.place]
 claim never uses orders.save_canceled except [orders.cancel]

@@ -85,12 +85,10 @@ data NewOrder is Json {
 // An order is taken even if the blanks have run out. It then waits for a delivery.
 fn place(clerk: Allowed<Selling>, edit tx: Tx, new: NewOrder) -> Created<Order> {
   // It's offered what's on its own product's shelf, and brings no shirts of its own.
-  claim if succeeds { stock.receive called }
-  claim before stock.receive(_, _, product, arrived) {
-    insert returned _
-      and product.design_id == new.design_id
-      and product.blank_id == new.blank_id
-      and arrived == Shirts {}
+  claim if succeeds { stock.fill_orders called }
+  claim stock.receive never called
+  claim before stock.fill_orders(_, _, product) {
+    insert returned _ and product.design_id == new.design_id and product.blank_id == new.blank_id
   }
 
   worker = clerk.worker
@@ -98,12 +96,7 @@ fn place(clerk: Allowed<Selling>, edit tx: Tx, new: NewOrder) -> Created<Order> 
   _ = blanks.find(edit tx, worker, new.blank_id)
 
   id = insert(edit tx, worker, new)
-  stock.receive(
-    edit tx,
-    worker,
-    Product { design_id: new.design_id, blank_id: new.blank_id },
-    Shirts {},
-  )
+  stock.fill_orders(edit tx, worker, Product { design_id: new.design_id, blank_id: new.blank_id })
   Created(find(edit tx, worker, id))
 }
 
@@ -158,24 +151,28 @@ fn change(clerk: Allowed<Selling>, edit tx: Tx, id: Id<Orders>, sent: Change) ->
   // turns into a shirt of its new blank.
   claim before stock.receive(_, _, product, arrived) {
     last find(_, _, id) returned order
-      and last save_changed(_, _, _, blank_id, _, kept) returned _
-      and product.design_id == order.design_id
-      and if product.blank_id == order.blank_id {
-        arrived.returned + kept.returned == order.returned_shirts
-          and arrived.new + kept.new == order.new_shirts
-      } else {
-        product.blank_id == blank_id and arrived == Shirts {}
-      }
+      and last save_changed(_, _, _, _, _, kept) returned _
+      and product == Product { design_id: order.design_id, blank_id: order.blank_id }
+      and arrived.returned + kept.returned == order.returned_shirts
+      and arrived.new + kept.new == order.new_shirts
   }
 
-  // That's done once for its old blank, and once for a new one, so the order is offered the shelf
-  // that it's now for. Only then is it read again, for the reply.
-  claim before stock.receive(_, _, offered, _) { stock.receive(product: offered) never called }
+  // That offers it the shelf of its old blank. If it has a new one, it's offered that shelf too.
+  claim before stock.fill_orders(_, _, product) {
+    last find(_, _, id) returned order
+      and last save_changed(_, _, _, blank_id, _, _) returned _
+      and product == Product { design_id: order.design_id, blank_id }
+      and blank_id != order.blank_id
+  }
+
+  // Each is done once, and only then is the order read again, for the reply.
+  claim stock.receive.calls.size <= 1 and stock.fill_orders.calls.size <= 1
   claim before find(_, _, _) {
     find never called
       or (last find(_, _, id) returned order
         and last save_changed(_, _, _, blank_id, _, _) returned _
-        and stock.receive.calls.size == 1 + Int(blank_id != order.blank_id))
+        and stock.receive.calls.size == 1
+        and stock.fill_orders.calls.size == Int(blank_id != order.blank_id))
   }
 
   // It's refused only if the order is closed, before anything is saved, or if a statement fails.
@@ -187,6 +184,7 @@ fn change(clerk: Allowed<Selling>, edit tx: Tx, id: Id<Orders>, sent: Change) ->
     or (blanks.find failed _ and save_changed never called)
     or stock.lock_queue failed _
     or stock.receive failed _
+    or stock.fill_orders failed _
 
   worker = clerk.worker
   order = find_open(edit tx, worker, id)
@@ -199,9 +197,9 @@ fn change(clerk: Allowed<Selling>, edit tx: Tx, id: Id<Orders>, sent: Change) ->
 
   // Shelves are changed in order of blank, or two orders that swap sizes could deadlock.
   wanted = Product { design_id: order.design_id, blank_id }
-  if blank_id < order.blank_id { stock.receive(edit tx, worker, wanted, Shirts {}) }
+  if blank_id < order.blank_id { stock.fill_orders(edit tx, worker, wanted) }
   stock.receive(edit tx, worker, order.product(), freed)
-  if blank_id > order.blank_id { stock.receive(edit tx, worker, wanted, Shirts {}) }
+  if blank_id > order.blank_id { stock.fill_orders(edit tx, worker, wanted) }
 
   find(edit tx, worker, id)
 }

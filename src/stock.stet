@@ -86,48 +86,71 @@ pub type Shelf {
   has_row: Bool,  // which only matters to `save_shelf`
 }
 
-data Waiting is Row { id: Int, waiting: Size }
-
-// Adds `arrived` to a product's shelf, and then fills its waiting orders from there. Pass no shirts
-// to fill an order that has just been placed or changed, or had some written off.
+// Takes printed shirts in. They go to the product's waiting orders, and the rest to its shelf.
 pub fn receive(edit tx: Tx, worker: Worker, product: Product, arrived: Shirts) {
-  claim if succeeds { give_all.calls.size == 1 and save_shelf.calls.size == 1 }
+  claim if succeeds { hand_out.calls.size == 1 }
 
   // It refuses nothing of its own accord, so its callers' refusals are the only ones.
   claim succeeds or read_shelf failed _ or read_queue failed _
 
-  // The product's own waiting orders get what `fill` gives them, of its shelf and the arrivals.
-  claim before give_all(_, _, queue, given) {
-    last read_shelf(_, _, product) returned shelf
-      and last read_queue(_, _, product, most) returned waiting
-      and queue == waiting
-      and last filling.fill(available, lacking) returned filled
-      and given == filled.given
-      and lacking == queue.map(order => order.waiting)
+  // What's handed out is the product's shelf and just the shirts that arrived, of each kind.
+  claim before hand_out(_, _, shelf, available) {
+    was_read(shelf, product)
       and available.returned == shelf.shirts.returned + arrived.returned
       and available.new == shelf.shirts.new + arrived.new
-      and most == available.returned + available.new
-  }
-
-  // The shelf and the orders together gain just the shirts that arrived, of each kind.
-  claim before save_shelf(_, _, shelf, left) {
-    was = shelf.shirts
-    shelf.product == product
-      and last read_shelf(_, _, product) returned found
-      and shelf == found
-      and last give_all(_, _, _, given) returned _
-      and left.returned + given.sum(shirts => shirts.returned) == was.returned + arrived.returned
-      and left.new + given.sum(shirts => shirts.new) == was.new + arrived.new
   }
 
   shelf = read_shelf(edit tx, worker, product)
-  available = Shirts {
-    returned: shelf.shirts.returned + arrived.returned,
-    new: shelf.shirts.new + arrived.new,
+  hand_out(edit tx, worker, shelf, available: shelf.shirts.plus(arrived))
+}
+
+// Fills a product's waiting orders from its shelf. Call this once an order may lack shirts that are
+// there, as when it has just been placed, moved to another blank or had some written off.
+pub fn fill_orders(edit tx: Tx, worker: Worker, product: Product) {
+  claim if succeeds { hand_out.calls.size == 1 }
+  claim succeeds or read_shelf failed _ or read_queue failed _
+
+  // What's handed out is just the product's shelf.
+  claim before hand_out(_, _, shelf, available) {
+    was_read(shelf, product) and available == shelf.shirts
   }
 
-  // Each of these lacks at least one shirt, so the shelf can't reach any past the limit.
-  queue = read_queue(edit tx, worker, product, most: available.total())
+  shelf = read_shelf(edit tx, worker, product)
+  hand_out(edit tx, worker, shelf, available: shelf.shirts)
+}
+
+// Whether this is the product's shelf, as it was last read.
+pub spec fn was_read(shelf: Shelf, product: Product) -> Bool {
+  shelf.product == product and last read_shelf(_, _, product) returned found and shelf == found
+}
+
+data Waiting is Row { id: Int, waiting: Size }
+
+// Divides `available` between the orders that wait for a shelf's product and the shelf itself.
+fn hand_out(edit tx: Tx, worker: Worker, shelf: Shelf, available: Shirts) {
+  claim if succeeds { give_all.calls.size == 1 and save_shelf.calls.size == 1 }
+  claim succeeds or read_queue failed _
+
+  // The product's own waiting orders get what `fill` gives them.
+  claim before give_all(_, _, queue, given) {
+    last read_queue(_, _, shelf.product, most) returned waiting
+      and queue == waiting
+      and most == available.returned + available.new
+      and last filling.fill(available, lacking) returned filled
+      and given == filled.given
+      and lacking == queue.map(order => order.waiting)
+  }
+
+  // The shelf is left with just the shirts that no order was given, of each kind.
+  claim before save_shelf(_, _, saved, left) {
+    saved == shelf
+      and last give_all(_, _, _, given) returned _
+      and left.returned + given.sum(shirts => shirts.returned) == available.returned
+      and left.new + given.sum(shirts => shirts.new) == available.new
+  }
+
+  // Each of these lacks at least one shirt, so the shirts can't reach any past the limit.
+  queue = read_queue(edit tx, worker, shelf.product, most: available.total())
   filled = filling.fill(available, queue.map(order => order.waiting))
 
   give_all(edit tx, worker, queue, filled.given)
@@ -147,7 +170,7 @@ fn give_all(edit tx: Tx, worker: Worker, queue: [Waiting], given: [Shirts]) {
   for at, shirts in given { give(edit tx, worker, queue[at].id, shirts) }
 }
 
-// ## The statements that `receive` sends. A write-off also reads and saves a shelf by these.
+// ## The statements for handing out shirts. A write-off also reads and saves a shelf by these.
 
 pub fn read_shelf(edit tx: Tx, worker: Worker, product: Product) -> Shelf {
   stored = tx.one<Shirts>("""

@@ -50,9 +50,7 @@ fn from_shelf(manager: Allowed<Managing>, edit tx: Tx, new: ShelfWriteOff) -> Cr
 
   // The shelf that was named loses just the shirts that were named, of each kind.
   claim before stock.save_shelf(_, _, shelf, left) {
-    shelf.product == Product { design_id: new.design_id, blank_id: new.blank_id }
-      and last stock.read_shelf(_, _, shelf.product) returned found
-      and shelf == found
+    stock.was_read(shelf, Product { design_id: new.design_id, blank_id: new.blank_id })
       and left.returned + new.returned_shirts == shelf.shirts.returned
       and left.new + new.new_shirts == shelf.shirts.new
   }
@@ -99,7 +97,7 @@ fn from_order(
   new: OrderWriteOff,
 ) -> Created<WriteOff> {
   claim if succeeds {
-    orders.save_held.calls.size == 1 and stock.receive.calls.size == 1 and save.calls.size == 1
+    orders.save_held.calls.size == 1 and stock.fill_orders.calls.size == 1 and save.calls.size == 1
   }
 
   // The order is open, and loses just the shirts that were named, of each kind.
@@ -112,8 +110,9 @@ fn from_order(
   }
 
   // It's then offered what's on its own shelf, and the shirts that it lost don't go there.
-  claim before stock.receive(_, _, product, arrived) {
-    orders.save_held called and is_ordered(product, id) and arrived == Shirts {}
+  claim stock.receive never called
+  claim before stock.fill_orders(_, _, product) {
+    orders.save_held called and is_ordered(product, id)
   }
 
   // The row that's saved says what it lost.
@@ -131,7 +130,7 @@ fn from_order(
         or new.returned_shirts > order.returned_shirts
         or new.new_shirts > order.new_shirts))
     or orders.find failed _
-    or stock.receive failed _
+    or stock.fill_orders failed _
     or save failed _
 
   lost = Shirts { returned: new.returned_shirts, new: new.new_shirts }
@@ -142,7 +141,7 @@ fn from_order(
   left = order.held().without(lost) else fail too_few()
 
   orders.save_held(edit tx, worker, id, left)
-  stock.receive(edit tx, worker, order.product(), Shirts {})
+  stock.fill_orders(edit tx, worker, order.product())
   Created(save(edit tx, worker, order.product(), id, lost))
 }
 

@@ -5,6 +5,10 @@ pub data Shirts is Row { returned: Size = 0, new: Size = 0 }
 
 pub fn Shirts.total(self) -> Int { @returned + @new }
 
+pub fn Shirts.plus(self, more: Shirts) -> Shirts {
+  Shirts { returned: @returned + more.returned, new: @new + more.new }
+}
+
 // Returns what's left after a write-off, or none if there are too few of either kind.
 pub fn Shirts.without(self, lost: Shirts) -> Shirts? {
   claim (result is none) == (lost.returned > @returned or lost.new > @new)
