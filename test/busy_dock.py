@@ -2,22 +2,15 @@
 """Eight workers buy, deliver, cancel and print on two copies at once. No blank may go astray."""
 import random
 from collections import Counter
-from concurrent.futures import ThreadPoolExecutor
-from contextlib import ExitStack
 
-from harness import serving
+from harness import crowd, open_shop, serving, start_run
 
-WORKERS, TURNS, BLANKS = 8, 30, (1, 2, 3, 4)
+TURNS, BLANKS = 30, (1, 2, 3, 4)
 
 
 def work(server, seed, purchases):
     """Returns a count, by blank, of what the server agreed to."""
     pick, done = random.Random(seed), Counter()
-
-    def attempt(path, body=None, method="POST"):
-        status, reply = server.call(method, path, body)
-        assert status in (200, 201, 409), (path, status, reply)
-        return None if status == 409 else reply
 
     def count(lines, *fields):
         for line in lines:
@@ -36,35 +29,25 @@ def work(server, seed, purchases):
             {"blank_id": blank, "good": pick.randint(1, 2), "damaged": pick.randint(0, 1)}
             for blank in pick.sample(BLANKS, 3)
         ]
-        if attempt(f"{path}/deliveries", {"lines": lines}):
+        if server.attempt("POST", f"{path}/deliveries", {"lines": lines}):
             count(lines, "good", "damaged")
         if pick.random() < 0.1:
-            attempt(path, {"due_on": "2099-02-01"}, "PATCH")
+            server.attempt("PATCH", path, {"due_on": "2099-02-01"})
         if pick.random() < 0.1:
-            attempt(f"{path}/cancel")
+            server.attempt("POST", f"{path}/cancel")
 
         blank = pick.choice(BLANKS)
-        attempt("/orders", {"design_id": 1, "blank_id": blank, "quantity": 1})
-        if attempt("/runs/1/prints", {"blank_id": blank, "good": 1}):
+        server.attempt("POST", "/orders", {"design_id": 1, "blank_id": blank, "quantity": 1})
+        if server.attempt("POST", "/runs/1/prints", {"blank_id": blank, "good": 1}):
             done.update({("printed", blank): 1})
     return done
 
 
-with ExitStack() as stack:
-    servers = [stack.enter_context(serving(copy)) for copy in range(2)]
-    first = servers[0]
-    designer = first.must("POST", "/accounts", {"name": "ann", "role": "designer"})["id"]
-    for size in ("S", "M", "L", "XL"):
-        first.must("POST", "/blanks", {"color": "black", "size": size, "cost_cents": 400, "reserve": 2})
-    design = {"name": "Fox", "designer_id": designer, "setup_cents": 2500, "print_cents": 200}
-    first.must("POST", "/designs", design)
-    first.must("POST", "/orders", {"design_id": 1, "blank_id": 1, "quantity": 1})
-    first.must("POST", "/runs", {"design_id": 1})
-
+with serving(0) as first, serving(1) as second:
+    open_shop(first, ["S", "M", "L", "XL"], reserve=2)
+    start_run(first, 1)
     ids = []
-    with ThreadPoolExecutor(WORKERS) as pool:
-        counts = pool.map(lambda seed: work(servers[seed % 2], seed, ids), range(WORKERS))
-        done = sum(counts, Counter())
+    done = crowd([first, second], work, ids)
 
     purchases = first.every("/purchases")
     assert sorted(ids) == [purchase["id"] for purchase in purchases]

@@ -1,4 +1,4 @@
-"""Starts the built program, and calls it as the admin."""
+"""What the scripts share: the built program, called as the admin, its database and a small shop."""
 import contextlib
 import json
 import os
@@ -6,8 +6,12 @@ import subprocess
 import time
 import urllib.error
 import urllib.request
+from collections import Counter
+from concurrent.futures import ThreadPoolExecutor
 
 TOKEN = "the-admin-token-for-scripts"
+WORKERS = 8
+PSQL = ["psql", "-qAt", "-v", "ON_ERROR_STOP=1", os.environ["DATABASE_URL"]]
 opener = urllib.request.build_opener(urllib.request.ProxyHandler({}))
 
 
@@ -31,6 +35,19 @@ class Server:
     def must(self, method, path, body=None):
         status, reply = self.call(method, path, body)
         assert status in (200, 201), (method, path, status, reply)
+        return reply
+
+    def attempt(self, method, path, body=None):
+        """Like `must`, but returns None for a 409, which another worker may have caused."""
+        status, reply = self.call(method, path, body)
+        assert status in (200, 201, 409), (method, path, status, reply)
+        return None if status == 409 else reply
+
+    def timed(self, method, path, body=None):
+        """Like `must`, and prints how long it took."""
+        began = time.monotonic()
+        reply = self.must(method, path, body)
+        print(f"{time.monotonic() - began:6.2f} s  {method} {path}")
         return reply
 
     def every(self, path):
@@ -67,3 +84,40 @@ def wait_until_up(server):
             return
         time.sleep(0.1)
     raise AssertionError("the server didn't start")
+
+
+def load(statements):
+    """Writes straight to the database."""
+    subprocess.run(PSQL, input=statements, stdout=subprocess.DEVNULL, text=True, check=True)
+
+
+def open_shop(server, sizes, on_hand=0, reserve=0, designs=("Fox",)):
+    """Adds a black blank in each size, and the designs. Each kind gets the ids from 1 up."""
+    for size in sizes:
+        blank = {"color": "black", "size": size, "cost_cents": 400, "reserve": reserve}
+        blank_id = server.must("POST", "/blanks", blank)["id"]
+        if on_hand:
+            server.must("POST", f"/blanks/{blank_id}/adjustments", {"change": on_hand})
+
+    designer = server.must("POST", "/accounts", {"name": "ann", "role": "designer"})["id"]
+    for name in designs:
+        design = {"name": name, "designer_id": designer, "setup_cents": 2500, "print_cents": 200}
+        server.must("POST", "/designs", design)
+
+
+def start_run(server, design_id, **more):
+    """Places the order that it takes to start a design's run, for one shirt on blank 1. Returns it."""
+    order = {"design_id": design_id, "blank_id": 1, "quantity": 1, **more}
+    placed = server.must("POST", "/orders", order)
+    server.must("POST", "/runs", {"design_id": design_id})
+    return placed
+
+
+def crowd(servers, work, *shared):
+    """Has WORKERS call `work(server, seed, *shared)` at once, and adds up the Counters they return."""
+
+    def worker(seed):
+        return work(servers[seed % len(servers)], seed, *shared)
+
+    with ThreadPoolExecutor(WORKERS) as pool:
+        return sum(pool.map(worker, range(WORKERS)), Counter())

@@ -1,10 +1,6 @@
 #!/usr/bin/env python3
 """Sends the largest purchases and deliveries to a shop with 1,000 blanks, and prints their times."""
-import os
-import subprocess
-import time
-
-from harness import serving
+from harness import load, serving
 
 MOST = 1_000_000
 
@@ -30,14 +26,8 @@ commit;
 """
 
 with serving() as server:
-    psql = ["psql", "-q", "-o", os.devnull, "-v", "ON_ERROR_STOP=1", os.environ["DATABASE_URL"]]
-    subprocess.run(psql, input=HISTORY, text=True, check=True)
-
-    def timed(method, path, body=None):
-        began = time.monotonic()
-        reply = server.must(method, path, body)
-        print(f"{time.monotonic() - began:6.2f} s  {method} {path}")
-        return reply
+    load(HISTORY)
+    timed = server.timed
 
     def lines(**counts):
         return [{"blank_id": blank, **counts} for blank in range(100, 0, -1)]

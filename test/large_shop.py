@@ -1,10 +1,6 @@
 #!/usr/bin/env python3
 """Sends the largest requests to a shop that's far larger than a small one, and prints their times."""
-import os
-import subprocess
-import time
-
-from harness import serving
+from harness import load, serving
 
 # 1,000 designs on 60 blanks: 50,000 orders were shipped in the last
 # ten weeks, and every design has one waiting. Another 10,000 wait for design 1 on blank 1.
@@ -52,20 +48,9 @@ update shelf set returned_shirts = 10000 where design_id = 1 and blank_id = 3;
 commit;
 """
 
-
-def load(statements):
-    psql = ["psql", "-q", "-o", os.devnull, "-v", "ON_ERROR_STOP=1", os.environ["DATABASE_URL"]]
-    subprocess.run(psql, input=statements, text=True, check=True)
-
-
 with serving() as server:
     load(HISTORY)
-
-    def timed(method, path, body=None):
-        began = time.monotonic()
-        reply = server.must(method, path, body)
-        print(f"{time.monotonic() - began:6.2f} s  {method} {path}")
-        return reply
+    timed = server.timed
 
     plan = timed("GET", "/plan")
     assert len(plan["runs"]) == 1000

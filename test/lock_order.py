@@ -1,13 +1,10 @@
 #!/usr/bin/env python3
 """A request has to lock orders oldest first, and then shelves by blank, or two can deadlock."""
-import os
 import subprocess
 import time
 from concurrent.futures import ThreadPoolExecutor
 
-from harness import serving
-
-PSQL = ["psql", "-qAt", "-v", "ON_ERROR_STOP=1", os.environ["DATABASE_URL"]]
+from harness import PSQL, open_shop, serving, start_run
 
 
 def order(id):
@@ -47,16 +44,9 @@ def report(blank_id, good):
 
 
 with serving() as server, ThreadPoolExecutor(1) as pool:
-    designer = server.must("POST", "/accounts", {"name": "ann", "role": "designer"})["id"]
-    for size in ("M", "L"):
-        blank = {"color": "black", "size": size, "cost_cents": 400, "reserve": 0}
-        blank_id = server.must("POST", "/blanks", blank)["id"]
-        server.must("POST", f"/blanks/{blank_id}/adjustments", {"change": 20})
-    design = {"name": "Fox", "designer_id": designer, "setup_cents": 2500, "print_cents": 200}
-    server.must("POST", "/designs", design)
-    for quantity in (1, 2):
-        place(1, quantity)
-    server.must("POST", "/runs", {"design_id": 1})
+    open_shop(server, ["M", "L"], on_hand=20)
+    start_run(server, 1)
+    place(1, 2)
     report(1, 2)
 
     # Both orders now wait, and the newer one has a shirt that would go to the older.
