@@ -161,27 +161,26 @@ fn set_up_designer(name: Str) -> Customer {
   _ = shop.inspect(created(shop.send_back(sold)), true)
   _ = created(manager.post("/returns", json.object().put("order_id", sold).finish()))
 
-  body = json.object().put("design_id", design).put("blank_id", blank).put("quantity", 3)
-  open = created(manager.post("/orders", body.put("reference", name).finish()))
-  _ = created(shop.report(manager, shop.start_run(design), blank, 1, 1))
+  open = created(shop.place(design, blank, 3, reference: name, client: manager))
+  _ = created(shop.print(shop.start_run(design), blank, 1, 1, manager))
   expect shop.change_order(open, blank, 3, manager).status() == 200
 
   // The other design has shirts to write off.
   ready = shop.order(other, blank, 1)
   run = shop.start_run(other)
-  _ = created(shop.report(manager, run, blank, 6, 0))
+  _ = created(shop.print(run, blank, 6, client: manager))
   product = json.object().put("design_id", other).put("blank_id", blank)
   _ = created(manager.post("/stock/write-offs", product.put("new_shirts", 1).finish()))
   _ = created(manager.post("/orders/{ready}/write-offs", `{"returned_shirts":0,"new_shirts":1}`))
 
-  expect shop.ship_packed(shop.order(other, blank, 1), blank, 1, manager).status() == 200
+  expect shop.ship(shop.order(other, blank, 1), blank, 1, manager).status() == 200
 
   // A search may change or cancel the order that's ready, so here's another to ship.
   _ = shop.order(other, blank, 1)
 
   // It's left with an order that needs a new run.
   _ = shop.finish_run(run)
-  _ = created(shop.report_late(manager, run, blank, 1, 0))
+  _ = created(shop.print_late(run, blank, 1, client: manager))
   _ = shop.order(other, shop.add_blank("{name} 2", 1), 1)
 
   // One purchase has room for any count that a test makes up, and the other is nearly complete.
@@ -234,7 +233,7 @@ test "a designer can't tell what another's design is, or how it sells" {
       outsiders: [bo.client, anonymous()],
       () => {
         _ = shop.add_design("Hare", ann, setup_cents: 900)
-        shop.place(shop.admin(), fox, medium, 9)  // That's more than there are blanks for.
+        shop.place(fox, medium, 9)  // That's more than there are blanks for.
       },
       () => {
         _ = shop.add_design("Wren", ann)
@@ -262,7 +261,7 @@ test "a designer can't tell another's order from one that doesn't exist" {
     _ = worlds.secretly(
       owner: ann.client,
       outsiders: [bo.client, anonymous()],
-      () => shop.place(shop.admin(), fox, medium, 1),
+      () => shop.place(fox, medium, 1),
     )
     worlds.also_get(["/orders?design_id={fox}", "/orders?limit=1"])
   })

@@ -2,7 +2,7 @@ import json
 import keys
 import tasks
 import server/scenarios { Reply, TestClient }
-import ./shop { admin, hire, test_keys, with_server }
+import ./shop { admin, hire, listed_ids, test_keys, with_server }
 
 with scenarios, Keys, keys.KeyChecks = test_keys()
 
@@ -37,10 +37,6 @@ fn give(design: Int, designer: Int, client: TestClient = admin()) -> Reply {
   client.patch("/designs/{design}", json.object().put("designer_id", designer).finish())
 }
 
-fn listed_ids(client: TestClient, path: Str) -> List<Int> {
-  json.parse(client.get(path).body).at("items").items().map(item => item.at("id").int())
-}
-
 fn read_books() -> List<Text> {
   ["/orders", "/stock", "/runs", "/blanks", "/plan", "/to-buy"].map(path => admin().get(path).body)
 }
@@ -68,10 +64,10 @@ test "a design that was given to the wrong designer can be moved, with all its o
     moved = give(fox, bea.id)
     expect moved.status() == 200 and moved.int_at("designer_id") == bea.id
     expect moved.int_at("setup_cents") == 2500
-    expect listed_ids(bea.client, "/designs") == [fox]
-      and listed_ids(bea.client, "/orders") == [shipped, waiting]
-    expect listed_ids(ann.client, "/designs") == [owl]
-      and listed_ids(ann.client, "/orders") == [owls]
+    expect listed_ids(bea.client.get("/designs")) == [fox]
+      and listed_ids(bea.client.get("/orders")) == [shipped, waiting]
+    expect listed_ids(ann.client.get("/designs")) == [owl]
+      and listed_ids(ann.client.get("/orders")) == [owls]
     for id in [shipped, waiting] { expect ann.client.get("/orders/{id}").status() == 404 }
     expect read_books() == books
 
@@ -114,8 +110,8 @@ test "each designer sees just the designs that are theirs now, and their orders"
 
       for at, designer in designers {
         own = [0, 1].filter(which => owners[which] == at)
-        expect listed_ids(designer.client, "/designs") == own.map(which => designs[which])
-        expect listed_ids(designer.client, "/orders")
+        expect listed_ids(designer.client.get("/designs")) == own.map(which => designs[which])
+        expect listed_ids(designer.client.get("/orders"))
           == orders.filter(order => own.has(order.1)).map(order => order.0)
         for (id, which) in orders {
           expect designer.client.get("/orders/{id}").status()

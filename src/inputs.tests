@@ -1,7 +1,6 @@
-import json
 import keys
 import server/scenarios { anonymous }
-import ./shop { admin, hire, order, test_keys, with_server }
+import ./shop { admin, hire, listed_ids, order, test_keys, with_server }
 
 with scenarios, Keys, keys.KeyChecks = test_keys()
 
@@ -72,10 +71,7 @@ test "a lookup by an unknown or empty filter is refused, and doesn't find every 
   with_server(() => {
     (ann, medium) = (hire("ann", "designer"), shop.add_blank("M", 5))
     fox = shop.add_design("Fox", ann)
-    for reference in ["web-17", "web-18"] {
-      body = json.object().put("design_id", fox).put("blank_id", medium).put("quantity", 1)
-      _ = shop.created(admin().post("/orders", body.put("reference", reference).finish()))
-    }
+    for reference in ["web-17", "web-18"] { _ = order(fox, medium, 1, reference) }
 
     for query in ["reference=web-17", "reference=web-17&limit=1&after=", "&%72eference=web%2D17&"] {
       listed = admin().get("/orders?{query}")
@@ -100,10 +96,6 @@ test "a lookup by an unknown or empty filter is refused, and doesn't find every 
   })
 }
 
-fn listed_ids(path: Str) -> List<Int> {
-  json.parse(admin().get(path).body).at("items").items().map(item => item.at("id").int())
-}
-
 test "a list has just the rows that match all of its filters" {
   with_server(() => {
     ((fox, owl), medium) = (shop.two_designs(), shop.add_blank("M", 5))
@@ -113,18 +105,18 @@ test "a list has just the rows that match all of its filters" {
       (owl, "web-17"),
       (fox, "web-178"),
     ] {
-      body = json.object().put("design_id", design).put("blank_id", medium).put("quantity", 1)
-      _ = shop.created(admin().post("/orders", body.put("reference", reference).finish()))
+      _ = order(design, medium, 1, reference)
     }
 
     expect shop.cancel(1).status() == 200
-    expect listed_ids("/orders?reference=web-17") == [1, 2, 3]
-    expect listed_ids("/orders?reference=web-17&design_id={fox}") == [1, 2]
-    expect listed_ids("/orders?reference=web-17&design_id={fox}&status=waiting") == [2]
+    expect listed_ids(admin().get("/orders?reference=web-17")) == [1, 2, 3]
+    expect listed_ids(admin().get("/orders?reference=web-17&design_id={fox}")) == [1, 2]
+    expect listed_ids(admin().get("/orders?reference=web-17&design_id={fox}&status=waiting")) == [2]
 
     finished = shop.start_run(fox)
     expect shop.finish_run(finished).status() == 200
     open = shop.start_run(owl)
-    expect listed_ids("/runs?open=false") == [finished] and listed_ids("/runs?open=true") == [open]
+    expect listed_ids(admin().get("/runs?open=false")) == [finished]
+      and listed_ids(admin().get("/runs?open=true")) == [open]
   })
 }

@@ -152,7 +152,7 @@ fn take_step(edit expected: Model, step: Step) {
     }
     :ship_packed(back, blank, quantity) => {
       at = expected.orders.size - 1 - back
-      reply = shop.ship_packed(at + 1, blank.map(each => each + 1), quantity)
+      reply = shop.ship(at + 1, blank.map(each => each + 1), quantity)
       if expected.ship(at, blank, quantity) is some(code) {
         expect shop.conflict(reply) == code
       } else {

@@ -26,10 +26,10 @@ test "every design's orders need the same blanks, and what's left over the reser
 test "an order names a design, a blank and at least one shirt" {
   with_server(() => {
     ((fox, _), medium) = (shop.two_designs(), shop.add_blank("M", 10))
-    expect shop.place(admin(), 99, medium, 1).status() == 404
-    expect shop.place(admin(), fox, 99, 1).status() == 404
-    expect shop.place(admin(), fox, medium, 0).status() == 400
-    expect shop.place(admin(), fox, medium, 10_001).status() == 400
+    expect shop.place(99, medium, 1).status() == 404
+    expect shop.place(fox, 99, 1).status() == 404
+    expect shop.place(fox, medium, 0).status() == 400
+    expect shop.place(fox, medium, 10_001).status() == 400
     expect admin().get("/orders").int_at("items.size") == 0
   })
 }
@@ -40,8 +40,7 @@ test "a designer sees only the orders for their designs" {
     (fox, owl) = (shop.add_design("Fox", ann), shop.add_design("Owl", bo))
     (anns, bos) = (order(fox, medium, 1), order(owl, medium, 1))
 
-    listed = ann.client.get("/orders")
-    expect listed.int_at("items.size") == 1 and listed.int_at("items.0.id") == anns
+    expect shop.listed_ids(ann.client.get("/orders")) == [anns]
     expect ann.client.get("/orders?design_id={owl}").int_at("items.size") == 0
     expect ann.client.get("/orders/{anns}").text_at("status") == "waiting"
     expect ann.client.get("/orders/{bos}").status() == 404
@@ -52,11 +51,10 @@ test "a designer sees only the orders for their designs" {
 
 test "an order is found by its reference" {
   with_server(() => {
-    _ = order(shop.two_designs().0, shop.add_blank("M", 9), 1)
-    body = `{"design_id":1,"blank_id":1,"quantity":1,"reference":"W-1042"}`
-    id = created(hire("cy", "clerk").client.post("/orders", body))
-    listed = admin().get("/orders?reference=W-1042")
-    expect listed.int_at("items.size") == 1 and listed.int_at("items.0.id") == id
+    ((fox, _), medium) = (shop.two_designs(), shop.add_blank("M", 9))
+    _ = order(fox, medium, 1)
+    id = created(shop.place(fox, medium, 1, "W-1042", hire("cy", "clerk").client))
+    expect shop.listed_ids(admin().get("/orders?reference=W-1042")) == [id]
   })
 }
 
@@ -102,8 +100,7 @@ test "an order that's changed to another size is the same order, and needs the o
     ((fox, _), medium, large) =
       (shop.two_designs(), shop.add_blank("M", 10), shop.add_blank("L", 10))
     clerk = hire("cy", "clerk").client
-    body = json.object().put("design_id", fox).put("blank_id", medium).put("quantity", 3)
-    placed = clerk.post("/orders", body.put("reference", "web-17").finish())
+    placed = shop.place(fox, medium, 3, "web-17", clerk)
     id = created(placed)
     move_clock(1h)
 
@@ -182,7 +179,7 @@ test "a change that's refused changes nothing" {
     fox = shop.add_design("Fox", ann)
     (shipped, canceled) = (shop.sell(fox, medium, 1), order(fox, medium, 1))
     _ = shop.cancel(canceled)
-    placed = shop.place(admin(), fox, medium, 2)
+    placed = shop.place(fox, medium, 2)
     (id, before) = (created(placed), admin().get("/orders").body)
 
     for closed in [shipped, canceled] {
@@ -329,13 +326,13 @@ test "an order that changes size while it's being packed doesn't ship in the old
     for blank in [medium, large] { _ = created(shop.print(run, blank, 1)) }
     changed = change_order(id, blank: large, client: hire("cy", "clerk").client)
 
-    expect shop.conflict(shop.ship_packed(id, medium, 1, packer)) == "not_as_packed"
+    expect shop.conflict(shop.ship(id, medium, 1, packer)) == "not_as_packed"
     expect admin().get("/orders/{id}").body == changed.body
     expect shop.status(id) == "ready" and shelf(fox, medium) == (0, 1)
 
-    shipped = shop.ship_packed(id, large, 1, packer)
+    shipped = shop.ship(id, large, 1, packer)
     expect shipped.status() == 200 and shipped.text_at("status") == "shipped"
-    expect shop.conflict(shop.ship_packed(id, medium, 1, packer)) == "order_closed"
+    expect shop.conflict(shop.ship(id, medium, 1, packer)) == "order_closed"
   })
 }
 
@@ -343,12 +340,12 @@ test "what was packed is checked before whether the order is ready, and needn't 
   with_server(() => {
     ((fox, _), medium) = (shop.two_designs(), shop.add_blank("M", 5))
     id = order(fox, medium, 5)
-    expect shop.conflict(shop.ship_packed(id, quantity: 1)) == "not_as_packed"
-    expect shop.conflict(shop.ship_packed(id, quantity: 5)) == "not_ready"
+    expect shop.conflict(shop.ship(id, quantity: 1)) == "not_as_packed"
+    expect shop.conflict(shop.ship(id, quantity: 5)) == "not_ready"
 
     _ = created(shop.print(shop.start_run(fox), medium, 5))
     for unknown in [99, 0, -1] {
-      expect shop.conflict(shop.ship_packed(id, unknown, 5)) == "not_as_packed"
+      expect shop.conflict(shop.ship(id, unknown, 5)) == "not_as_packed"
     }
 
     expect shop.ship(id).status() == 200
@@ -362,12 +359,12 @@ test "a refused shipment doesn't use up its key, and one that's saved is only re
     _ = created(shop.print(shop.start_run(fox), medium, 5))
     keyed = packer.with_header("idempotency-key", "k")
 
-    expect shop.conflict(shop.ship_packed(id, quantity: 4, client: keyed)) == "not_as_packed"
-    shipped = shop.ship_packed(id, quantity: 5, client: keyed)
-    repeated = shop.ship_packed(id, quantity: 5, client: keyed)
+    expect shop.conflict(shop.ship(id, quantity: 4, client: keyed)) == "not_as_packed"
+    shipped = shop.ship(id, quantity: 5, client: keyed)
+    repeated = shop.ship(id, quantity: 5, client: keyed)
     expect shipped.status() == 200 and repeated.status() == 200 and repeated.body == shipped.body
-    expect shop.conflict(shop.ship_packed(id, quantity: 4, client: keyed)) == "key_reused"
-    expect shop.conflict(shop.ship_packed(id, quantity: 5, client: packer)) == "order_closed"
+    expect shop.conflict(shop.ship(id, quantity: 4, client: keyed)) == "key_reused"
+    expect shop.conflict(shop.ship(id, quantity: 5, client: packer)) == "order_closed"
   })
 }
 
@@ -413,7 +410,7 @@ test "an order that's changed as it's shipped only ships as what was packed" {
     statuses = tasks.map_index(2, i => {
       if i == 0 { return change_order(id, blank, quantity).status() }
       _ = tasks.sleep(head_start)
-      shop.ship_packed(id, medium, 3).status()
+      shop.ship(id, medium, 3).status()
     })
 
     expect (statuses, shop.status(id)) is ([409, 200], "shipped") | ([200, 409], "ready")

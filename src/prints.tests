@@ -78,8 +78,8 @@ test "a report that's sent again uses its blanks once, even if a reply was lost"
     _ = order(fox, medium, 2)
     run = shop.start_run(fox)
     operator = admin().with_header("idempotency-key", "k")
-    _ = simulate(only: [:lost_reply], () => shop.report(operator, run, medium, 2, 1))
-    expect shop.report(operator, run, medium, 2, 1).status() == 201
+    _ = simulate(only: [:lost_reply], () => print(run, medium, 2, 1, operator))
+    expect print(run, medium, 2, 1, operator).status() == 201
     expect on_hand(medium) == 7
   })
 }
@@ -113,8 +113,8 @@ test "a manager's late misprint may use the reserve, but not a blank that isn't 
     run = shop.start_run(fox)
 
     expect print(run, large, 0, misprints: 1).text_at("code") == "not_spare"
-    expect shop.report_late(shop.hire("olly", "operator").client, run, large, 0, 1).status() == 403
-    expect shop.report_late(shop.hire("max", "manager").client, run, large, 0, 1).status() == 201
+    expect shop.print_late(run, large, 0, 1, shop.hire("olly", "operator").client).status() == 403
+    expect shop.print_late(run, large, 0, 1, shop.hire("max", "manager").client).status() == 201
     expect on_hand(large) == 2 and admin().get("/stock").int_at("items.size") == 0
 
     refused = shop.print_late(run, large, 2, misprints: 1)

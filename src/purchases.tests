@@ -1,17 +1,9 @@
-import json
 import keys
 import time
 import server/scenarios { checkpoint, move_clock }
-import ./shop { admin, buy, created, incoming, supply, test_keys, try_buy, with_server }
+import ./shop { admin, buy, created, incoming, listed_ids, supply, test_keys, try_buy, with_server }
 
 with scenarios, Keys, keys.KeyChecks = test_keys()
-
-fn listed_ids(query: Str) -> List<Int> {
-  json.parse(admin().get("/purchases{query}").body)
-    .at("items")
-    .items()
-    .map(item => item.at("id").int())
-}
 
 test "a purchase keeps its lines in order, and is read as it was answered" {
   with_server(() => {
@@ -29,8 +21,10 @@ test "a purchase keeps its lines in order, and is read as it was answered" {
 
     second = try_buy([(large, 2)], due_on: "2020-01-01")
     expect admin().get("/purchases").json_at("items") == "[{first.body},{second.body}]"
-    expect listed_ids("?after={admin().get("/purchases?limit=1").text_at("next")}") == [2]
-    expect listed_ids("?status=open") == [1, 2] and listed_ids("?status=complete").is_empty()
+    next = admin().get("/purchases?limit=1").text_at("next")
+    expect listed_ids(admin().get("/purchases?after={next}")) == [2]
+    expect listed_ids(admin().get("/purchases?status=open")) == [1, 2]
+      and listed_ids(admin().get("/purchases?status=complete")).is_empty()
   })
 }
 
@@ -60,7 +54,7 @@ test "a purchase that's refused isn't saved" {
 
     nameless = `{"supplier":"","due_on":"2099-01-10","lines":[{"blank_id":1,"quantity":1}]}`
     expect admin().post("/purchases", nameless).status() == 400
-    expect listed_ids("").is_empty() and incoming(medium) == 0
+    expect listed_ids(admin().get("/purchases")).is_empty() and incoming(medium) == 0
   })
 }
 
@@ -118,8 +112,10 @@ test "a canceled purchase is closed, isn't overdue, and leaves the others alone"
     expect shop.conflict(shop.cancel_purchase(late)) == "purchase_closed"
     expect shop.conflict(shop.move_due_date(late, "2099-01-10")) == "purchase_closed"
     expect shop.cancel_purchase(99).status() == 404
-    expect listed_ids("?status=canceled") == [late] and listed_ids("?status=complete") == [done]
-    expect listed_ids("?status=open") == [open] and listed_ids("") == [late, done, open]
+    expect listed_ids(admin().get("/purchases?status=canceled")) == [late]
+      and listed_ids(admin().get("/purchases?status=complete")) == [done]
+    expect listed_ids(admin().get("/purchases?status=open")) == [open]
+      and listed_ids(admin().get("/purchases")) == [late, done, open]
     expect shop.bad_field(admin().get("/purchases?status=")) == "status"
   })
 }

@@ -16,8 +16,7 @@ test "a returned shirt fills a waiting order, but only once it has passed inspec
     expect shop.inspect(stained, false).text_at("status") == "failed"
     expect shop.inspect(stained, true).text_at("code") == "already_inspected"
     expect holds(next) == (0, 0, 1)
-    uninspected = admin().get("/returns?status=uninspected")
-    expect uninspected.int_at("items.size") == 1 and uninspected.int_at("items.0.id") == clean
+    expect shop.listed_ids(admin().get("/returns?status=uninspected")) == [clean]
 
     expect shop.inspect(clean, true).text_at("status") == "passed"
     expect holds(next) == (1, 0, 0) and shop.planned() == []
@@ -32,8 +31,7 @@ test "a shirt that fails inspection has still come back, and is neither stock no
     stained = created(send_back(sold))
     expect shop.inspect(stained, false).status() == 200
 
-    failed = admin().get("/returns?status=failed")
-    expect failed.int_at("items.size") == 1 and failed.int_at("items.0.id") == stained
+    expect shop.listed_ids(admin().get("/returns?status=failed")) == [stained]
     expect shop.conflict(send_back(sold)) == "all_returned"
     for path in ["/returns?status=passed", "/stock", "/write-offs"] {
       expect admin().get(path).int_at("items.size") == 0

@@ -25,8 +25,7 @@ test "a run's sheet follows the orders until it's finished" {
 
     next = shop.start_run(fox)
     expect sheet(next) == "3 M"
-    open = admin().get("/runs?open=true")
-    expect open.int_at("items.size") == 1 and open.int_at("items.0.id") == next
+    expect shop.listed_ids(admin().get("/runs?open=true")) == [next]
   })
 }
 

@@ -41,6 +41,11 @@ pub fn bad_field(reply: Reply) -> Text {
   reply.text_at("field")
 }
 
+// Returns the id of each item on a page.
+pub fn listed_ids(page: Reply, field: Str = "id") -> List<Int> {
+  json.parse(page.body).at("items").items().map(item => item.at(field).int())
+}
+
 pub data Person { id: Int, client: TestClient }
 
 pub fn hire(name: Str, role: Str) -> Person {
@@ -90,13 +95,21 @@ pub fn two_designs() -> (Int, Int) {
   (add_design("Fox", designer), add_design("Owl", designer))
 }
 
-pub fn place(client: TestClient, design: Int, blank: Int, quantity: Int) -> Reply {
-  body = json.object().put("design_id", design).put("blank_id", blank).put("quantity", quantity)
-  client.post("/orders", body.finish())
+data NewOrder is Json { design_id: Int, blank_id: Int, quantity: Int, reference: Text? }
+
+pub fn place(
+  design: Int,
+  blank: Int,
+  quantity: Int,
+  reference: Str? = none,
+  client: TestClient = admin(),
+) -> Reply {
+  sent = NewOrder { design_id: design, blank_id: blank, quantity, reference }
+  client.post("/orders", json.encode(sent))
 }
 
-pub fn order(design: Int, blank: Int, quantity: Int) -> Int {
-  created(place(admin(), design, blank, quantity))
+pub fn order(design: Int, blank: Int, quantity: Int, reference: Str? = none) -> Int {
+  created(place(design, blank, quantity, reference))
 }
 
 data BlankAndQuantity is Json { blank_id: Int?, quantity: Int? }
@@ -155,20 +168,24 @@ fn report_body(blank: Int, good: Int, misprints: Int) -> Text {
   json.object().put("blank_id", blank).put("good", good).put("misprints", misprints).finish()
 }
 
-pub fn report(client: TestClient, run: Int, blank: Int, good: Int, misprints: Int) -> Reply {
+pub fn print(
+  run: Int,
+  blank: Int,
+  good: Int,
+  misprints: Int = 0,
+  client: TestClient = admin(),
+) -> Reply {
   client.post("/runs/{run}/prints", report_body(blank, good, misprints))
 }
 
-pub fn print(run: Int, blank: Int, good: Int, misprints: Int = 0) -> Reply {
-  report(admin(), run, blank, good, misprints)
-}
-
-pub fn report_late(client: TestClient, run: Int, blank: Int, good: Int, misprints: Int) -> Reply {
+pub fn print_late(
+  run: Int,
+  blank: Int,
+  good: Int,
+  misprints: Int = 0,
+  client: TestClient = admin(),
+) -> Reply {
   client.post("/runs/{run}/late-prints", report_body(blank, good, misprints))
-}
-
-pub fn print_late(run: Int, blank: Int, good: Int, misprints: Int = 0) -> Reply {
-  report_late(admin(), run, blank, good, misprints)
 }
 
 // Returns how many returned and new shirts are on the shelf.
@@ -183,19 +200,15 @@ pub fn shelf(design: Int, blank: Int) -> (Int, Int) {
   (0, 0)
 }
 
-pub fn ship(order_id: Int) -> Reply { admin().post("/orders/{order_id}/ship", "") }
-
-// Says what was packed, by only the fields that are given.
-pub fn ship_packed(
+// Says what was packed, by only the fields that are given. If neither is, it sends no body.
+pub fn ship(
   order_id: Int,
   blank: Int? = none,
   quantity: Int? = none,
   client: TestClient = admin(),
 ) -> Reply {
-  client.post("/orders/{order_id}/ship", json.encode(BlankAndQuantity {
-    blank_id: blank,
-    quantity,
-  }))
+  packed = json.encode(BlankAndQuantity { blank_id: blank, quantity })
+  client.post("/orders/{order_id}/ship", if packed == `{}` { "" } else { packed })
 }
 
 pub fn cancel(order_id: Int) -> Reply { admin().post("/orders/{order_id}/cancel", "") }

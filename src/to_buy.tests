@@ -1,7 +1,7 @@
 import json
 import keys
-import server/scenarios { Reply, day, move_clock }
-import ./shop { admin, advice, buy, created, order, sell, test_keys, with_server }
+import server/scenarios { day, move_clock }
+import ./shop { admin, advice, buy, created, listed_ids, order, sell, test_keys, with_server }
 
 with scenarios, Keys, keys.KeyChecks = test_keys()
 
@@ -108,20 +108,17 @@ test "beside a job that falls in two weeks, the advice follows the ordinary sale
   })
 }
 
-fn blank_ids(page: Reply) -> List<Int> {
-  json.parse(page.body).at("items").items().map(item => item.at("blank_id").int())
-}
-
 test "the advice is paged by blank, and those that need nothing take no room" {
   with_server(() => {
-    expect blank_ids(admin().get("/to-buy")).is_empty()
+    expect listed_ids(admin().get("/to-buy"), "blank_id").is_empty()
     for at, reserve in [0, 1, 0, 0, 1, 1, 1, 0] { _ = shop.add_blank("size {at}", 0, reserve) }
     shop.set("/blanks/2", "reserve", 2)
 
     first = admin().get("/to-buy?limit=2")
-    expect blank_ids(first) == [2, 5]
+    expect listed_ids(first, "blank_id") == [2, 5]
     _ = buy([(2, 2), (5, 1)])  // Buying from one page doesn't shift the next.
     second = admin().get("/to-buy?limit=2&after={first.text_at("next")}")
-    expect blank_ids(second) == [6, 7] and json.parse(second.body).at("next").opt_text() is none
+    expect listed_ids(second, "blank_id") == [6, 7]
+      and json.parse(second.body).at("next").opt_text() is none
   })
 }
