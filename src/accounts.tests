@@ -34,8 +34,7 @@ test "a retry gets a new token, which outlasts the token of the manager who aske
 test "the admin is issued no token, since that wouldn't end ADMIN_TOKEN" {
   with_server(() => {
     for manager in [admin(), hire("max", "manager").client] {
-      refused = manager.post("/accounts/1/token", "")
-      expect refused.status() == 409 and refused.text_at("code") == "admin_token"
+      expect shop.conflict(manager.post("/accounts/1/token", "")) == "admin_token"
     }
   })
 }

@@ -58,7 +58,7 @@ test "when two managers list the same blank at once, it's listed once" {
 test "deliveries and corrections move the count, but never below zero" {
   with_server(() => {
     (medium, large) = (shop.add_blank("M", 10), shop.add_blank("L", 3))
-    expect shop.adjust(medium, -11).text_at("code") == "out_of_blanks"
+    expect shop.conflict(shop.adjust(medium, -11)) == "out_of_blanks"
     expect shop.adjust(medium, -10).int_at("on_hand") == 0
     expect shop.adjust(medium, 4).int_at("on_hand") == 4
     expect shop.adjust(99, 4).status() == 404

@@ -64,12 +64,12 @@ test "an order ships once, and only when it has all its shirts" {
     id = order(fox, medium, 2)
     run = shop.start_run(fox)
     _ = shop.print(run, medium, 1)
-    expect shop.ship(id).text_at("code") == "not_ready"
+    expect shop.conflict(shop.ship(id)) == "not_ready"
 
     _ = shop.print(run, medium, 1)
     expect shop.ship(id).text_at("status") == "shipped"
-    expect shop.ship(id).text_at("code") == "order_closed"
-    expect shop.cancel(id).text_at("code") == "order_closed"
+    expect shop.conflict(shop.ship(id)) == "order_closed"
+    expect shop.conflict(shop.cancel(id)) == "order_closed"
   })
 }
 
@@ -80,7 +80,7 @@ test "a canceled order gives up its shirts and its blanks" {
     _ = shop.print(shop.start_run(fox), medium, 3)
 
     expect shop.cancel(first).text_at("status") == "canceled"
-    expect shop.cancel(first).text_at("code") == "order_closed"
+    expect shop.conflict(shop.cancel(first)) == "order_closed"
     expect shop.holds(first) == (0, 0, 0) and shop.holds(second) == (0, 2, 0)
     expect shop.shelf(fox, medium) == (0, 1)
     expect admin().get("/blanks/{medium}").int_at("spare") == 6

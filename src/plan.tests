@@ -77,7 +77,7 @@ test "extra copies give way to a new order and to the reserve, even on the press
 
     _ = order(owl, medium, 2)
     expect shop.sheet(run) == "1+1 M"
-    expect shop.print(run, medium, 4).text_at("code") == "not_spare"
+    expect shop.conflict(shop.print(run, medium, 4)) == "not_spare"
     _ = admin().patch("/blanks/{medium}", `{"reserve":9}`)
     expect shop.sheet(run) == "1 M"
   })

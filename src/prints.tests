@@ -20,9 +20,9 @@ test "prints fill the oldest orders, and each print or misprint uses one blank o
     expect admin().get("/runs/{run}/prints").int_at("items.0.misprints") == 2
 
     expect print(run, medium, 0).status() == 400
-    expect print(run, medium, 1, misprints: 5).text_at("code") == "out_of_blanks"
+    expect shop.conflict(print(run, medium, 1, misprints: 5)) == "out_of_blanks"
     _ = shop.finish_run(run)
-    expect print(run, medium, 1).text_at("code") == "run_finished"
+    expect shop.conflict(print(run, medium, 1)) == "run_finished"
     expect on_hand(medium) == 5
   })
 }
@@ -34,9 +34,9 @@ test "extra copies leave the blanks that another design and the reserve need" {
     run = shop.start_run(fox)
     _ = order(owl, medium, 4)
 
-    expect print(run, medium, 4).text_at("code") == "not_spare"
+    expect shop.conflict(print(run, medium, 4)) == "not_spare"
     expect print(run, medium, 3).int_at("ahead") == 2
-    expect print(run, medium, 0, misprints: 1).text_at("code") == "not_spare"
+    expect shop.conflict(print(run, medium, 0, misprints: 1)) == "not_spare"
     expect on_hand(medium) == 7 and shelf(fox, medium) == (0, 2)
   })
 }
@@ -92,7 +92,7 @@ test "a manager records shirts that were printed for a canceled order, and the s
     _ = shop.cancel(canceled)
 
     refused = print(run, medium, 4)
-    expect refused.status() == 409 and refused.text_at("code") == "not_spare"
+    expect shop.conflict(refused) == "not_spare"
     expect refused.contains("need. A manager can record shirts that are already printed")
     _ = shop.finish_run(run)
 
@@ -112,13 +112,12 @@ test "a manager's late misprint may use the reserve, but not a blank that isn't 
     _ = order(fox, medium, 1)
     run = shop.start_run(fox)
 
-    expect print(run, large, 0, misprints: 1).text_at("code") == "not_spare"
+    expect shop.conflict(print(run, large, 0, misprints: 1)) == "not_spare"
     expect shop.print_late(run, large, 0, 1, shop.hire("olly", "operator").client).status() == 403
     expect shop.print_late(run, large, 0, 1, shop.hire("max", "manager").client).status() == 201
     expect on_hand(large) == 2 and admin().get("/stock").int_at("items.size") == 0
 
-    refused = shop.print_late(run, large, 2, misprints: 1)
-    expect refused.status() == 409 and refused.text_at("code") == "out_of_blanks"
+    expect shop.conflict(shop.print_late(run, large, 2, misprints: 1)) == "out_of_blanks"
     expect on_hand(large) == 2 and on_hand(medium) == 1
   })
 }

@@ -35,7 +35,7 @@ test "what's bought is incoming, overdue or not, and isn't spare" {
     expect supply(medium) == (10, 0, 8) and incoming(medium) == 105 and incoming(large) == 0
     expect admin().get("/blanks").int_at("items.0.incoming") == 105
     expect shop.adjust(medium, -10).int_at("incoming") == 105
-    expect shop.adjust(medium, -1).text_at("code") == "out_of_blanks"
+    expect shop.conflict(shop.adjust(medium, -1)) == "out_of_blanks"
   })
 }
 

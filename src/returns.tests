@@ -14,7 +14,7 @@ test "a returned shirt fills a waiting order, but only once it has passed inspec
     expect holds(next) == (0, 0, 1) and shelf(fox, medium) == (0, 0)
 
     expect shop.inspect(stained, false).text_at("status") == "failed"
-    expect shop.inspect(stained, true).text_at("code") == "already_inspected"
+    expect shop.conflict(shop.inspect(stained, true)) == "already_inspected"
     expect holds(next) == (0, 0, 1)
     expect shop.listed_ids(admin().get("/returns?status=uninspected")) == [clean]
 
@@ -62,6 +62,6 @@ test "only a shirt that was shipped comes back, and once, even if two packers tr
     expect tasks.map_index(2, _ => send_back(sold).status()).sorted() == [201, 409]
     expect tasks.map_index(2, _ => shop.inspect(1, true).status()).sorted() == [200, 409]
     expect shelf(fox, medium) == (1, 0)
-    expect send_back(order(fox, medium, 1)).text_at("code") == "not_shipped"
+    expect shop.conflict(send_back(order(fox, medium, 1))) == "not_shipped"
   })
 }

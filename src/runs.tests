@@ -8,7 +8,7 @@ with scenarios, Keys, keys.KeyChecks = test_keys()
 test "a run's sheet follows the orders until it's finished" {
   with_server(() => {
     ((fox, owl), medium) = (shop.two_designs(), shop.add_blank("M", 20))
-    expect shop.try_start(fox).text_at("code") == "nothing_to_print"
+    expect shop.conflict(shop.try_start(fox)) == "nothing_to_print"
     expect shop.try_start(99).status() == 404
 
     _ = order(owl, medium, 1)
@@ -20,7 +20,7 @@ test "a run's sheet follows the orders until it's finished" {
     expect admin().get("/plan").int_at("runs.0.run_id") == run
 
     expect shop.finish_run(run).status() == 200
-    expect shop.finish_run(run).text_at("code") == "run_finished"
+    expect shop.conflict(shop.finish_run(run)) == "run_finished"
     expect sheet(run) == ""
 
     next = shop.start_run(fox)

@@ -45,8 +45,7 @@ test "a write-off that's refused changes nothing" {
     _ = shop.ship(sold)
 
     for (returned, new) in [(0, 3), (1, 1), (10_000, 10_000)] {
-      refused = shop.write_off_shelf(fox, medium, returned, new)
-      expect refused.status() == 409 and refused.text_at("code") == "too_few_shirts"
+      expect shop.conflict(shop.write_off_shelf(fox, medium, returned, new)) == "too_few_shirts"
     }
 
     for (returned, new) in [(0, 0), (-1, 2), (2, -1), (10_001, 0), (0, 10_001)] {
@@ -54,7 +53,7 @@ test "a write-off that's refused changes nothing" {
     }
 
     // Nobody has ordered an Owl, so it has no shelf yet.
-    expect shop.write_off_shelf(owl, medium, new: 1).text_at("code") == "too_few_shirts"
+    expect shop.conflict(shop.write_off_shelf(owl, medium, new: 1)) == "too_few_shirts"
     expect shop.write_off_shelf(99, medium, new: 1).status() == 404
     expect shop.write_off_shelf(fox, 99, new: 1).status() == 404
 
@@ -62,8 +61,7 @@ test "a write-off that's refused changes nothing" {
     expect shop.hire("pat", "packer").client.post("/stock/write-offs", body).status() == 403
     expect shop.hire("bo", "designer").client.get("/write-offs").status() == 403
 
-    closed = shop.write_off_order(sold, new: 1)
-    expect closed.status() == 409 and closed.text_at("code") == "order_closed"
+    expect shop.conflict(shop.write_off_order(sold, new: 1)) == "order_closed"
     expect shelf(fox, medium) == (0, 2) and write_off_count() == 0
   })
 }
@@ -150,8 +148,7 @@ test "an order can't lose more than it holds, whatever is on the shelf" {
     _ = shop.cancel(canceled)
 
     for (returned, new) in [(0, 2), (1, 0), (1, 1), (10_000, 10_000)] {
-      refused = shop.write_off_order(kept, returned, new)
-      expect refused.status() == 409 and refused.text_at("code") == "too_few_shirts"
+      expect shop.conflict(shop.write_off_order(kept, returned, new)) == "too_few_shirts"
     }
 
     for (returned, new) in [(0, 0), (-1, 2), (2, -1), (10_001, 0), (0, 10_001)] {
@@ -159,7 +156,7 @@ test "an order can't lose more than it holds, whatever is on the shelf" {
     }
 
     expect admin().post("/orders/{kept}/write-offs", `{}`).status() == 400
-    expect shop.write_off_order(canceled, new: 1).text_at("code") == "order_closed"
+    expect shop.conflict(shop.write_off_order(canceled, new: 1)) == "order_closed"
     expect shop.write_off_order(99, new: 1).status() == 404
     expect holds(kept) == (0, 1, 0) and shelf(fox, medium) == (0, 3) and write_off_count() == 0
   })
