@@ -2,8 +2,8 @@
 import json { Json }
 import keys
 import time { Date }
-import server/scenarios { day, kill, move_clock, start }
-import ./model { Bought, Model, Order, Return, Run, Shirt, WriteOff }
+import server/scenarios { Reply, kill, move_clock, start }
+import ./model { Answer, Bought, Model, Order, WriteOff }
 import ./shop { admin, created, test_keys, with_server }
 
 with scenarios, Keys, keys.KeyChecks = test_keys()
@@ -64,198 +64,76 @@ fn date_of(day_number: Int) -> Text {
 
 fn due_day(expected: Model, due: Few) -> Int { expected.hour / 24 + days_until_due[due] }
 
+fn pick_order(expected: Model, back: Few) -> Int { expected.orders.size - 1 - back }
+
+fn pick_return(expected: Model, back: Few) -> Int {
+  (expected.returns.size - 1 - back).floor_mod(expected.returns.size)
+}
+
 fn pick_purchase(expected: Model, back: Few) -> Int {
   (expected.due_days.size - 1 - back).floor_mod(expected.due_days.size)
 }
 
-fn buy(edit expected: Model, quantities: [Int; 2], due: Few) {
-  lines = [(1, quantities[0]), (2, quantities[1])].filter(line => line.1 > 0)
-  status = shop.try_buy(lines, date_of(due_day(expected, due))).status()
-  expect status == if lines.is_empty() { 400 } else { 201 }
-  if status == 201 { expected.buy(quantities, due_day(expected, due)) }
+// Returns the id of the design's latest run.
+fn latest_run(expected: Model, design: Which) -> Int {
+  expected.runs.last_where(run => run.design == design)?.id else panic("each design has had a run")
 }
 
-fn deliver(edit expected: Model, at: Int, good: [Int; 2], damaged: [Int; 2]) {
-  lines = [(2, good[1], damaged[1]), (1, good[0], damaged[0])].filter(line => line.1 + line.2 > 0)
-  reply = shop.deliver(at + 1, lines)
-  if lines.is_empty() {
-    expect reply.status() == 400
-  } else if expected.purchase_status(at) != "open" {
-    expect shop.conflict(reply) == "purchase_closed"
-  } else if expected.deliver(at, good, damaged) {
-    expect reply.status() == 201
-  } else {
-    expect shop.conflict(reply) == "not_outstanding"
+fn agree(reply: Reply, answer: Answer) {
+  match answer {
+    :ok => expect reply.status() == 200
+    :created => expect reply.status() == 201
+    :empty => expect reply.status() == 400
+    :conflict(code) => expect shop.conflict(reply) == code
   }
 }
 
-fn latest_run(expected: Model, design: Int) -> Int {
-  expected.runs.find_last_where(run => run.design == design) else panic("each design has had a run")
-}
-
-// Returns the status that a write-off should get.
-fn write_off(edit expected: Model, lost: WriteOff) -> Int {
-  if lost.returned + lost.new == 0 { return 400 }
-  if expected.write_off(lost) { 201 } else { 409 }
-}
-
+// Sends a step to the server, and has the model take it too. The rules are all the model's.
 fn take_step(edit expected: Model, step: Step) {
   match step {
-    :adjust(blank, delivered, lost) => {
-      change = delivered * 2 - lost
-      is_allowed = expected.on_hand[blank] + change >= 0
-      expect shop.adjust(blank + 1, change).status() == if is_allowed { 200 } else { 409 }
-      if is_allowed { expected.on_hand[blank] += change }
-    }
-    :set_reserve(blank, reserve) => {
-      shop.set("/blanks/{blank + 1}", "reserve", reserve)
-      expected.reserve[blank] = reserve
-    }
-    :set_blank_cost(blank, cost) => {
-      shop.set("/blanks/{blank + 1}", "cost_cents", blank_costs[cost])
-      expected.blank_cents[blank] = blank_costs[cost]
-    }
-    :set_print_cost(design, cost) => {
-      shop.set("/designs/{design + 1}", "print_cents", print_costs[cost])
-      expected.print_cents[design] = print_costs[cost]
-    }
-    :set_setup_cost(design, cost) => {
-      shop.set("/designs/{design + 1}", "setup_cents", setup_costs[cost])
-      expected.setup_cents[design] = setup_costs[cost]
-    }
-    :order(design, blank, quantity) => {
-      expected.orders.push(Order { design, blank, quantity, hour: expected.hour })
-      expect shop.order(design + 1, blank + 1, quantity) == expected.orders.size
-    }
-    :change_order(back, blank, quantity) => {
-      at = expected.orders.size - 1 - back
-      is_allowed = expected.orders[at].stage is :open
-      reply = shop.change_order(at + 1, blank.map(each => each + 1), quantity)
-      expect reply.status() == if is_allowed { 200 } else { 409 }
-      if is_allowed { expected.change_order(at, blank, quantity) }
-    }
-    :cancel(back) => {
-      at = expected.orders.size - 1 - back
-      is_allowed = expected.orders[at].stage is :open
-      expect shop.cancel(at + 1).status() == if is_allowed { 200 } else { 409 }
-      if not is_allowed { return }
-      expected.orders[at].stage = :canceled
-      for edit shirt in expected.shirts {
-        if shirt.order == some(at) { shirt.order = none }
-      }
-    }
-    :ship(back) => {
-      at = expected.orders.size - 1 - back
-      is_allowed = expected.orders[at].stage is :open and expected.waiting(at) == 0
-      expect shop.ship(at + 1).status() == if is_allowed { 200 } else { 409 }
-      if is_allowed { expected.orders[at].stage = :shipped }
-    }
-    :ship_packed(back, blank, quantity) => {
-      at = expected.orders.size - 1 - back
-      reply = shop.ship(at + 1, blank.map(each => each + 1), quantity)
-      if expected.ship(at, blank, quantity) is some(code) {
-        expect shop.conflict(reply) == code
-      } else {
-        expect reply.status() == 200
-      }
-    }
-    :start_run(design) => {
-      if expected.can_start(design) {
-        expected.runs.push(Run { id: shop.start_run(design + 1), design })
-      } else {
-        expect shop.try_start(design + 1).status() == 409
-      }
-    }
-    :finish_run(design) => {
-      at = latest_run(expected, design)
-      run = expected.runs[at]
-      expect shop.finish_run(run.id).status() == if run.is_open { 200 } else { 409 }
-      expected.runs[at].is_open = false
-    }
-    :print(design, blank, good, misprints) => {
-      run = expected.runs[latest_run(expected, design)]
-      status = shop.print(run.id, blank + 1, good, misprints).status()
-      if good + misprints == 0 {
-        expect status == 400
-        return
-      }
-
-      expect status == if expected.print(design, blank, good, misprints) { 201 } else { 409 }
-    }
-    :print_late(design, blank, good, misprints) => {
-      run = expected.runs[latest_run(expected, design)]
-      status = shop.print_late(run.id, blank + 1, good, misprints).status()
-      if good + misprints == 0 {
-        expect status == 400
-        return
-      }
-
-      expect status == if expected.print_late(design, blank, good, misprints) { 201 } else { 409 }
-    }
-    :write_off_shelf(design, blank, returned, new) => {
-      status = write_off(edit expected, WriteOff { design, blank, order: none, returned, new })
-      expect shop.write_off_shelf(design + 1, blank + 1, returned, new).status() == status
-    }
-    :write_off_order(back, returned, new) => {
-      at = expected.orders.size - 1 - back
-      (design, blank) = (expected.orders[at].design, expected.orders[at].blank)
-      status = write_off(edit expected, WriteOff { design, blank, order: at, returned, new })
-      expect shop.write_off_order(at + 1, returned, new).status() == status
-    }
-    :send_back(back) => {
-      at = expected.orders.size - 1 - back
-      is_allowed = expected.orders[at].stage is :shipped
-        and expected.returns.count(each => each.order == at) < expected.orders[at].quantity
-      expect shop.send_back(at + 1).status() == if is_allowed { 201 } else { 409 }
-      if is_allowed { expected.returns.push(Return { order: at }) }
-    }
-    :inspect(back, passed) => {
-      at = (expected.returns.size - 1 - back).floor_mod(expected.returns.size)
-      Return { order, is_inspected } = copy expected.returns[at]
-      expect shop.inspect(at + 1, passed).status() == if is_inspected { 409 } else { 200 }
-      expected.returns[at].is_inspected = true
-      if passed and not is_inspected {
-        sold = expected.orders[order]
-        expected.shirts.push(Shirt { design: sold.design, blank: sold.blank, was_returned: true })
-      }
-    }
+    :adjust(blank, found, lost) => adjust(edit expected, blank, found * 2 - lost)
+    :set_reserve(blank, reserve) => set_blank(edit expected.reserve, blank, "reserve", reserve)
+    :set_blank_cost(blank, cost) =>
+      set_blank(edit expected.blank_cents, blank, "cost_cents", blank_costs[cost])
+    :set_print_cost(design, cost) =>
+      set_design(edit expected.print_cents, design, "print_cents", print_costs[cost])
+    :set_setup_cost(design, cost) =>
+      set_design(edit expected.setup_cents, design, "setup_cents", setup_costs[cost])
+    :order(design, blank, quantity) => place(edit expected, design, blank, quantity)
+    :change_order(back, blank, quantity) => change_order(edit expected, back, blank, quantity)
+    :cancel(back) => cancel(edit expected, back)
+    :ship(back) => ship(edit expected, back, none, none)
+    :ship_packed(back, blank, quantity) => ship(edit expected, back, blank, quantity)
+    :start_run(design) => start_run(edit expected, design)
+    :finish_run(design) =>
+      agree(shop.finish_run(latest_run(expected, design)), expected.finish_run(design))
+    :print(design, blank, good, misprints) => agree(
+      shop.print(latest_run(expected, design), blank + 1, good, misprints),
+      expected.print(design, blank, good, misprints),
+    )
+    :print_late(design, blank, good, misprints) => agree(
+      shop.print_late(latest_run(expected, design), blank + 1, good, misprints),
+      expected.print_late(design, blank, good, misprints),
+    )
+    :write_off_shelf(design, blank, returned, new) => agree(
+      shop.write_off_shelf(design + 1, blank + 1, returned, new),
+      expected.write_off(WriteOff { design, blank, order: none, returned, new }),
+    )
+    :write_off_order(back, returned, new) => write_off_order(edit expected, back, returned, new)
+    :send_back(back) => send_back(edit expected, back)
+    :inspect(back, passed) => inspect(edit expected, back, passed)
     :set_buying_terms(blank, lead, case_size) => {
-      shop.set("/blanks/{blank + 1}", "lead_days", lead_days[lead])
-      shop.set("/blanks/{blank + 1}", "case_size", case_size)
-      expected.lead_days[blank] = lead_days[lead]
-      expected.case_size[blank] = case_size
+      set_blank(edit expected.lead_days, blank, "lead_days", lead_days[lead])
+      set_blank(edit expected.case_size, blank, "case_size", case_size)
     }
     :buy(medium, large, due) => buy(edit expected, [medium, large], due)
-    :buy_as_advised(due) => {
-      advised = [expected.advice(0).2, expected.advice(1).2]
-      buy(edit expected, advised, due)
-      expect admin().get("/to-buy").int_at("items.size") == 0
-    }
-    :deliver(back, good, damaged) => {
-      at = pick_purchase(expected, back)
-      deliver(edit expected, at, [good[0], good[1]], [damaged[0], damaged[1]])
-    }
-    :move_due_date(back, due) => {
-      (at, moved_to) = (pick_purchase(expected, back), due_day(expected, due))
-      is_open = expected.purchase_status(at) == "open"
-      expect shop.move_due_date(at + 1, date_of(moved_to)).status()
-        == if is_open { 200 } else { 409 }
-      if is_open { expected.due_days[at] = moved_to }
-    }
-    :cancel_purchase(back) => {
-      at = pick_purchase(expected, back)
-      is_open = expected.purchase_status(at) == "open"
-      expect shop.cancel_purchase(at + 1).status() == if is_open { 200 } else { 409 }
-      expected.cancel_purchase(at)
-    }
-    :skip_days(days) => {
-      move_clock(day * days)
-      expected.hour += 24 * days
-    }
-    :skip_hours(hours) => {
-      move_clock(1h * hours)
-      expected.hour += hours
-    }
+    :buy_as_advised(due) => buy_as_advised(edit expected, due)
+    :deliver(back, good, damaged) =>
+      deliver(edit expected, back, [good[0], good[1]], [damaged[0], damaged[1]])
+    :move_due_date(back, due) => move_due_date(edit expected, back, due)
+    :cancel_purchase(back) => cancel_purchase(edit expected, back)
+    :skip_days(days) => skip(edit expected, hours: 24 * days)
+    :skip_hours(hours) => skip(edit expected, hours)
     :crash => {
       kill()
       start([])
@@ -263,6 +141,99 @@ fn take_step(edit expected: Model, step: Step) {
   }
 
   expected.hand_out()
+}
+
+// `values` is the model's copy of that field, for each blank.
+fn set_blank(edit values: [Int], blank: Which, field: Str, value: Int) {
+  shop.set("/blanks/{blank + 1}", field, value)
+  values[blank] = value
+}
+
+fn set_design(edit values: [Int], design: Which, field: Str, value: Int) {
+  shop.set("/designs/{design + 1}", field, value)
+  values[design] = value
+}
+
+fn adjust(edit expected: Model, blank: Which, change: Int) {
+  agree(shop.adjust(blank + 1, change), expected.adjust(blank, change))
+}
+
+fn place(edit expected: Model, design: Which, blank: Which, quantity: Int) {
+  expected.orders.push(Order { design, blank, quantity, hour: expected.hour })
+  expect shop.order(design + 1, blank + 1, quantity) == expected.orders.size
+}
+
+fn change_order(edit expected: Model, back: Few, blank: Which?, quantity: Some?) {
+  at = pick_order(expected, back)
+  reply = shop.change_order(at + 1, blank.map(each => each + 1), quantity)
+  agree(reply, expected.change_order(at, blank, quantity))
+}
+
+fn cancel(edit expected: Model, back: Few) {
+  at = pick_order(expected, back)
+  agree(shop.cancel(at + 1), expected.cancel(at))
+}
+
+fn ship(edit expected: Model, back: Few, blank: Which?, quantity: Some?) {
+  at = pick_order(expected, back)
+  reply = shop.ship(at + 1, blank.map(each => each + 1), quantity)
+  agree(reply, expected.ship(at, blank, quantity))
+}
+
+fn start_run(edit expected: Model, design: Which) {
+  (reply, answer) = (shop.try_start(design + 1), expected.start_run(design))
+  agree(reply, answer)
+  if answer is :created { expected.runs[expected.runs.size - 1].id = created(reply) }
+}
+
+fn write_off_order(edit expected: Model, back: Few, returned: Lost, new: Lost) {
+  at = pick_order(expected, back)
+  (design, blank) = (expected.orders[at].design, expected.orders[at].blank)
+  lost = WriteOff { design, blank, order: at, returned, new }
+  agree(shop.write_off_order(at + 1, returned, new), expected.write_off(lost))
+}
+
+fn send_back(edit expected: Model, back: Few) {
+  at = pick_order(expected, back)
+  agree(shop.send_back(at + 1), expected.send_back(at))
+}
+
+fn inspect(edit expected: Model, back: Few, passed: Bool) {
+  at = pick_return(expected, back)
+  agree(shop.inspect(at + 1, passed), expected.inspect(at, passed))
+}
+
+fn buy(edit expected: Model, quantities: [Int; 2], due: Few) {
+  lines = [(1, quantities[0]), (2, quantities[1])].filter(line => line.1 > 0)
+  due_on = due_day(expected, due)
+  agree(shop.try_buy(lines, date_of(due_on)), expected.buy(quantities, due_on))
+}
+
+fn buy_as_advised(edit expected: Model, due: Few) {
+  advised = [expected.advice(0).2, expected.advice(1).2]
+  buy(edit expected, advised, due)
+  expect admin().get("/to-buy").int_at("items.size") == 0
+}
+
+fn deliver(edit expected: Model, back: Few, good: [Int; 2], damaged: [Int; 2]) {
+  at = pick_purchase(expected, back)
+  lines = [(2, good[1], damaged[1]), (1, good[0], damaged[0])].filter(line => line.1 + line.2 > 0)
+  agree(shop.deliver(at + 1, lines), expected.deliver(at, good, damaged))
+}
+
+fn move_due_date(edit expected: Model, back: Few, due: Few) {
+  (at, due_on) = (pick_purchase(expected, back), due_day(expected, due))
+  agree(shop.move_due_date(at + 1, date_of(due_on)), expected.move_due_date(at, due_on))
+}
+
+fn cancel_purchase(edit expected: Model, back: Few) {
+  at = pick_purchase(expected, back)
+  agree(shop.cancel_purchase(at + 1), expected.cancel_purchase(at))
+}
+
+fn skip(edit expected: Model, hours: Int) {
+  move_clock(1h * hours)
+  expected.hour += hours
 }
 
 fn compare(expected: Model) {
@@ -397,9 +368,9 @@ fn compare_plan(expected: Model) {
   expect plan.shortages == shortages.filter(shortage => shortage.missing > 0)
 
   for design in 0..2 {
-    run = expected.runs[latest_run(expected, design)]
-    sheet = json.decode<Sheet>(admin().get("/runs/{run.id}").body)
-    expect by_blank(sheet.to_print) == if run.is_open { lines_of(expected, design) } else { [] }
+    sheet = json.decode<Sheet>(admin().get("/runs/{latest_run(expected, design)}").body)
+    is_open = expected.open_run(design) is not none
+    expect by_blank(sheet.to_print) == if is_open { lines_of(expected, design) } else { [] }
   }
 }
 

@@ -10,7 +10,8 @@ pub data Shirt { design: Int, blank: Int, was_returned: Bool, order: Int? = none
 
 pub data Return { order: Int, is_inspected: Bool = false }
 
-pub data Run { id: Int, design: Int, is_open: Bool = true }
+// The model can't foresee a run's id, so it's told that once the run has started.
+pub data Run { design: Int, id: Int? = none, is_open: Bool = true }
 
 pub data WriteOff { design: Int, blank: Int, order: Int?, returned: Int, new: Int }
 
@@ -36,6 +37,10 @@ pub data Model {
   due_days: List<Int> = [],  // of each purchase, since the same midnight
   bought: List<Bought> = [],
 }
+
+// What a request should get: 200, 201, 400 for having no shirts or blanks, or 409 with this code.
+// A method that returns one of the last two has changed nothing.
+pub type Answer = ok | created | empty | conflict(Text)
 
 const hours_in_week = 168
 
@@ -73,8 +78,26 @@ pub fn Model.open_run(self, design: Int) -> Int? {
   @runs.first_where(run => run.design == design and run.is_open)?.id
 }
 
-pub fn Model.can_start(self, design: Int) -> Bool {
-  @open_run(design) is none and (@queue(0).has(design) or @queue(1).has(design))
+pub fn Model.adjust(edit self, blank: Int, change: Int) -> Answer {
+  if @on_hand[blank] + change < 0 { return :conflict("out_of_blanks") }
+
+  @on_hand[blank] += change
+  :ok
+}
+
+pub fn Model.start_run(edit self, design: Int) -> Answer {
+  if not (@queue(0) + @queue(1)).has(design) { return :conflict("nothing_to_print") }
+  if @open_run(design) is not none { return :conflict("already_running") }
+
+  @runs.push(Run { design })
+  :created
+}
+
+pub fn Model.finish_run(edit self, design: Int) -> Answer {
+  edit run = @runs.first_where(run => run.design == design and run.is_open)
+    else return :conflict("run_finished")
+  run.is_open = false
+  :ok
 }
 
 pub fn Model.hand_out(edit self) {
@@ -86,16 +109,17 @@ pub fn Model.hand_out(edit self) {
   }
 }
 
-// Takes the blanks one by one, misprints first. Returns false, and does nothing, if one isn't
-// allowed.
-pub fn Model.print(edit self, design: Int, blank: Int, good: Int, misprints: Int) -> Bool {
-  if @open_run(design) is none { return false }
+// Takes the blanks one by one, misprints first. Each has to be for an order, or else spare.
+pub fn Model.print(edit self, design: Int, blank: Int, good: Int, misprints: Int) -> Answer {
+  if good + misprints == 0 { return :empty }
+  if @open_run(design) is none { return :conflict("run_finished") }
+  if good + misprints > @on_hand[blank] { return :conflict("out_of_blanks") }
 
   var next = copy self
   for made in 0..misprints + good {
     queue = next.queue(blank)
     is_spare = next.on_hand[blank] > queue.size + next.reserve[blank]
-    if next.on_hand[blank] == 0 or not (queue.has(design) or is_spare) { return false }
+    if not (queue.has(design) or is_spare) { return :conflict("not_spare") }
 
     next.on_hand[blank] -= 1
     if made >= misprints {
@@ -106,38 +130,41 @@ pub fn Model.print(edit self, design: Int, blank: Int, good: Int, misprints: Int
   }
 
   self = next
-  true
+  :created
 }
 
 // The shirts are already printed, so all that can be wrong is that there weren't that many blanks.
-pub fn Model.print_late(edit self, design: Int, blank: Int, good: Int, misprints: Int) -> Bool {
-  if good + misprints > @on_hand[blank] { return false }
+pub fn Model.print_late(edit self, design: Int, blank: Int, good: Int, misprints: Int) -> Answer {
+  if good + misprints == 0 { return :empty }
+  if good + misprints > @on_hand[blank] { return :conflict("out_of_blanks") }
 
   @on_hand[blank] -= good + misprints
   @shirts.grow_by(good, Shirt { design, blank, was_returned: false })
-  true
+  :created
 }
 
-// Throws shirts away one by one, from an order or else the shelf. Returns false, and does nothing,
-// if one isn't there.
-pub fn Model.write_off(edit self, lost: WriteOff) -> Bool {
+// Throws shirts away one by one, from an order or else the shelf.
+pub fn Model.write_off(edit self, lost: WriteOff) -> Answer {
   WriteOff { design, blank, order, returned, new } = lost
-  if order is some(at) and @orders[at].stage is not :open { return false }
+  if returned + new == 0 { return :empty }
+  if order is some(at) and @orders[at].stage is not :open { return :conflict("order_closed") }
 
   var shirts = copy @shirts
   for taken in 0..returned + new {
     shirt = Shirt { design, blank, was_returned: taken < returned, order }
-    _ = shirts.remove(shirts.find(shirt) else return false)
+    _ = shirts.remove(shirts.find(shirt) else return :conflict("too_few_shirts"))
   }
 
   @shirts = shirts
   @write_offs.push(lost)
-  true
+  :created
 }
 
 // The order stays where it is in the list, with its hour. It puts back each shirt of the wrong
 // size, and then one at a time while it has too many, new ones first.
-pub fn Model.change_order(edit self, order: Int, blank: Int?, quantity: Int?) {
+pub fn Model.change_order(edit self, order: Int, blank: Int?, quantity: Int?) -> Answer {
+  if @orders[order].stage is not :open { return :conflict("order_closed") }
+
   if blank is some(wanted) { @orders[order].blank = wanted }
   if quantity is some(wanted) { @orders[order].quantity = wanted }
 
@@ -149,10 +176,22 @@ pub fn Model.change_order(edit self, order: Int, blank: Int?, quantity: Int?) {
     held = Shirt { design: @orders[order].design, blank: @orders[order].blank, was_returned, order }
     while @waiting(order) < 0 and @shirts.find(held) is some(found) { @shirts[found].order = none }
   }
+
+  :ok
 }
 
-// Ships an order, or else does nothing and returns the code of the refusal.
-pub fn Model.ship(edit self, order: Int, blank: Int?, quantity: Int?) -> Text? {
+pub fn Model.cancel(edit self, order: Int) -> Answer {
+  if @orders[order].stage is not :open { return :conflict("order_closed") }
+
+  @orders[order].stage = :canceled
+  for edit shirt in @shirts {
+    if shirt.order == some(order) { shirt.order = none }
+  }
+
+  :ok
+}
+
+pub fn Model.ship(edit self, order: Int, blank: Int?, quantity: Int?) -> Answer {
   wanted = copy @orders[order]
   packed = Order {
     ..wanted,
@@ -160,12 +199,34 @@ pub fn Model.ship(edit self, order: Int, blank: Int?, quantity: Int?) -> Text? {
     quantity: quantity else wanted.quantity,
   }
 
-  if wanted.stage is not :open { return "order_closed" }
-  if packed != wanted { return "not_as_packed" }
-  if @waiting(order) > 0 { return "not_ready" }
+  if wanted.stage is not :open { return :conflict("order_closed") }
+  if packed != wanted { return :conflict("not_as_packed") }
+  if @waiting(order) > 0 { return :conflict("not_ready") }
 
   @orders[order].stage = :shipped
-  none
+  :ok
+}
+
+pub fn Model.send_back(edit self, order: Int) -> Answer {
+  if @orders[order].stage is not :shipped { return :conflict("not_shipped") }
+  if @returns.count(back => back.order == order) >= @orders[order].quantity {
+    return :conflict("all_returned")
+  }
+
+  @returns.push(Return { order })
+  :created
+}
+
+pub fn Model.inspect(edit self, back: Int, passed: Bool) -> Answer {
+  if @returns[back].is_inspected { return :conflict("already_inspected") }
+
+  @returns[back].is_inspected = true
+  sold = @orders[@returns[back].order]
+  if passed {
+    @shirts.push(Shirt { design: sold.design, blank: sold.blank, was_returned: true })
+  }
+
+  :ok
 }
 
 pub fn Model.for_orders(self, design: Int, blank: Int) -> Int {
@@ -239,12 +300,15 @@ pub fn Model.ahead(self, blank: Int) -> [Int; 2] {
   copies
 }
 
-pub fn Model.buy(edit self, quantities: [Int; 2], due_day: Int) {
+pub fn Model.buy(edit self, quantities: [Int; 2], due_day: Int) -> Answer {
+  if quantities == [0, 0] { return :empty }
+
   for blank, quantity in quantities {
     @bought.grow_by(quantity, Bought { purchase: @due_days.size, blank })
   }
 
   @due_days.push(due_day)
+  :created
 }
 
 pub fn Model.purchase_status(self, purchase: Int) -> Text {
@@ -258,25 +322,39 @@ pub fn Model.purchase_status(self, purchase: Int) -> Text {
   }
 }
 
-// Unpacks the blanks one by one. Returns false, and does nothing, if one wasn't expected.
-pub fn Model.deliver(edit self, purchase: Int, good: [Int; 2], damaged: [Int; 2]) -> Bool {
+// Unpacks the blanks one by one. Each has to be expected.
+pub fn Model.deliver(edit self, purchase: Int, good: [Int; 2], damaged: [Int; 2]) -> Answer {
+  if good == [0, 0] and damaged == [0, 0] { return :empty }
+  if @purchase_status(purchase) != "open" { return :conflict("purchase_closed") }
+
   var next = copy self
   for blank in 0..2 {
     for unpacked in 0..good[blank] + damaged[blank] {
-      at = next.bought.find(Bought { purchase, blank }) else return false
+      at = next.bought.find(Bought { purchase, blank }) else return :conflict("not_outstanding")
       next.bought[at].fate = if unpacked < good[blank] { :good } else { :damaged }
       if unpacked < good[blank] { next.on_hand[blank] += 1 }
     }
   }
 
   self = next
-  true
+  :created
 }
 
-pub fn Model.cancel_purchase(edit self, purchase: Int) {
+pub fn Model.move_due_date(edit self, purchase: Int, due_day: Int) -> Answer {
+  if @purchase_status(purchase) != "open" { return :conflict("purchase_closed") }
+
+  @due_days[purchase] = due_day
+  :ok
+}
+
+pub fn Model.cancel_purchase(edit self, purchase: Int) -> Answer {
+  if @purchase_status(purchase) != "open" { return :conflict("purchase_closed") }
+
   for edit each in @bought {
     if each.purchase == purchase and each.fate is :outstanding { each.fate = :canceled }
   }
+
+  :ok
 }
 
 // Returns the day on which each outstanding blank is due, soonest first.
