@@ -8,7 +8,8 @@ import server/http { Created }
 import server/row
 import server/verbs { Verbs }
 import ./access { Allowed, Managing, Role }
-import ./inputs { Empty, OnlyPaging }
+import ./inputs { OnlyPaging }
+import ./routes
 import ./units { Name, Paging }
 
 pub fn add_routes(edit router: http.Router<Text>) {
@@ -16,7 +17,7 @@ pub fn add_routes(edit router: http.Router<Text>) {
   router.change("POST /accounts", add_account)
 
   // A token is never stored, so a retry can't be sent the same one. It gets a new one.
-  router.change("POST /accounts/:id/token", replace_token, key: :ignored)
+  routes.change_with_no_body(edit router, "POST /accounts/:id/token", replace_token, key: :ignored)
 }
 
 data Account is Json, Row { id: Int, name: Text, role: Role }
@@ -36,14 +37,7 @@ fn add_account(manager: Allowed<Managing>, edit tx: Tx, new: NewAccount) -> Crea
 }
 
 // The account's last token stops working. `must_change` fails with 404 if no row matches.
-fn replace_token(
-  manager: Allowed<Managing>,
-  edit tx: Tx,
-  id: Int,
-  body: http.Body,
-  sent: http.Later<Empty>,
-) -> http.Response {
-  inputs.check_empty(body, sent)
+fn replace_token(manager: Allowed<Managing>, edit tx: Tx, id: Int) -> http.Response {
   if id == access.admin_id {
     fail error.conflict(
       "The admin's token is the ADMIN_TOKEN setting. To replace it, change that and restart.",

@@ -1,27 +1,10 @@
-// Ways to read a request, so that nothing that its caller meant is silently ignored.
+// Ways to read a query. The library skips a name that it doesn't know, and reads an empty filter as
+// none, so a lookup that's mistyped would find every row. These refuse both.
 import error
 import format
-import json { Json }
 import url
 import server/http
 import ./units { Paging }
-
-// ## Bodies
-
-// Returns none if the request has no body. Any other has to fit T, or this fails with 400.
-pub fn optional_body<T: http.Input>(body: http.Body, sent: http.Later<T>) -> T? {
-  if body.bytes.is_empty() { none } else { sent.read() }
-}
-
-pub data Empty is Json {}
-
-// Fails with 400 unless the request has no body, or `{}`.
-pub fn check_empty(body: http.Body, sent: http.Later<Empty>) { _ = optional_body(body, sent) }
-
-// ## Queries
-//
-// The library skips a name that it doesn't know, and reads an empty filter as none, so a lookup
-// that's mistyped would find every row. A handler that takes one of these gets neither.
 
 // The query may have paging, and the fields of the filter F.
 pub type OnlyFilter<F> {}

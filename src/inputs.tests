@@ -53,6 +53,19 @@ test "a write's caller is checked first, then its body, and then what its path n
   })
 }
 
+test "a used key is refused ahead of a malformed body, if the body could be left out" {
+  path = each("/orders/1/ship", "/orders/1/cancel", "/runs/1/finish", "/purchases/1/cancel")
+  with_server(() => {
+    ((fox, _), medium) = (shop.two_designs(), shop.add_blank("M", 5))
+    _ = (order(fox, medium, 1), shop.buy([(medium, 5)]))
+    _ = shop.created(shop.print(shop.start_run(fox), medium, 1))
+
+    keyed = admin().with_header("idempotency-key", "k")
+    expect keyed.post(path, "").status() == 200
+    expect shop.conflict(keyed.post(path, `{"x":1}`)) == "key_reused"
+  })
+}
+
 test "a route that isn't a list or the plan ignores a query" {
   with_server(() => {
     ((fox, _), medium) = (shop.two_designs(), shop.add_blank("M", 5))

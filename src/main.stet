@@ -71,8 +71,7 @@ claim never uses access.Worker.orders_to_change except [
 ]
 
 // An order ships only by the function that's proved to compare it with what was packed.
-claim never uses orders.save_shipped except [orders.ship_packed]
-claim never uses orders.ship_packed except [orders.ship]
+claim never uses orders.save_shipped except [orders.ship]
 
 // A write-off is saved only by a route that takes its shirts from where they were.
 claim never uses access.Worker.write_offs_to_change except [write_offs.save]

@@ -10,7 +10,8 @@ import server/verbs { Verbs }
 import ./access { Allowed, Blanks, Designs, Orders, Packing, Selling, Worker }
 import ./blanks
 import ./designs
-import ./inputs { Empty, OnlyFilter }
+import ./inputs { OnlyFilter }
+import ./routes
 import ./rules/filling { Shirts }
 import ./stock { Product }
 import ./units { Name, Paging, Quantity }
@@ -20,8 +21,8 @@ pub fn add_routes(edit router: http.Router<Text>) {
   router.read("GET /orders/:id", show_order)
   router.change("POST /orders", place)
   router.change("PATCH /orders/:id", change)
-  router.change("POST /orders/:id/ship", ship)
-  router.change("POST /orders/:id/cancel", cancel)
+  routes.change_with_optional_body(edit router, "POST /orders/:id/ship", ship)
+  routes.change_with_no_body(edit router, "POST /orders/:id/cancel", cancel)
 }
 
 // An order is open while it's waiting for shirts, or has them all and is ready to ship.
@@ -224,39 +225,32 @@ fn save_changed(
 data Packed { blank_id: Id<Blanks>? = none, quantity: Quantity? = none }
 Packed is Json { null_is_none = false }
 
-fn ship(
-  packer: Allowed<Packing>,
-  edit tx: Tx,
-  id: Id<Orders>,
-  body: http.Body,
-  sent: http.Later<Packed>,
-) -> Order {
-  ship_packed(edit tx, packer.worker, id, inputs.optional_body(body, sent) else Packed {})
-}
-
-spec fn can_ship(order: Order, packed: Packed) -> Bool {
+spec fn can_ship(order: Order, sent: Packed?) -> Bool {
   order.status is :waiting | :ready
     and order.waiting == 0
-    and (packed.blank_id is none or packed.blank_id == some(order.blank_id))
-    and (packed.quantity is none or packed.quantity == some(order.quantity))
+    and if sent is some(packed) {
+      (packed.blank_id is none or packed.blank_id == some(order.blank_id))
+        and (packed.quantity is none or packed.quantity == some(order.quantity))
+    }
 }
 
 // A clerk may have changed the order since the packer read it.
-fn ship_packed(edit tx: Tx, worker: Worker, id: Id<Orders>, packed: Packed) -> Order {
+fn ship(packer: Allowed<Packing>, edit tx: Tx, id: Id<Orders>, sent: Packed?) -> Order {
   claim if succeeds { save_shipped.calls.size == 1 }
 
   // The order is open and has all its shirts, and whatever was said to be packed is what it's for.
   claim before save_shipped(_, _, shipped) {
-    shipped == id and last find(_, _, id) returned order and can_ship(order, packed)
+    shipped == id and last find(_, _, id) returned order and can_ship(order, sent)
   }
 
   // It's refused for nothing else, unless a statement fails.
   claim succeeds
     or (last find(_, _, id) returned order
-      and not can_ship(order, packed)
+      and not can_ship(order, sent)
       and save_shipped never called)
     or find failed _
 
+  (worker, packed) = (packer.worker, sent else Packed {})
   order = find_open(edit tx, worker, id)
   if (packed.blank_id is some(blank_id) and blank_id != order.blank_id)
       or (packed.quantity is some(quantity) and quantity != order.quantity) {
@@ -276,13 +270,7 @@ fn save_shipped(edit tx: Tx, worker: Worker, id: Id<Orders>) {
 }
 
 // Its shirts never left the shop, so they go to the next order with no inspection.
-fn cancel(
-  clerk: Allowed<Selling>,
-  edit tx: Tx,
-  id: Id<Orders>,
-  body: http.Body,
-  sent: http.Later<Empty>,
-) -> Order {
+fn cancel(clerk: Allowed<Selling>, edit tx: Tx, id: Id<Orders>) -> Order {
   claim if succeeds {
     save_canceled.calls.size == 1 and stock.receive.calls.size == 1
   }
@@ -299,7 +287,6 @@ fn cancel(
       and freed == Shirts { returned: order.returned_shirts, new: order.new_shirts }
   }
 
-  inputs.check_empty(body, sent)
   worker = clerk.worker
   order = find_open(edit tx, worker, id)
   stock.lock_queue(edit tx, worker, order.product(), id, order.held())

@@ -10,7 +10,8 @@ import server/row_ids { Id }
 import server/verbs { Verbs }
 import ./access { Allowed, Blanks, Looking, Managing, Purchases, Worker }
 import ./blanks
-import ./inputs { Empty, OnlyFilter }
+import ./inputs { OnlyFilter }
+import ./routes
 import ./rules/buying { Arrival }
 import ./units { BlankCount, Name, Paging }
 
@@ -19,7 +20,7 @@ pub fn add_routes(edit router: http.Router<Text>) {
   router.query("GET /purchases/:id", show_purchase)
   router.change("POST /purchases", record)
   router.change("PATCH /purchases/:id", move_due_date)
-  router.change("POST /purchases/:id/cancel", cancel)
+  routes.change_with_no_body(edit router, "POST /purchases/:id/cancel", cancel)
 }
 
 pub type Status = open | complete | canceled
@@ -173,13 +174,7 @@ fn move_due_date(
 }
 
 // What has arrived stays on hand.
-fn cancel(
-  manager: Allowed<Managing>,
-  edit tx: Tx,
-  id: Id<Purchases>,
-  body: http.Body,
-  sent: http.Later<Empty>,
-) -> Purchase {
+fn cancel(manager: Allowed<Managing>, edit tx: Tx, id: Id<Purchases>) -> Purchase {
   claim if succeeds {
     save_status.calls.size == 1 and drop_outstanding.calls.size == 1
   }
@@ -194,7 +189,6 @@ fn cancel(
 
   claim before drop_outstanding(_, _, canceled) { save_status called and canceled == id }
 
-  inputs.check_empty(body, sent)
   worker = manager.worker
   _ = find_open(edit tx, worker, id)
   save_status(edit tx, worker, id, :canceled)

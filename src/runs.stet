@@ -9,15 +9,16 @@ import server/row_ids { Id }
 import server/verbs { Verbs }
 import ./access { Allowed, Designs, Looking, Printing, Worker }
 import ./designs
-import ./inputs { Empty, OnlyFilter }
+import ./inputs { OnlyFilter }
 import ./plan
+import ./routes
 import ./units { Paging }
 
 pub fn add_routes(edit router: http.Router<Text>) {
   router.read("GET /runs", list_runs)
   router.query("GET /runs/:id", show_sheet)
   router.change("POST /runs", start)
-  router.change("POST /runs/:id/finish", finish)
+  routes.change_with_no_body(edit router, "POST /runs/:id/finish", finish)
 }
 
 pub data Run is Json, Row {
@@ -91,14 +92,7 @@ fn start(operator: Allowed<Printing>, edit tx: Tx, new: NewRun) -> Created<Run> 
 }
 
 // Whatever wasn't printed stays in the plan, for the next run.
-fn finish(
-  operator: Allowed<Printing>,
-  edit tx: Tx,
-  id: Int,
-  body: http.Body,
-  sent: http.Later<Empty>,
-) -> Run {
-  inputs.check_empty(body, sent)
+fn finish(operator: Allowed<Printing>, edit tx: Tx, id: Int) -> Run {
   worker = operator.worker
   _ = find_open(edit tx, worker, id)
   tx.must_change("update {worker.runs()} set finished_at = now() where id = {id}")
