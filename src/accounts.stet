@@ -8,9 +8,9 @@ import server/http { Created }
 import server/row
 import server/verbs { Verbs }
 import ./access { Allowed, Managing, Role }
-import ./inputs { OnlyPaging }
+import ./inputs { OnlyPaging, Paging }
 import ./routes
-import ./units { Name, Paging }
+import ./units { Name }
 
 pub fn add_routes(edit router: http.Router<Text>) {
   router.read("GET /accounts", list_accounts)

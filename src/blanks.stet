@@ -8,9 +8,9 @@ import server/http { Created }
 import server/row_ids { Id }
 import server/verbs { Verbs }
 import ./access { Allowed, Blanks, Looking, Managing, Worker }
-import ./inputs { OnlyPaging }
+import ./inputs { OnlyPaging, Paging }
 import ./rules/press { Supply }
-import ./units { BlankCount, CaseSize, Cents, LeadDays, Name, Paging, Reserve }
+import ./units { BlankCount, CaseSize, Cents, LeadDays, Name, Reserve }
 
 pub fn add_routes(edit router: http.Router<Text>) {
   router.read("GET /blanks", list_blanks)

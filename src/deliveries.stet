@@ -9,9 +9,9 @@ import server/row_ids { Id }
 import server/verbs { Verbs }
 import ./access { Allowed, Blanks, Looking, Packing, Purchases, Worker }
 import ./blanks
-import ./inputs { OnlyPaging }
+import ./inputs { OnlyPaging, Paging }
 import ./purchases { Purchase }
-import ./units { BlankCount, Paging }
+import ./units { BlankCount }
 
 pub fn add_routes(edit router: http.Router<Text>) {
   router.query("GET /purchases/:id/deliveries", list_deliveries)

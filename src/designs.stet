@@ -8,8 +8,8 @@ import server/row
 import server/row_ids { Id }
 import server/verbs { Verbs }
 import ./access { Allowed, Designs, Managing, Role, Worker }
-import ./inputs { OnlyPaging }
-import ./units { Cents, Name, Paging }
+import ./inputs { OnlyPaging, Paging }
+import ./units { Cents, Name }
 
 pub fn add_routes(edit router: http.Router<Text>) {
   router.read("GET /designs", list_designs)

@@ -4,9 +4,13 @@ import error
 import format
 import url
 import server/http
-import ./units { Paging }
+import server/owned
 
-// The query may have paging, and the fields of the filter F.
+// A list's `after` and `limit`.
+pub type Paging = owned.Wanted<100>
+
+// The query may have paging, and the fields of the filter F. routes.stet adds this to each list
+// that has filters.
 pub type OnlyFilter<F> {}
 
 pub OnlyFilter<F: http.Query> is http.Input {
@@ -19,6 +23,8 @@ pub OnlyFilter<F: http.Query> is http.Input {
 }
 
 pub data NoFilter is http.Query {}
+
+// For a list that has no filters.
 pub type OnlyPaging = OnlyFilter<NoFilter>
 
 pub type NoQuery {}

@@ -10,14 +10,14 @@ import server/verbs { Verbs }
 import ./access { Allowed, Blanks, Designs, Orders, Packing, Selling, Worker }
 import ./blanks
 import ./designs
-import ./inputs { OnlyFilter }
+import ./inputs { Paging }
 import ./routes
 import ./rules/filling { Shirts }
 import ./stock { Product }
-import ./units { Name, Paging, Quantity }
+import ./units { Name, Quantity }
 
 pub fn add_routes(edit router: http.Router<Text>) {
-  router.read("GET /orders", list_orders)
+  routes.read_filtered(edit router, "GET /orders", list_orders)
   router.read("GET /orders/:id", show_order)
   router.change("POST /orders", place)
   router.change("PATCH /orders/:id", change)
@@ -57,12 +57,7 @@ data Filter is http.Query {
   reference: Text? = none,
 }
 
-fn list_orders(
-  caller: SignedIn<Text>,
-  filter: Filter,
-  paging: Paging,
-  _: OnlyFilter<Filter>,
-) -> Page<Order> {
+fn list_orders(caller: SignedIn<Text>, filter: Filter, paging: Paging) -> Page<Order> {
   var rows = access.visible_orders(caller)
   if filter.status is some(status) { rows = rows.where("status = {status}") }
   if filter.design_id is some(design_id) { rows = rows.where("design_id = {design_id}") }

@@ -9,12 +9,12 @@ import server/row_ids { Id }
 import server/verbs { Verbs }
 import ./access { Allowed, Blanks, Looking, Managing, Printing, Worker }
 import ./blanks
-import ./inputs { OnlyPaging }
+import ./inputs { OnlyPaging, Paging }
 import ./rules/filling { Shirts }
 import ./rules/press { Refusal, Report, Supply }
 import ./runs
 import ./stock { Product }
-import ./units { Count, Paging }
+import ./units { Count }
 
 pub fn add_routes(edit router: http.Router<Text>) {
   router.query("GET /runs/:id/prints", list_prints)

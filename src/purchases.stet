@@ -10,13 +10,13 @@ import server/row_ids { Id }
 import server/verbs { Verbs }
 import ./access { Allowed, Blanks, Looking, Managing, Purchases, Worker }
 import ./blanks
-import ./inputs { OnlyFilter }
+import ./inputs { Paging }
 import ./routes
 import ./rules/buying { Arrival }
-import ./units { BlankCount, Name, Paging }
+import ./units { BlankCount, Name }
 
 pub fn add_routes(edit router: http.Router<Text>) {
-  router.query("GET /purchases", list_purchases)
+  routes.query_filtered(edit router, "GET /purchases", list_purchases)
   router.query("GET /purchases/:id", show_purchase)
   router.change("POST /purchases", record)
   router.change("PATCH /purchases/:id", move_due_date)
@@ -113,7 +113,6 @@ fn list_purchases(
   edit tx: Tx,
   filter: Filter,
   paging: Paging,
-  _: OnlyFilter<Filter>,
 ) -> Page<Purchase> {
   var listed = rows(caller.worker)
   if filter.status is some(status) { listed = listed.where("status = {status}") }

@@ -8,14 +8,14 @@ import server/row
 import server/row_ids { Id }
 import server/verbs { Verbs }
 import ./access { Allowed, Blanks, Designs, Looking, Orders, Packing, Worker }
-import ./inputs { OnlyFilter }
+import ./inputs { Paging }
 import ./orders
+import ./routes
 import ./rules/filling { Shirts }
 import ./stock { Product }
-import ./units { Paging }
 
 pub fn add_routes(edit router: http.Router<Text>) {
-  router.read("GET /returns", list_returns)
+  routes.read_filtered(edit router, "GET /returns", list_returns)
   router.change("POST /returns", record)
   router.change("POST /returns/:id/inspection", inspect)
 }
@@ -38,12 +38,7 @@ data Return is Json, Row {
 
 data Filter is http.Query { status: Status? = none }
 
-fn list_returns(
-  caller: Allowed<Looking>,
-  filter: Filter,
-  paging: Paging,
-  _: OnlyFilter<Filter>,
-) -> Page<Return> {
+fn list_returns(caller: Allowed<Looking>, filter: Filter, paging: Paging) -> Page<Return> {
   var rows = caller.worker.returns()
   if filter.status is some(status) { rows = rows.where("status = {status}") }
   db.page<Return>(rows, "id", paging.page())

@@ -2,12 +2,48 @@
 // to. Each is used in place of the router's own method. W is who may call it, and R is its reply.
 import error
 import json { Json }
+import serving
 import server/db { Recorded, Tx }
-import server/http { Input }
+import server/http { Input, Query, Reply }
 import server/marks
 import server/repeats
 import server/row_ids { Searchable }
 import server/verbs { Caller, Outcome, Route, Verbs }
+import ./inputs { OnlyFilter, Paging }
+
+// ## Lists that have filters
+//
+// The request gets 400 unless its query has only paging and the fields of F, with no filter empty.
+
+// For a handler that sends one statement.
+pub fn read_filtered<W: Caller<Text>, F: Query + Input, R: Owned + Reply>(
+  edit router: http.Router<Text>,
+  route: Route<http.Reads, Text, W, ListQuery<F>, R>,
+  handler: exposed fn(
+    W,
+    F,
+    Paging,
+  ) -> R fails error.Error allowing serving.Traceless and marks.InRead,
+) {
+  from handler
+
+  router.read(route, (caller: W, ..given) => handler(caller, given.filter, given.paging))
+}
+
+// For one that sends several.
+pub fn query_filtered<W: Caller<Text>, F: Query + Input, R: Owned + Reply>(
+  edit router: http.Router<Text>,
+  route: Route<http.Reads, Text, W, ListQuery<F>, R>,
+  handler: readonly fn(W, edit Tx, F, Paging) -> R fails error.Error allowing serving.Reads,
+) {
+  from handler
+
+  router.query(route, (caller: W, edit tx: Tx, ..given) => {
+    handler(caller, edit tx, given.filter, given.paging)
+  })
+}
+
+pub data ListQuery<F> { filter: F, paging: Paging, only: OnlyFilter<F> }
 
 // ## Writes whose body may be left out
 //

@@ -9,13 +9,12 @@ import server/row_ids { Id }
 import server/verbs { Verbs }
 import ./access { Allowed, Designs, Looking, Printing, Worker }
 import ./designs
-import ./inputs { OnlyFilter }
+import ./inputs { Paging }
 import ./plan
 import ./routes
-import ./units { Paging }
 
 pub fn add_routes(edit router: http.Router<Text>) {
-  router.read("GET /runs", list_runs)
+  routes.read_filtered(edit router, "GET /runs", list_runs)
   router.query("GET /runs/:id", show_sheet)
   router.change("POST /runs", start)
   routes.change_with_no_body(edit router, "POST /runs/:id/finish", finish)
@@ -45,12 +44,7 @@ pub fn find_open(edit tx: Tx, worker: Worker, id: Int) -> Run {
 
 data Filter is http.Query { open: Bool? = none }
 
-fn list_runs(
-  caller: Allowed<Looking>,
-  filter: Filter,
-  paging: Paging,
-  _: OnlyFilter<Filter>,
-) -> Page<Run> {
+fn list_runs(caller: Allowed<Looking>, filter: Filter, paging: Paging) -> Page<Run> {
   var rows = caller.worker.runs().read_only()
   if filter.open is some(is_open) { rows = rows.where("(finished_at is null) = {is_open}") }
   db.page<Run>(rows, "id", paging.page())

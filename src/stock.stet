@@ -5,13 +5,14 @@ import server/db { Page, Tx }
 import server/http
 import server/row
 import server/row_ids { Id }
-import server/verbs { Verbs }
 import ./access { Allowed, Blanks, Designs, Looking, Orders, Worker }
-import ./inputs { OnlyFilter }
+import ./inputs { Paging }
+import ./routes
 import ./rules/filling { Shirts }
-import ./units { Paging }
 
-pub fn add_routes(edit router: http.Router<Text>) { router.read("GET /stock", list_stock) }
+pub fn add_routes(edit router: http.Router<Text>) {
+  routes.read_filtered(edit router, "GET /stock", list_stock)
+}
 
 // A design on a blank. A printed shirt can only fill an order for the same product.
 pub data Product is Row { design_id: Id<Designs>, blank_id: Id<Blanks> }
@@ -19,12 +20,7 @@ pub data Product is Row { design_id: Id<Designs>, blank_id: Id<Blanks> }
 data Stocked is Json, Row { design_id: Int, blank_id: Int, returned_shirts: Size, new_shirts: Size }
 data Filter is http.Query { design_id: Int? = none }
 
-fn list_stock(
-  caller: Allowed<Looking>,
-  filter: Filter,
-  paging: Paging,
-  _: OnlyFilter<Filter>,
-) -> Page<Stocked> {
+fn list_stock(caller: Allowed<Looking>, filter: Filter, paging: Paging) -> Page<Stocked> {
   var rows = caller.worker.shelves().where("returned_shirts + new_shirts > 0")
   if filter.design_id is some(design_id) { rows = rows.where("design_id = {design_id}") }
   db.page<Stocked>(rows, "design_id, blank_id", paging.page())

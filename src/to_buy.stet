@@ -7,11 +7,10 @@ import server/row_ids { Id }
 import server/verbs { Verbs }
 import ./access { Allowed, Blanks, Looking }
 import ./blanks { WithIncoming }
-import ./inputs { OnlyPaging }
+import ./inputs { OnlyPaging, Paging }
 import ./rules/ahead { Weekly, weeks }
 import ./rules/buying { Advice, Outlook }
 import ./sales
-import ./units { Paging }
 
 pub fn add_routes(edit router: http.Router<Text>) { router.query("GET /to-buy", list_to_buy) }
 

@@ -1,9 +1,5 @@
 // The sizes of what a request may hold. They're far beyond what a small shop needs.
 import unicode
-import server/owned
-
-// A list's `after` and `limit`, from the query string.
-pub type Paging = owned.Wanted<100>
 
 pub type Cents = Int where 0 <= it <= 10_000_000
 pub type Quantity = Int where 1 <= it <= 10_000

@@ -11,11 +11,11 @@ import server/verbs { Verbs }
 import ./access { Allowed, Blanks, Designs, Looking, Managing, Orders, Worker }
 import ./blanks
 import ./designs
-import ./inputs { OnlyPaging }
+import ./inputs { OnlyPaging, Paging }
 import ./orders
 import ./rules/filling { Shirts }
 import ./stock { Product }
-import ./units { Count, Paging }
+import ./units { Count }
 
 pub fn add_routes(edit router: http.Router<Text>) {
   router.read("GET /write-offs", list_write_offs)
