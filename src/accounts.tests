@@ -45,7 +45,7 @@ test "an upgrade ends a token that was issued to the admin, and no other" {
     "insert into account (name, role, token_hash) values ('max', 'manager', sha256('maxs'))",
   ]
 
-  test_db.run(main.main, database.Migrations.steps[..26], inserts: inserts, () => {
+  test_db.run(main.main, database.before_admin_token_rule, inserts: inserts, () => {
     expect with_token("max", "maxs").get("/accounts").status() == 200
     expect with_token("second", "second").get("/accounts").status() == 401
     expect admin().get("/accounts").status() == 200

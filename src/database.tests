@@ -178,7 +178,7 @@ test "books from before write-offs and late reports can be put right after an up
       """,
   ]
 
-  test_db.run(main.main, database.Migrations.steps[..27], inserts: inserts, () => {
+  test_db.run(main.main, database.before_write_offs, inserts: inserts, () => {
     _ = created(shop.write_off_shelf(1, 1, new: 90))
     _ = created(shop.print_late(1, 1, 0, misprints: 100))
     reports = admin().get("/runs/1/prints")
@@ -197,7 +197,7 @@ test "a blank from before purchases has the default terms, and can be bought, af
       """,
   ]
 
-  test_db.run(main.main, database.Migrations.steps[..37], inserts: inserts, () => {
+  test_db.run(main.main, database.before_purchases, inserts: inserts, () => {
     blank = admin().get("/blanks/1")
     expect (blank.int_at("lead_days"), blank.int_at("case_size")) == (7, 1)
     _ = created(shop.deliver(shop.buy([(1, 9)]), [(1, 4, 1)]))
