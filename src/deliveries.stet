@@ -10,6 +10,7 @@ import server/verbs { Verbs }
 import ./access { Allowed, Blanks, Looking, Packing, Purchases, Worker }
 import ./blanks
 import ./inputs { OnlyPaging, Paging }
+import ./line_items { ForBlank, Lines }
 import ./purchases { Purchase }
 import ./units { BlankCount }
 
@@ -20,6 +21,10 @@ pub fn add_routes(edit router: http.Router<Text>) {
 
 data Line is Json, Row { blank_id: Id<Blanks>, good: BlankCount = 0, damaged: BlankCount = 0 }
   where good + damaged > 0, "must have at least one blank"
+
+Line is ForBlank {
+  fn blank(self) -> Id<Blanks> { @blank_id }
+}
 
 data Delivery {
   id: Int,
@@ -33,8 +38,6 @@ Delivery is Json
 Delivery is Row { skip lines }
 Delivery is row_ids.Searchable
 
-data StoredLine is Row { delivery_id: Int, line: Line }
-
 fn list_deliveries(
   caller: Allowed<Looking>,
   edit tx: Tx,
@@ -45,23 +48,18 @@ fn list_deliveries(
   worker = caller.worker
   _ = purchases.find(edit tx, worker, id)
   page = tx.page<Delivery>(worker.deliveries().where("purchase_id = {id}"), "id", paging.page())
-  stored = tx.all<StoredLine>("""
-    select * from {worker.delivery_lines()}
-    where delivery_id = any({page.items.map(delivery => delivery.id)}) order by position
-    """)
-  by_delivery = stored.group_by(each => each.delivery_id)
-  items = page.items.map(delivery => {
-    Delivery { ..copy delivery, lines: by_delivery[delivery.id].map(each => each.line) }
-  })
+  items = line_items.attach<Delivery, Line>(
+    edit tx,
+    page.items,
+    "select delivery_id as owner_id, * from {worker.delivery_lines()}",
+    delivery => delivery.id,
+    (delivery, own) => Delivery { ..copy delivery, lines: own },
+  )
 
   Page { items, next: page.next }
 }
 
-type Lines = List<Line>
-  where purchases.are_lines(it.map(line => line.blank_id)),
-    "must be 1 to 100 lines, each for a different blank"
-
-data NewDelivery is Json { lines: Lines }
+data NewDelivery is Json { lines: Lines<Line> }
 
 fn record(
   packer: Allowed<Packing>,

@@ -11,6 +11,7 @@ import server/verbs { Verbs }
 import ./access { Allowed, Blanks, Looking, Managing, Purchases, Worker }
 import ./blanks
 import ./inputs { Paging }
+import ./line_items { ForBlank, Lines }
 import ./routes
 import ./rules/buying { Arrival }
 import ./units { BlankCount, Name }
@@ -57,17 +58,14 @@ fn rows(worker: Worker) -> sql.Rows<Purchase> {
     """
 }
 
-data StoredLine is Row { purchase_id: Id<Purchases>, line: Line }
-
 fn with_lines(edit tx: Tx, worker: Worker, purchases: [Purchase]) -> List<Purchase> {
-  stored = tx.all<StoredLine>("""
-    select * from {worker.purchase_lines()}
-    where purchase_id = any({purchases.map(purchase => purchase.id)}) order by position
-    """)
-  by_purchase = stored.group_by(each => each.purchase_id)
-  purchases.map(purchase => {
-    Purchase { ..copy purchase, lines: by_purchase[purchase.id].map(each => each.line) }
-  })
+  line_items.attach<Purchase, Line>(
+    edit tx,
+    purchases,
+    "select purchase_id as owner_id, * from {worker.purchase_lines()}",
+    purchase => purchase.id.value,
+    (purchase, own) => Purchase { ..copy purchase, lines: own },
+  )
 }
 
 // Fails with 404 if there's no such purchase.
@@ -124,19 +122,14 @@ fn show_purchase(caller: Allowed<Looking>, edit tx: Tx, id: Id<Purchases>) -> Pu
   find(edit tx, caller.worker, id)
 }
 
-// Whether a purchase or a delivery may have a line for each of these.
-pub fn are_lines(blank_ids: [Id<Blanks>]) -> Bool {
-  1 <= blank_ids.size <= 100 and Set.of(blank_ids).size == blank_ids.size
-}
-
 data NewLine is Json { blank_id: Id<Blanks>, quantity: BlankCount }
   where quantity > 0, "must be for at least one blank"
 
-type NewLines = List<NewLine>
-  where are_lines(it.map(line => line.blank_id)),
-    "must be 1 to 100 lines, each for a different blank"
+NewLine is ForBlank {
+  fn blank(self) -> Id<Blanks> { @blank_id }
+}
 
-data NewPurchase is Json { supplier: Name, due_on: Date, lines: NewLines }
+data NewPurchase is Json { supplier: Name, due_on: Date, lines: Lines<NewLine> }
 
 fn record(manager: Allowed<Managing>, edit tx: Tx, new: NewPurchase) -> Created<Purchase> {
   worker = manager.worker
