@@ -5,6 +5,7 @@ import server/db { Tx }
 import server/row_ids { Id }
 import ./access { Blanks, Designs, Worker }
 import ./rules/ahead { Weekly, weeks }
+import ./stock { Product }
 import ./units { Cents }
 
 const week = 24h * 7
@@ -38,13 +39,6 @@ data Totals is Row {
   shirts: Size,
 }
 
-data WeekOfSales is Row {
-  design_id: Id<Designs>,
-  blank_id: Id<Blanks>,
-  weeks_ago: Size,
-  shirts: Size,
-}
-
 // Returns the sales of those of the designs that have any.
 pub fn by_design(
   edit tx: Tx,
@@ -64,33 +58,41 @@ pub fn by_design(
     (total.id, DesignSales { saving_cents, print_cents: total.print_cents })
   })
 
-  weekly = tx.all<WeekOfSales>("""
-    select design_id, blank_id, weeks_ago, sum(shirts)::bigint as shirts
-    from {of_designs} sale group by design_id, blank_id, weeks_ago
-    order by blank_id
-    """)
-
-  for sold in weekly {
-    edit by_week = sales[sold.design_id].by_blank.get_or_insert(sold.blank_id, [0; weeks])
-    by_week[sold.weeks_ago] = sold.shirts
+  for product, weekly in by_week<Product>(edit tx, of_designs, "design_id, blank_id") {
+    sales[product.design_id].by_blank[product.blank_id] = weekly
   }
 
   sales
 }
 
-data WeekOfBlank is Row { blank_id: Id<Blanks>, weeks_ago: Size, shirts: Size }
+data OfBlank is Row { blank_id: Id<Blanks> }
 
 // Returns the sales of all designs together, for each blank that has any.
 pub fn by_blank(edit tx: Tx, worker: Worker) -> Map<Id<Blanks>, Weekly> {
-  weekly = tx.all<WeekOfBlank>("""
-    select blank_id, weeks_ago, sum(shirts)::bigint as shirts
-    from {recent(worker)} sale group by blank_id, weeks_ago
+  sales = by_week<OfBlank>(edit tx, recent(worker), "blank_id")
+  Map.of_pairs(sales.map((key, weekly) => (key.blank_id, weekly)))
+}
+
+data WeekOf<K> { key: K, weeks_ago: Size, shirts: Size }
+WeekOf<K: Row> is Row
+
+// Totals each week's sales for each K, which is read from `columns`. They're in order of blank,
+// which is the order that the plan adds extra copies in.
+fn by_week<K: Row + sql.Named + Key + Copy + Owned>(
+  edit tx: Tx,
+  sold: sql.Rows<Sale>,
+  columns: sql.Fragment<K>,
+) -> Map<K, Weekly> {
+  totals = tx.all<WeekOf<K>>("""
+    select {columns}, weeks_ago, sum(shirts)::bigint as shirts
+    from {sold} sale group by {columns}, weeks_ago
+    order by blank_id
     """)
 
-  var sales = Map<Id<Blanks>, Weekly>()
-  for sold in weekly {
-    edit by_week = sales.get_or_insert(sold.blank_id, [0; weeks])
-    by_week[sold.weeks_ago] = sold.shirts
+  var sales = Map<K, Weekly>()
+  for total in totals {
+    edit weekly = sales.get_or_insert(total.key, [0; weeks])
+    weekly[total.weeks_ago] = total.shirts
   }
 
   sales
