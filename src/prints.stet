@@ -25,7 +25,7 @@ pub fn add_routes(edit router: http.Router<Text>) {
 data Print is Json, Row {
   id: Int,
   run_id: Int,
-  blank_id: Int,
+  blank_id: Id<Blanks>,
   good: Count,
   misprints: Count,
   ahead: Count,  // the good ones that went on the shelf
@@ -33,6 +33,9 @@ data Print is Json, Row {
   recorded_by: Int,
   recorded_at: Moment,
 }
+
+// No blank is deleted, so a retry needn't look this one up before it gets the same reply.
+Print is row_ids.Searchable { skip blank_id }
 
 fn list_prints(
   caller: Allowed<Looking>,

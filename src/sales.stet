@@ -10,7 +10,13 @@ import ./units { Cents }
 
 const week = 24h * 7
 
-data Sale is Row { design_id: Int, blank_id: Int, placed_at: Moment, weeks_ago: Int, shirts: Int }
+data Sale is Row {
+  design_id: Id<Designs>,
+  blank_id: Id<Blanks>,
+  placed_at: Moment,
+  weeks_ago: Int,
+  shirts: Int,
+}
 
 // Weeks are counted back from now.
 fn recent(worker: Worker) -> sql.Rows<Sale> {

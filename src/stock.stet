@@ -17,7 +17,13 @@ pub fn add_routes(edit router: http.Router<Text>) {
 // A design on a blank. A printed shirt can only fill an order for the same product.
 pub data Product is Row { design_id: Id<Designs>, blank_id: Id<Blanks> }
 
-data Stocked is Json, Row { design_id: Int, blank_id: Int, returned_shirts: Size, new_shirts: Size }
+data Stocked is Json, Row {
+  design_id: Id<Designs>,
+  blank_id: Id<Blanks>,
+  returned_shirts: Size,
+  new_shirts: Size,
+}
+
 data Filter is http.Query { design_id: Int? = none }
 
 fn list_stock(caller: Allowed<Looking>, filter: Filter, paging: Paging) -> Page<Stocked> {

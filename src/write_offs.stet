@@ -25,14 +25,17 @@ pub fn add_routes(edit router: http.Router<Text>) {
 
 data WriteOff is Json, Row {
   id: Int,
-  design_id: Int,
-  blank_id: Int,
-  order_id: Int?,  // if the shirts weren't on the shelf
+  design_id: Id<Designs>,
+  blank_id: Id<Blanks>,
+  order_id: Id<Orders>?,  // if the shirts weren't on the shelf
   returned_shirts: Count,
   new_shirts: Count,
   recorded_by: Int,
   recorded_at: Moment,
 }
+
+// None of these is ever deleted, so a retry needn't look them up before it gets the same reply.
+WriteOff is row_ids.Searchable { skip design_id, blank_id, order_id }
 
 fn list_write_offs(caller: Allowed<Looking>, paging: Paging, _: OnlyPaging) -> Page<WriteOff> {
   db.page<WriteOff>(caller.worker.write_offs(), "id", paging.page())
