@@ -55,7 +55,7 @@ test "when two managers list the same blank at once, it's listed once" {
   })
 }
 
-test "deliveries and corrections move the count, but never below zero" {
+test "adjustments move the count, but never below zero" {
   with_server(() => {
     (medium, large) = (shop.add_blank("M", 10), shop.add_blank("L", 3))
     expect shop.conflict(shop.adjust(medium, -11)) == "out_of_blanks"

@@ -14,7 +14,7 @@ import ./units { Cents, Name }
 pub fn add_routes(edit router: http.Router<Text>) {
   router.read("GET /designs", list_designs)
   router.change("POST /designs", add_design)
-  router.change("PATCH /designs/:id", change_terms)
+  router.change("PATCH /designs/:id", change)
 }
 
 pub data Design is Json, Row {
@@ -52,17 +52,18 @@ fn add_design(manager: Allowed<Managing>, edit tx: Tx, new: NewDesign) -> Create
     """)))
 }
 
-data Terms is Json { designer_id: Int, setup_cents: Cents, print_cents: Cents }
+// What a manager may change of a design.
+data Editable is Json { designer_id: Int, setup_cents: Cents, print_cents: Cents }
 
 // Who sees an order follows from its design, so a new designer gets all of them, past ones too.
-fn change_terms(
+fn change(
   manager: Allowed<Managing>,
   edit tx: Tx,
   id: Id<Designs>,
-  patch: http.Patch<Terms>,
+  patch: http.Patch<Editable>,
 ) -> Design {
   design = find(edit tx, manager.worker, id)
-  Terms { designer_id, setup_cents, print_cents } = patch.applied_to(Terms {
+  Editable { designer_id, setup_cents, print_cents } = patch.applied_to(Editable {
     designer_id: design.designer_id,
     setup_cents: design.setup_cents,
     print_cents: design.print_cents,
