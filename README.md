@@ -152,7 +152,7 @@ If a design was given to the wrong designer, a manager moves it. The new designe
     api PATCH /designs/1 '{"designer_id": 3}'
 
 ## Routes
-Callers send a bearer token. `ADMIN_TOKEN` is the admin's, who is account 1 and a manager. To replace it, change the setting and restart every copy. A manager may call every route. "Shop" is a clerk, an operator or a packer.
+Callers send a bearer token. `ADMIN_TOKEN` is the admin's, who is account 1 and a manager. To replace it, change the setting and restart every copy. A manager may call every route. A clerk, who enters orders, may be a person or the storefront. "Shop" is a clerk, an operator or a packer.
 
 | Route | Who | Body or filters |
 |-|-|-|
@@ -202,56 +202,20 @@ A write gets 400 if its body has a field that it doesn't take. Where the table s
 - A report that fills 10,000 orders can get 503 while more orders for the same shirt come in. Send it again under the same `Idempotency-Key`.
 
 ## What's proved and what's tested
-**Proved of the decisions** in src/rules, for any counts that they're given:
-- A report uses one blank for each print and misprint, late or not.
-- An ordinary report that prints ahead leaves enough blanks for the open orders and the reserve.
-- A report that only serves orders is accepted whenever there are blanks for it. Its misprints count as the orders', however many there are, so they may use the reserve and other orders' blanks. A late report is refused only if there are too few blanks on hand.
-- Handing out shirts loses none, gives none twice and overfills no order. Returned shirts go first, older orders are served first, and no shirt stays on the shelf while an order waits for it. This is about each handout: a newer order keeps what it already holds, even if an older one is later changed or has shirts written off.
-- The extra copies for a blank fit within its spare, and each meets the rule under "When it prints ahead". None that meets it is left out while a blank is spare. If blanks are scarce, the likeliest copies get them, and a tie goes to the run that's listed first.
-- The advice for a blank follows the three lines under "A week's buying". Buying just that leaves nothing to buy, and a case fewer wouldn't. With what's on hand and incoming, it covers the open orders and the reserve.
-- However much two weeks in a row sold, `weekly` is no more than one of the other six did.
-- A shortage's `covered_on` is the date of the arrival that brings its last missing blank. There's none only if too few are coming.
+`stet prove` checks the proofs, and `stet test --scripts` runs the tests. A proof holds for every input, but only about what the code decides and saves, given the rows that it has just read. **These are proved:**
+- **Printing.** Each print or misprint takes one blank of the reported color and size, and only good prints become stock. An ordinary report that prints ahead leaves enough blanks for the open orders and the reserve. A late report isn't held to that, and nor are misprints for a waiting order.
+- **Extra copies.** The copies that are chosen for a blank fit within its spare, and follow "When it prints ahead". An operator may still report others, on any spare blank.
+- **Handing out shirts.** No shirt is lost or given twice, and none stays on the shelf while an order waits for it. Each time, returned shirts go first, and older orders are served first.
+- **Returns.** A returned shirt joins the stock once, and only when it passes inspection.
+- **Orders and write-offs.** An order ships only if it's open, has all its shirts and is for what was said to be packed. A change, a cancellation or a write-off takes from an order or a shelf just the shirts that it should.
+- **Buying.** The advice for a blank follows "A week's buying", and buying just that leaves nothing to buy. A delivery is taken only if it's all outstanding, and just its good blanks go on hand.
 
-**Proved of the routes,** about the values that they save, given the rows that they've just read:
-- A report is saved once, as it was sent. It takes one of the reported blank for each print and misprint, and adds just the good prints to the stock of the run's design on that blank.
-- A report is saved only if the rules above allow it, and an ordinary one only on an open run. One that they allow is refused only if it's empty, or by the check that its run is open. That every open run passes that check is only tested.
-- A write-off takes just the shirts that it names, of each kind, from its shelf or its open order, and is saved once with those counts. The order then gets what it can from its shelf. A write-off is refused only if it's empty, the order is closed, or there are too few of a kind.
-- A change to an order saves the values that were sent, and the old ones for any left out. It's saved only if the order is open, and refused only if it's closed.
-- A changed order keeps all the shirts that still fit, returned ones first, or none if its blank changed. The rest go back to the stock of its old blank, and it then gets what it can from its own shelf.
-- An order ships only if it's open, waits for no shirts, and is for just the blank and the quantity that were said to be packed, if they were. A shipment is refused for nothing else.
-- A returned shirt joins the stock once, when its first verdict is a pass. The only other shirts that join it are good prints, and those that an open order gives up when it's canceled or changed.
-- When shirts join the stock, their shelf and the orders that wait for them together gain exactly those shirts, handed out as above.
-- A delivery is saved only if its purchase is open and has each line's blanks outstanding, and is refused for nothing else. Its good and damaged blanks come off the purchase, and just the good ones go on hand, once each. The purchase is complete if all that was outstanding arrived, and otherwise stays open.
-- Only an open purchase is canceled, and the blanks that are dropped are its own.
+**These are only tested:**
+- **The SQL** counts the blanks that orders need, puts orders in order of age, runs requests as if one at a time, and undoes one that's refused.
+- **The plan and the advice as a whole** gather the sales, costs and stock for those decisions, group orders into runs, give scarce blanks to the oldest orders and count what's missing.
+- **Reading a request** includes checking who may send it, what a designer may see, and whether it's a retry.
+- **The other routes** include those that adjust a blank, move a design, start or finish a run, record a return or add a purchase.
 
-Any request can also be refused if it's malformed, its caller isn't allowed, something that it names isn't found, or the database fails or is too busy.
+The tests compare the server with an independent model of the shop, race two copies of it, and run the examples above. They also send the largest requests to a shop with 1,000 designs and 61,000 orders. There a plan takes about half a second, and a report that fills 10,000 orders about seven.
 
-src/main.stet lists the functions that may change a blank, a report, an order, a shelf, a return, a write-off, a purchase or a delivery. A new route that changes one in another way doesn't compile, unless src/access.stet is given a new way to reach those tables. So a write-off can't change a blank, a report or a return.
-
-**Where the proofs stop.** These are only tested:
-- **The SQL.** That includes counting the blanks that open orders need, and putting orders in order of age and arrivals in order of date. It also includes that requests run as if one at a time, and that one that's refused changes nothing.
-- **The plan and the advice as a whole.** The decisions are proved, but not the sales, costs, stock, spare and incoming blanks that they're given, or how their answers are shown. Nor are the grouping of orders into runs, the order of the runs (which settles ties), which orders get scarce blanks, or how many blanks are missing.
-- **How a request is read, and who may send it.** That includes that only a manager can report late, and only by `late-prints`, and that a delivery can't name a blank twice.
-- **The other routes,** such as those that add, edit or adjust a blank, move a design, start or finish a run, record a return, or add a purchase or move its date.
-
-Only planned copies are proved to be worthwhile. An operator may report others, on any spare blank, and a manager may report them late, on any blank.
-
-**Checked by Postgres at each commit,** whoever writes:
-- The blanks on hand equal adjustments and good delivered blanks, less prints and misprints, and a print ahead leaves the orders' blanks and the reserve, unless it's a manager's late report.
-- The printed shirts on shelves, held by orders, shipped or written off equal the good prints and the passed returns, and no order waits beside a shirt that fits it.
-- A return starts out uninspected, and is of a shipped order that has a shirt left to return.
-- An order's id, reference, design and `placed_at` never change. A write-off from an order is for the design and blank that it had at the time.
-- Each bought blank is outstanding, good, damaged or canceled. A purchase's good and damaged blanks are those of its deliveries, and it's open just while some are outstanding.
-- A report, a write-off, a closed order, an inspected return, a delivery's line and a closed purchase never change, and nor does a quantity that was bought. No report, write-off, order, return or line of a purchase or a delivery is deleted.
-
-**The tests** cover what isn't proved, and retries. They:
-- compare the server with an independent model of two designs on two blanks, as costs change, hours pass, orders are changed and shipped, runs start and finish, shirts are written off, reports come late and blanks are bought and delivered, including the order of the runs, their sheets, the shortages and the advice
-- try sales a second either side of midnight UTC, and of one, two, seven and eight weeks old
-- check that a designer's replies are the same whatever another's designs and orders are, apart from the gaps in ids (NOTES.md)
-- move designs between designers in any order, and check what each then sees
-- send every write a body that it doesn't take, and every list and the plan unknown names and empty filters
-- replace tokens and `ADMIN_TOKEN` in any order, and try every earlier one
-- upgrade databases from before write-offs and before purchases, and check that a cancellation or a change locks orders oldest first, and a change its shelves in order of blank
-- race two built copies, and send the largest requests to a shop with 1,000 designs and 61,000 orders. There a plan takes about half a second, and a report that fills 10,000 orders about seven. A change that frees shirts for as many takes about as long as that report.
-- race changes to the same orders with reports, write-offs, shipments and cancellations, on two built copies
-- race purchases, deliveries and reports on two built copies, and send the largest of the first two to a shop with 1,000 blanks and 50,000 orders. There the advice takes about 0.15 s.
+Postgres also checks, at each commit, that the blanks, printed shirts and purchases add up, that only a manager's late report prints ahead on blanks that aren't spare, and that no report, write-off, verdict or closed order is rewritten. src/database.stet has those rules.
