@@ -203,11 +203,11 @@ A write gets 400 if its body has a field that it doesn't take. Where the table s
 
 ## What's proved and what's tested
 `stet prove` checks the proofs, and `stet test --scripts` runs the tests. A proof holds for every input, but only about what the code decides and saves, given the rows that it has just read. **These are proved:**
-- **Printing.** Each print or misprint takes one blank of the reported color and size, and only good prints become stock. An ordinary report that prints ahead leaves enough blanks for the open orders and the reserve. A late report isn't held to that, and nor are misprints for a waiting order.
+- **Printing.** Each print or misprint takes one blank of the reported color and size, and only good prints become stock. An ordinary report that prints ahead leaves enough blanks for the open orders and the reserve. A late report isn't held to that, and nor is one that only serves orders, however many misprints it has.
 - **Extra copies.** The copies that are chosen for a blank fit within its spare, and follow "When it prints ahead". An operator may still report others, on any spare blank.
-- **Handing out shirts.** No shirt is lost or given twice, and none stays on the shelf while an order waits for it. Each time, returned shirts go first, and older orders are served first.
+- **Handing out shirts.** Each time that printed shirts are handed out, none is lost or given twice, and none stays on the shelf while an order waits for it. Returned shirts go first, and older orders are served first.
 - **Returns.** A returned shirt joins the stock once, and only when it passes inspection.
-- **Orders and write-offs.** An order ships only if it's open, has all its shirts and is for what was said to be packed. A change, a cancellation or a write-off takes from an order or a shelf just the shirts that it should.
+- **Orders and write-offs.** An order ships only if it's open, has all its shirts and is for what was said to be packed. A changed order keeps the shirts that still fit, and what it or a canceled order gives up goes back into stock. A write-off takes just the shirts that it names.
 - **Buying.** The advice for a blank follows "A week's buying", and buying just that leaves nothing to buy. A delivery is taken only if it's all outstanding, and just its good blanks go on hand.
 
 **These are only tested:**
